@@ -1,0 +1,3 @@
+# smith
+
+A Smith predictor: a controller for a process whose response arrives late.
