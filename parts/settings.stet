@@ -1,0 +1,78 @@
+// What the user says about the process, and the checks on it.
+import ./numbers { largest_value }
+
+// A description of the process, and of how to steer it.
+pub data Settings {
+  // The unit of the delay, and about how often you'll take a reading.
+  tick: Duration,
+  // How far the measurement moves in the end for each unit of output. It's negative if more output
+  // lowers the measurement.
+  gain: F64,
+  // How long the measurement takes to make 63% of that move, once it has begun. It may be 0s.
+  time_constant: Duration,
+  // The range that the delay lies in, in ticks. Time and memory grow in step with `max_delay`.
+  min_delay: Int = 0,
+  max_delay: Int,
+  // The delay to start with, in ticks. The default is the middle of the range.
+  initial_delay: Int? = none,
+  // The limits of the output that the controller asks for.
+  min_output: F64,
+  max_output: F64,
+  // The time constant with which to approach the target when the model fits. The default is a
+  // quarter of `time_constant + (max_delay + 1) * tick`.
+  response_time: Duration? = none,
+}
+
+// Names the setting that can't be used, and says what it has to be.
+pub table BadSetting | rule: Str {
+  tick               | "tick must be longer than 0s"
+  gain               | "gain must be from 1e-18 to 1e18 in size"
+  time_constant      | "time_constant can't be negative"
+  delay_range        | "min_delay must be from 0 to max_delay"
+  initial_delay      | "initial_delay must be from min_delay to max_delay"
+  output_range       | "min_output must be below max_output, and neither can be over 1e18 in size"
+  response_time      | "response_time can't be negative"
+}
+
+pub BadSetting is Shown {
+  fn text(self) -> Text { @rule }
+}
+
+// Returns the first setting that can't be used. Each test is written so that NaN fails it.
+pub fn first_bad(settings: Settings) -> BadSetting? {
+  if settings.tick <= 0s { return :tick }
+  if not (1e-18 <= settings.gain.abs() <= largest_value) { return :gain }
+  if settings.time_constant < 0s { return :time_constant }
+  if not (0 <= settings.min_delay <= settings.max_delay) { return :delay_range }
+  if settings.initial_delay is some(delay)
+      and not (settings.min_delay <= delay <= settings.max_delay) {
+    return :initial_delay
+  }
+
+  if not (-largest_value <= settings.min_output < settings.max_output <= largest_value) {
+    return :output_range
+  }
+
+  if settings.response_time is some(time) and time < 0s { return :response_time }
+  none
+}
+
+pub type ValidSettings = Settings where first_bad(it) is none
+
+pub fn starting_delay(settings: ValidSettings) -> Int {
+  claim settings.min_delay <= result <= settings.max_delay
+
+  settings.initial_delay else (settings.min_delay + (settings.max_delay - settings.min_delay) / 2)
+}
+
+// Returns the longest that an output can take to show in a reading, in seconds. That's a tick more
+// than the longest delay, since a reading only comes at the end of one.
+pub fn longest_wait(settings: ValidSettings) -> F64 {
+  settings.tick.float_seconds() * (F64(settings.max_delay) + 1.0)
+}
+
+// Returns the response time in seconds.
+pub fn response_seconds(settings: ValidSettings) -> F64 {
+  if settings.response_time is some(time) { return time.float_seconds() }
+  (settings.time_constant.float_seconds() + longest_wait(settings)) / 4.0
+}

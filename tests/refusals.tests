@@ -1,0 +1,44 @@
+import smith { BadInput, BadSetting, Controller, Reading, Settings }
+import ./rig { usual }
+
+const first = Reading { at: 10s, measured: 20.0, applied: 0.0 }
+const unusable: List<F64> = [F64.nan(), F64.infinity(), -F64.infinity(), 1.1e18]
+
+fn start(settings: Settings) -> Controller { Controller.new(settings, first) }
+
+expect start(Settings { ..usual, tick: 0s }) fails BadSetting.tick
+expect start(Settings { ..usual, gain: 0.0 }) fails BadSetting.gain
+expect start(Settings { ..usual, time_constant: -1s }) fails BadSetting.time_constant
+expect start(Settings { ..usual, min_delay: -1 }) fails BadSetting.delay_range
+expect start(Settings { ..usual, min_delay: 41 }) fails BadSetting.delay_range
+expect start(Settings { ..usual, initial_delay: 1 }) fails BadSetting.initial_delay
+expect start(Settings { ..usual, initial_delay: 41 }) fails BadSetting.initial_delay
+expect start(Settings { ..usual, min_output: 100.0 }) fails BadSetting.output_range
+expect start(Settings { ..usual, response_time: -1s }) fails BadSetting.response_time
+expect Controller.new(usual, Reading { ..first, measured: none }) fails BadInput.measured
+expect "{BadSetting.tick}" == "tick must be longer than 0s"
+expect "{BadInput.at}" == "a reading must be later than the one before it"
+
+test "a number that can't be used is refused wherever it's given" {
+  bad = each(unusable)
+  expect start(Settings { ..usual, gain: bad }) fails BadSetting.gain
+  expect start(Settings { ..usual, min_output: bad }) fails BadSetting.output_range
+  expect start(Settings { ..usual, max_output: bad }) fails BadSetting.output_range
+  expect Controller.new(usual, Reading { ..first, measured: bad }) fails BadInput.measured
+  expect Controller.new(usual, Reading { ..first, applied: bad }) fails BadInput.applied
+  expect start(usual).output(bad) fails BadInput.target
+}
+
+test "a refused reading changes nothing" {
+  var controller = start(usual)
+  next = Reading { at: 11s, measured: 21.0, applied: 50.0 }
+  bad = each(unusable)
+  expect controller.observe(Reading { ..next, at: each(9s, 10s) }) fails :at
+  expect controller.observe(Reading { ..next, measured: bad }) fails :measured
+  expect controller.observe(Reading { ..next, applied: bad }) fails :applied
+
+  var untroubled = start(usual)
+  controller.observe(next)
+  untroubled.observe(next)
+  expect controller.output(30.0) == untroubled.output(30.0)
+}

@@ -1,0 +1,73 @@
+// A simulated process in a loop with a controller. It shares no code with the package's model.
+import random
+import smith { Controller, Reading, Settings }
+
+pub const usual = Settings {
+  tick: 1s,
+  gain: 0.5,
+  time_constant: 20s,
+  min_delay: 2,
+  max_delay: 40,
+  initial_delay: 25,
+  min_output: 0.0,
+  max_output: 100.0,
+}
+
+// A process that rests at 20 with no output. Its times are in seconds.
+pub data Plant {
+  gain: F64 = 0.5,
+  lag: F64 = 20.0,
+  delay: Int = 25,
+  // A disturbance, which adds to the output where the controller can't see it.
+  load: F64 = 0.0,
+  noise: F64 = 0.0,
+  // The actuator clamps the output to this.
+  ceiling: F64 = 100.0,
+}
+
+// What happened in one second.
+pub data Row { value: F64, applied: F64 }
+
+pub data Rig {
+  plant: Plant,
+  controller: Controller,
+  rng: random.Rng,
+  value: F64 = 20.0,
+  inputs: List<F64> = [],
+}
+
+pub fn Rig.new(settings: Settings, plant: Plant, seed: Int = 1) -> Rig {
+  first = Reading { at: 0s, measured: 20.0, applied: 0.0 }
+  Rig { plant, controller: Controller.new(settings, first), rng: random.new(seed) }
+}
+
+// Applies an output for some seconds, and then gives the controller one reading.
+pub fn Rig.apply(edit self, output: F64, seconds: Int = 1) -> Row {
+  applied = min(output, @plant.ceiling)
+  for _ in 0..seconds {
+    @inputs.push(applied)
+    arriving = @inputs.get(@inputs.size - 1 - @plant.delay) else 0.0
+    kept = (-1.0 / @plant.lag).exp()
+    @value = kept * @value + (1.0 - kept) * (20.0 + @plant.gain * (arriving + @plant.load))
+  }
+
+  measured = @value + @plant.noise * @rng.normal()
+  @controller.observe(Reading { at: 1s * @inputs.size, measured, applied })
+  Row { value: @value, applied }
+}
+
+// Holds an output by hand, with a reading each second.
+pub fn Rig.hold(edit self, output: F64, seconds: Int) -> ignorable List<Row> {
+  var rows = List<Row>()
+  for _ in 0..seconds { rows.push(@apply(output)) }
+  rows
+}
+
+// Lets the controller steer, with a reading each `period` seconds.
+pub fn Rig.steer(edit self, target: F64, seconds: Int, period: Int = 1) -> ignorable List<Row> {
+  var rows = List<Row>()
+  for _ in 0..seconds / period { rows.push(@apply(@controller.output(target), period)) }
+  rows
+}
+
+pub fn peak(rows: [Row]) -> F64 { rows.map(row => row.value).max() else panic("no rows") }

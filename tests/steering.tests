@@ -1,0 +1,70 @@
+import smith { Controller, Reading, Settings }
+import ./rig { Plant, Rig, peak, usual }
+
+test "with the right model, it reaches the target without overshoot" {
+  lag = each(0, 2, 20, 100)
+  var rig = Rig.new(Settings { ..usual, time_constant: 1s * lag }, Plant { lag: F64(lag) })
+  expect peak(rig.steer(45.0, 1000)) <= 45.0 + 1e-9
+  expect rig.value.is_near(45.0, 0.01)
+}
+
+test "it approaches the target at the response time" {
+  var rig = Rig.new(Settings { ..usual, response_time: 10s }, Plant {})
+  rig.steer(30.0, 25 + 10)
+  expect rig.value.is_near(20.0 + 6.32, 0.01)
+}
+
+test "the prediction is what the process shows one delay later" {
+  var rig = Rig.new(usual, Plant {})
+  rig.steer(45.0, each(1, 10, 40))
+  predicted = rig.controller.predicted()
+  rig.hold(each(0.0, 100.0), 25)
+  expect rig.value.is_near(predicted, 1e-9)
+}
+
+test "a negative gain steers the other way" {
+  var rig = Rig.new(Settings { ..usual, gain: -0.5 }, Plant { gain: -0.5 })
+  expect rig.steer(5.0, 1000).all(row => row.value >= 5.0 - 1e-9)
+  expect rig.value.is_near(5.0, 0.01)
+}
+
+test "a steady disturbance leaves no offset" {
+  var rig = Rig.new(usual, Plant {})
+  rig.steer(45.0, 500)
+  rig.plant.load = -20.0
+  rig.steer(45.0, 1000)
+  expect rig.value.is_near(45.0, 0.01)
+}
+
+test "an actuator that clamps the output doesn't wind the controller up" {
+  var rig = Rig.new(usual, Plant { ceiling: 40.0 })
+  rig.steer(60.0, 2000)
+  expect rig.controller.predicted().is_near(40.0, 1e-6)
+  expect rig.controller.output(35.0) < 40.0
+  expect rig.steer(35.0, 500).all(row => row.value >= 35.0 - 1e-9)
+  expect rig.value.is_near(35.0, 0.01)
+}
+
+test "it takes over from manual control without a bump" {
+  var rig = Rig.new(usual, Plant {})
+  rig.hold(60.0, 500)
+  expect rig.controller.output(rig.value).is_near(60.0, 1e-6)
+}
+
+test "readings that are many ticks apart don't make it oscillate" {
+  var rig = Rig.new(Settings { ..usual, response_time: 1s }, Plant {})
+  expect rig.steer(25.0, 2000, period: 10).last_items(20).all(row => row.value.is_near(25.0, 0.01))
+}
+
+test "while the sensor is silent, it steers by the model" {
+  var controller = Controller.new(usual, Reading { at: 0s, measured: 20.0, applied: 0.0 })
+  for second in 1..=2000 {
+    controller.observe(Reading {
+      at: 1s * second,
+      measured: none,
+      applied: controller.output(45.0),
+    })
+  }
+
+  expect controller.output(45.0).is_near(50.0, 1e-3)
+}
