@@ -1,0 +1,124 @@
+// Compares every candidate delay with the recent measurements.
+//
+// The measurement and each candidate's version of it go through the same band-pass filter, which
+// takes out the offset, slow drift and fast noise. They're filtered at the same moments, so the
+// right candidate still matches when readings are uneven or missing. Running means of their
+// products stand in for a stored history, so a reading costs a few operations for each candidate.
+import ./model { Model }
+import ./numbers { Share, Value, closed_in }
+
+// The filter's two time constants and the means' memory, in horizons.
+const noise_cutoff = 1.0 / 12.0
+const drift_cutoff = 1.0 / 3.0
+pub const memory = 2.0
+
+// Each candidate is scaled to fit, so that a wrong gain isn't mistaken for a wrong delay. The scale
+// is limited, or a candidate that had barely moved could be stretched to match a disturbance.
+const max_scale = 4.0
+
+// The best candidate counts only if it leaves less than this share of the movement unexplained.
+const max_unexplained = 0.15
+
+// A candidate is ruled out once its error is this many times the best one's.
+const ruled_out_ratio = 2.0
+
+// The candidates that aren't ruled out have to lie within this many horizons of each other.
+const max_spread = 0.3
+
+type BandPass { fast: F64, slow: F64 }
+
+fn BandPass.new(value: F64) -> BandPass { BandPass { fast: value, slow: value } }
+
+fn BandPass.filter(edit self, value: F64, fast_share: Share, slow_share: Share) -> F64 {
+  @fast += (value - @fast) * fast_share
+  @slow += (@fast - @slow) * slow_share
+  @fast - @slow
+}
+
+type Candidate {
+  band: BandPass,
+  // The mean square of the movement that it predicted.
+  power: F64 = 0.0,
+  // The mean product of that movement and the measured one.
+  agreement: F64 = 0.0,
+}
+
+// What the evidence needs to know about the process.
+pub data Scales {
+  gain: F64,
+  // About how long it takes to see what an output did, in seconds and in ticks.
+  horizon: F64,
+  horizon_ticks: F64,
+  // A movement with a smaller mean square than this is too faint to learn from.
+  faint_power: F64,
+}
+
+// The delays that the evidence hasn't ruled out, and the best of them.
+pub data Finding { shortest: Size, best: Size, longest: Size }
+
+pub type Evidence {
+  scales: Scales,
+  min_delay: Size,
+  candidates: List<Candidate>,
+  band: BandPass,
+  // The mean square of the measured movement.
+  power: F64 = 0.0,
+}
+
+pub fn Evidence.new(
+  scales: Scales,
+  min_delay: Size,
+  max_delay: Size,
+  measured: Value,
+  applied: Value,
+) -> Evidence {
+  require min_delay <= max_delay
+
+  at_rest = Candidate { band: BandPass(scales.gain * applied) }
+  candidates = List.filled(max_delay - min_delay + 1, at_rest)
+  Evidence { scales, min_delay, candidates, band: BandPass(measured) }
+}
+
+// Adds a measurement that was taken some seconds after the one before it.
+pub fn Evidence.add(edit self, seconds: F64, measured: Value, model: Model) {
+  fast_share = closed_in(seconds, noise_cutoff * @scales.horizon)
+  slow_share = closed_in(seconds, drift_cutoff * @scales.horizon)
+  weight = closed_in(seconds, memory * @scales.horizon)
+
+  seen = @band.filter(measured, fast_share, slow_share)
+  @power += (seen * seen - @power) * weight
+  for index, edit candidate in @candidates {
+    modeled = @scales.gain * model.delayed(@min_delay + index)
+    expected = candidate.band.filter(modeled, fast_share, slow_share)
+    candidate.power += (expected * expected - candidate.power) * weight
+    candidate.agreement += (expected * seen - candidate.agreement) * weight
+  }
+}
+
+// Returns the delay that the measurements point to, or none if they don't single one out.
+pub fn Evidence.finding(self) -> Finding? {
+  errors = @candidates.map(candidate => @error(candidate, best_scale(candidate)))
+  best = try errors.find_min_by(error => error)
+  if @candidates[best].power <= @scales.faint_power { return none }
+  if errors[best] >= max_unexplained * @power { return none }
+
+  // The second term keeps rounding from deciding between candidates that all fit exactly.
+  bar = ruled_out_ratio * errors[best] + 1e-9 * @power
+  first = try errors.find_where(error => error <= bar)
+  last = try errors.find_last_where(error => error <= bar)
+
+  // A ramp fits every delay, and a repeating input fits several that are a period apart.
+  if F64(last - first) > max_spread * @scales.horizon_ticks { return none }
+  if errors[first..last].any(error => error > bar) { return none }
+  Finding { shortest: @min_delay + first, best: @min_delay + best, longest: @min_delay + last }
+}
+
+// Returns the mean square of the difference between the measured movement and a scaled candidate's.
+fn Evidence.error(self, candidate: Candidate, scale: F64) -> F64 {
+  max(0.0, @power - 2.0 * scale * candidate.agreement + scale * scale * candidate.power)
+}
+
+fn best_scale(candidate: Candidate) -> F64 {
+  if candidate.power <= 0.0 { return 1.0 }
+  (candidate.agreement / candidate.power).clamp(1.0 / max_scale, max_scale)
+}
