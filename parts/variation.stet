@@ -1,0 +1,37 @@
+// Notices when the applied output has varied enough to reveal the delay.
+import ./numbers { Value }
+
+pub type Variation {
+  // The range that the output has to cover, and how long that then counts for.
+  pub readonly enough: F64,
+  pub readonly window: Duration,
+  // The range that the output has covered since `opened`.
+  pub readonly low: Value,
+  pub readonly high: Value,
+  opened: Duration,
+  // When the output last covered enough.
+  pub readonly varied_at: Duration? = none,
+}
+
+pub fn Variation.new(enough: F64, window: Duration, now: Duration, applied: Value) -> Variation {
+  Variation { enough, window, low: applied, high: applied, opened: now }
+}
+
+pub fn Variation.add(edit self, now: Duration, applied: Value) {
+  if applied < @low { @low = applied }
+  if applied > @high { @high = applied }
+
+  has_varied = @high - @low >= @enough
+  if has_varied { @varied_at = now }
+
+  // A range is only kept for one window, so that a slow creep doesn't add up to a change.
+  if has_varied or now - @opened >= @window {
+    @low = applied
+    @high = applied
+    @opened = now
+  }
+}
+
+pub fn Variation.is_recent(self, now: Duration) -> Bool {
+  @varied_at is some(time) and now - time <= @window
+}

@@ -1,0 +1,24 @@
+// Applies one output each second, and returns whether there's been enough recent variation.
+fn is_revealing(outputs: [F64]) -> Bool {
+  var variation = Variation.new(5.0, 10s, 0s, 0.0)
+  for index, output in outputs { variation.add(1s * (index + 1), output) }
+  variation.is_recent(1s * outputs.size)
+}
+
+expect not is_revealing([])
+expect not is_revealing([4.9, 0.0, 4.9])
+expect is_revealing([5.0]) and is_revealing([-5.0])
+expect is_revealing([3.0, -3.0])
+
+test "a step counts for one window" {
+  expect is_revealing(List.filled(11, 5.0))
+  expect not is_revealing(List.filled(12, 5.0))
+}
+
+test "a step counts wherever it falls in the window" {
+  expect is_revealing(List.filled(each(0..25), 0.0) + [5.0])
+}
+
+test "a slow creep doesn't count" {
+  expect not is_revealing(List.filled_by(each(1..60), second => 0.4 * F64(second)))
+}
