@@ -5,6 +5,7 @@
 
 pub module
 
+import ./parts/estimator { Estimator }
 import ./parts/model { Model }
 import ./parts/numbers { Value, closed_in }
 import ./parts/settings as setup { ValidSettings }
@@ -38,7 +39,7 @@ pub BadInput is Shown {
 pub type Controller {
   settings: ValidSettings,
   model: Model,
-  delay: Size,
+  estimator: Estimator,
   // The latest reading's time, and how long after the one before it that was.
   now: Duration,
   interval: Duration,
@@ -58,7 +59,7 @@ pub fn Controller.new(settings: Settings, first: Reading) -> Controller
   Controller {
     settings,
     model: Model.new(settings.tick, settings.time_constant, settings.max_delay, applied),
-    delay: setup.starting_delay(settings),
+    estimator: Estimator(settings, first.at, measured, applied),
     now: first.at,
     interval: settings.tick,
     measured,
@@ -76,9 +77,10 @@ pub fn Controller.observe(edit self, reading: Reading) fails BadInput {
   @interval = reading.at - @now
   @now = reading.at
   @model.advance(@interval, applied)
+  @estimator.observe(@now, measurement, applied, @model)
   if measurement is some(measured) {
     @measured = measured
-    @level_measured = @model.delayed(@delay)
+    @level_measured = @estimator.handover.blend(delay => @model.delayed(delay))
   }
 }
 
@@ -101,6 +103,9 @@ pub fn Controller.output(self, target: F64) -> F64 fails BadInput {
 // Returns the measurement that's expected once the delay has passed: the latest one, plus the
 // corrections that are still on their way.
 pub fn Controller.predicted(self) -> F64 { @measured + @settings.gain * @on_its_way() }
+
+// Returns the estimated delay in ticks.
+pub fn Controller.delay(self) -> Int { @estimator.handover.to }
 
 // Returns how far the model has moved beyond what the latest measurement could show.
 fn Controller.on_its_way(self) -> F64 { @model.level - @level_measured }

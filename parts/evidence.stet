@@ -10,7 +10,7 @@ import ./numbers { Share, Value, closed_in }
 // The filter's two time constants and the means' memory, in horizons.
 const noise_cutoff = 1.0 / 12.0
 const drift_cutoff = 1.0 / 3.0
-pub const memory = 2.0
+const memory = 2.0
 
 // Each candidate is scaled to fit, so that a wrong gain isn't mistaken for a wrong delay. The scale
 // is limited, or a candidate that had barely moved could be stretched to match a disturbance.
@@ -112,6 +112,17 @@ pub fn Evidence.finding(self) -> Finding? {
   if errors[first..last].any(error => error > bar) { return none }
   Finding { shortest: @min_delay + first, best: @min_delay + best, longest: @min_delay + last }
 }
+
+// Returns true if a finding shows that a delay is wrong.
+pub fn Evidence.rules_out(self, delay: Size, finding: Finding) -> Bool {
+  if delay <= finding.longest { return delay < finding.shortest }
+
+  // An early movement may be a disturbance, with the real response still to come. So a longer delay
+  // stands until it has predicted a movement of its own.
+  @candidate(delay).power >= 0.5 * @candidate(finding.best).power
+}
+
+fn Evidence.candidate(self, delay: Size) -> Candidate { @candidates[delay - @min_delay] }
 
 // Returns the mean square of the difference between the measured movement and a scaled candidate's.
 fn Evidence.error(self, candidate: Candidate, scale: F64) -> F64 {

@@ -21,6 +21,9 @@ pub data Settings {
   // The time constant with which to approach the target when the model fits. The default is a
   // quarter of `time_constant + (max_delay + 1) * tick`.
   response_time: Duration? = none,
+  // How far the applied output has to vary before the delay may change. Choose a change whose
+  // effect stands well clear of the noise. The default is 5% of the output's range.
+  revealing_change: F64? = none,
 }
 
 // Names the setting that can't be used, and says what it has to be.
@@ -32,6 +35,7 @@ pub table BadSetting | rule: Str {
   initial_delay      | "initial_delay must be from min_delay to max_delay"
   output_range       | "min_output must be below max_output, and neither can be over 1e18 in size"
   response_time      | "response_time can't be negative"
+  revealing_change   | "revealing_change must be above 0 and at most 1e18"
 }
 
 pub BadSetting is Shown {
@@ -54,6 +58,10 @@ pub fn first_bad(settings: Settings) -> BadSetting? {
   }
 
   if settings.response_time is some(time) and time < 0s { return :response_time }
+  if settings.revealing_change is some(change) and not (0.0 < change <= largest_value) {
+    return :revealing_change
+  }
+
   none
 }
 
@@ -65,14 +73,24 @@ pub fn starting_delay(settings: ValidSettings) -> Int {
   settings.initial_delay else (settings.min_delay + (settings.max_delay - settings.min_delay) / 2)
 }
 
-// Returns the longest that an output can take to show in a reading, in seconds. That's a tick more
+// Returns the longest that an output can take to show in a reading. That's a tick more
 // than the longest delay, since a reading only comes at the end of one.
-pub fn longest_wait(settings: ValidSettings) -> F64 {
-  settings.tick.float_seconds() * (F64(settings.max_delay) + 1.0)
+pub fn longest_wait(settings: ValidSettings) -> Duration {
+  settings.tick * settings.max_delay + settings.tick
 }
 
 // Returns the response time in seconds.
 pub fn response_seconds(settings: ValidSettings) -> F64 {
   if settings.response_time is some(time) { return time.float_seconds() }
-  (settings.time_constant.float_seconds() + longest_wait(settings)) / 4.0
+  (settings.time_constant + longest_wait(settings)).float_seconds() / 4.0
+}
+
+pub fn revealing_change(settings: ValidSettings) -> F64 {
+  settings.revealing_change else ((settings.max_output - settings.min_output) / 20.0)
+}
+
+// Returns about how long it takes to see what an output did. Everything that the controller learns
+// is paced by this.
+pub fn horizon(settings: ValidSettings) -> Duration {
+  longest_wait(settings) + settings.time_constant / 4
 }

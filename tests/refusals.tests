@@ -15,6 +15,7 @@ expect start(Settings { ..usual, initial_delay: 1 }) fails BadSetting.initial_de
 expect start(Settings { ..usual, initial_delay: 41 }) fails BadSetting.initial_delay
 expect start(Settings { ..usual, min_output: 100.0 }) fails BadSetting.output_range
 expect start(Settings { ..usual, response_time: -1s }) fails BadSetting.response_time
+expect start(Settings { ..usual, revealing_change: 0.0 }) fails BadSetting.revealing_change
 expect Controller.new(usual, Reading { ..first, measured: none }) fails BadInput.measured
 expect "{BadSetting.tick}" == "tick must be longer than 0s"
 expect "{BadInput.at}" == "a reading must be later than the one before it"
@@ -24,6 +25,7 @@ test "a number that can't be used is refused wherever it's given" {
   expect start(Settings { ..usual, gain: bad }) fails BadSetting.gain
   expect start(Settings { ..usual, min_output: bad }) fails BadSetting.output_range
   expect start(Settings { ..usual, max_output: bad }) fails BadSetting.output_range
+  expect start(Settings { ..usual, revealing_change: bad }) fails BadSetting.revealing_change
   expect Controller.new(usual, Reading { ..first, measured: bad }) fails BadInput.measured
   expect Controller.new(usual, Reading { ..first, applied: bad }) fails BadInput.applied
   expect start(usual).output(bad) fails BadInput.target

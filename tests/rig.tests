@@ -26,7 +26,7 @@ pub data Plant {
 }
 
 // What happened in one second.
-pub data Row { value: F64, applied: F64 }
+pub data Row { value: F64, applied: F64, delay: Int }
 
 pub data Rig {
   plant: Plant,
@@ -53,7 +53,7 @@ pub fn Rig.apply(edit self, output: F64, seconds: Int = 1) -> Row {
 
   measured = @value + @plant.noise * @rng.normal()
   @controller.observe(Reading { at: 1s * @inputs.size, measured, applied })
-  Row { value: @value, applied }
+  Row { value: @value, applied, delay: @controller.delay() }
 }
 
 // Holds an output by hand, with a reading each second.

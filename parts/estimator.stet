@@ -1,0 +1,109 @@
+// Decides which delay to use.
+import ./evidence { Evidence, Finding, Scales }
+import ./handover { Handover }
+import ./model { Model }
+import ./numbers { Value }
+import ./settings as setup { ValidSettings }
+import ./variation { Variation }
+
+// A finding is confirmed once it has stood for this many horizons and this many measurements. A
+// disturbance can look like a response for a while, but seldom for that long.
+const confirm_time = 0.5
+const confirm_count = 3
+
+// A finding still stands if its best delay has wandered by up to a tick plus this many horizons.
+const max_wander = 0.05
+
+// How many horizons a fade to another delay takes.
+const fade_time = 0.5
+
+// A run of findings that agree, the first of which had this best delay.
+type Streak { delay: Size, seconds: F64 = 0.0, count: Int = 1 }
+
+pub type Estimator {
+  scales: Scales,
+  evidence: Evidence,
+  pub readonly variation: Variation,
+  pub readonly handover: Handover,
+  streak: Streak? = none,
+  measured_at: Duration,
+}
+
+pub fn Estimator.new(
+  settings: ValidSettings,
+  now: Duration,
+  measured: Value,
+  applied: Value,
+) -> Estimator {
+  scales = scales_for(settings)
+  Estimator {
+    scales,
+    evidence: Evidence(scales, settings.min_delay, settings.max_delay, measured, applied),
+    // A change takes up to a horizon to show, and then stays in the evidence for about two more.
+    variation: Variation(
+      setup.revealing_change(settings),
+      setup.horizon(settings) * 3,
+      now,
+      applied,
+    ),
+    handover: Handover(setup.starting_delay(settings)),
+    measured_at: now,
+  }
+}
+
+fn scales_for(settings: ValidSettings) -> Scales {
+  horizon = setup.horizon(settings).float_seconds()
+
+  // A movement is faint if it's a tenth of what a revealing change would do in about one horizon.
+  reach = horizon / (horizon + settings.time_constant.float_seconds())
+  faint = 0.1 * settings.gain * setup.revealing_change(settings) * reach
+  Scales {
+    gain: settings.gain,
+    horizon,
+    horizon_ticks: horizon / settings.tick.float_seconds(),
+    faint_power: faint * faint,
+  }
+}
+
+// Takes in a reading, once the model has been run up to it.
+pub fn Estimator.observe(
+  edit self,
+  now: Duration,
+  measurement: Value?,
+  applied: Value,
+  model: Model,
+) {
+  @variation.add(now, applied)
+  measured = measurement else return
+  seconds = (now - @measured_at).float_seconds()
+  @measured_at = now
+
+  @evidence.add(seconds, measured, model)
+  @handover.advance(min(1.0, seconds / (fade_time * @scales.horizon)))
+
+  found = if @variation.is_recent(now) { @evidence.finding() } else { none }
+  @streak = if found is some(finding) { @streak_with(finding, seconds) } else { none }
+  if found is some(finding) and @is_confirmed() and @evidence.rules_out(@handover.to, finding) {
+    @handover.offer(finding.best)
+  }
+}
+
+fn Estimator.streak_with(self, finding: Finding, seconds: F64) -> Streak {
+  wander = 1.0 + max_wander * @scales.horizon_ticks
+  if @streak is some(streak) and F64((finding.best - streak.delay).abs()) <= wander {
+    return Streak {
+      ..streak,
+      seconds: streak.seconds + seconds,
+      count: min(streak.count + 1, confirm_count),
+    }
+  }
+
+  Streak { delay: finding.best }
+}
+
+// Returns true if the measurements have singled out one delay for long enough to be believed.
+fn Estimator.is_confirmed(self) -> Bool {
+  @streak is some(streak)
+    and streak.count >= confirm_count
+    and streak.seconds >= confirm_time * @scales.horizon
+}
