@@ -107,12 +107,16 @@ pub fn Controller.predicted(self) -> F64 { @measured + @settings.gain * @on_its_
 // Returns the estimated delay in ticks.
 pub fn Controller.delay(self) -> Int { @estimator.handover.to }
 
+// Returns how much the response is being softened, from 0 when the model fits to 1 when it fits
+// poorly or hasn't been tested yet.
+pub fn Controller.caution(self) -> F64 { @estimator.caution.level }
+
 // Returns how far the model has moved beyond what the latest measurement could show.
 fn Controller.on_its_way(self) -> F64 { @model.level - @level_measured }
 
 // Returns how hard to push on a shortfall, so that the prediction closes in at the response time.
 fn Controller.push(self) -> F64 {
-  response = setup.response_seconds(@settings)
+  response = setup.response_seconds(@settings, @estimator.caution.level)
   lag = @settings.time_constant.float_seconds()
   tick = @settings.tick.float_seconds()
 

@@ -1,5 +1,6 @@
-// Decides which delay to use.
-import ./evidence { Evidence, Finding, Scales }
+// Decides which delay to use, and how far to trust the model.
+import ./caution { Caution }
+import ./evidence { Evidence, Scales }
 import ./handover { Handover }
 import ./model { Model }
 import ./numbers { Value }
@@ -8,16 +9,16 @@ import ./variation { Variation }
 
 // A finding is confirmed once it has stood for this many horizons and this many measurements. A
 // disturbance can look like a response for a while, but seldom for that long.
-const confirm_time = 0.5
+const confirm_time = 1.0
 const confirm_count = 3
 
-// A finding still stands if its best delay has wandered by up to a tick plus this many horizons.
+// A finding still stands if its delay has wandered by up to a tick plus this many horizons.
 const max_wander = 0.05
 
 // How many horizons a fade to another delay takes.
 const fade_time = 0.5
 
-// A run of findings that agree, the first of which had this best delay.
+// A run of findings that agree, the first of which had this delay.
 type Streak { delay: Size, seconds: F64 = 0.0, count: Int = 1 }
 
 pub type Estimator {
@@ -25,6 +26,7 @@ pub type Estimator {
   evidence: Evidence,
   pub readonly variation: Variation,
   pub readonly handover: Handover,
+  pub readonly caution: Caution,
   streak: Streak? = none,
   measured_at: Duration,
 }
@@ -47,6 +49,7 @@ pub fn Estimator.new(
       applied,
     ),
     handover: Handover(setup.starting_delay(settings)),
+    caution: Caution(),
     measured_at: now,
   }
 }
@@ -54,9 +57,10 @@ pub fn Estimator.new(
 fn scales_for(settings: ValidSettings) -> Scales {
   horizon = setup.horizon(settings).float_seconds()
 
-  // A movement is faint if it's a tenth of what a revealing change would do in about one horizon.
+  // A movement is faint if it's a twentieth of what a revealing change would do in about one
+  // horizon.
   reach = horizon / (horizon + settings.time_constant.float_seconds())
-  faint = 0.1 * settings.gain * setup.revealing_change(settings) * reach
+  faint = 0.05 * settings.gain * setup.revealing_change(settings) * reach
   Scales {
     gain: settings.gain,
     horizon,
@@ -82,15 +86,20 @@ pub fn Estimator.observe(
   @handover.advance(min(1.0, seconds / (fade_time * @scales.horizon)))
 
   found = if @variation.is_recent(now) { @evidence.finding() } else { none }
-  @streak = if found is some(finding) { @streak_with(finding, seconds) } else { none }
-  if found is some(finding) and @is_confirmed() and @evidence.rules_out(@handover.to, finding) {
-    @handover.offer(finding.best)
+  @streak = if found is some(delay) { @streak_with(delay, seconds) } else { none }
+
+  // The misfit fades along with the delay, or adopting one would jolt the output by way of caution.
+  misfit = @handover.blend(delay => @evidence.misfit(delay))
+  @caution.update(seconds / @scales.horizon, misfit, @is_confirmed())
+
+  if found is some(delay) and @is_confirmed() and @evidence.rules_out(@handover.to, delay) {
+    @handover.offer(delay)
   }
 }
 
-fn Estimator.streak_with(self, finding: Finding, seconds: F64) -> Streak {
+fn Estimator.streak_with(self, found: Size, seconds: F64) -> Streak {
   wander = 1.0 + max_wander * @scales.horizon_ticks
-  if @streak is some(streak) and F64((finding.best - streak.delay).abs()) <= wander {
+  if @streak is some(streak) and F64((found - streak.delay).abs()) <= wander {
     return Streak {
       ..streak,
       seconds: streak.seconds + seconds,
@@ -98,7 +107,7 @@ fn Estimator.streak_with(self, finding: Finding, seconds: F64) -> Streak {
     }
   }
 
-  Streak { delay: finding.best }
+  Streak { delay: found }
 }
 
 // Returns true if the measurements have singled out one delay for long enough to be believed.

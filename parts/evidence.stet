@@ -7,9 +7,10 @@
 import ./model { Model }
 import ./numbers { Share, Value, closed_in }
 
-// The filter's two time constants and the means' memory, in horizons.
-const noise_cutoff = 1.0 / 12.0
-const drift_cutoff = 1.0 / 3.0
+// The filter's two time constants and the means' memory, in horizons. A faster filter is better at
+// telling a response from a disturbance that overlaps it, but lets more noise through.
+const noise_cutoff = 0.06
+const drift_cutoff = 0.2
 const memory = 2.0
 
 // Each candidate is scaled to fit, so that a wrong gain isn't mistaken for a wrong delay. The scale
@@ -17,13 +18,16 @@ const memory = 2.0
 const max_scale = 4.0
 
 // The best candidate counts only if it leaves less than this share of the movement unexplained.
-const max_unexplained = 0.15
+const max_unexplained = 0.1
 
-// A candidate is ruled out once its error is this many times the best one's.
-const ruled_out_ratio = 2.0
-
-// The candidates that aren't ruled out have to lie within this many horizons of each other.
+// A candidate rivals the best if its error is at most this many times as large. The rivals have to
+// lie within `max_spread` horizons of each other.
+const rival_ratio = 2.0
 const max_spread = 0.3
+
+// A delay is ruled out once its error is this many times the best one's. A disturbance that
+// overlaps a response often gives a wrong delay a smaller lead than this.
+const ruled_out_ratio = 4.0
 
 type BandPass { fast: F64, slow: F64 }
 
@@ -52,9 +56,6 @@ pub data Scales {
   // A movement with a smaller mean square than this is too faint to learn from.
   faint_power: F64,
 }
-
-// The delays that the evidence hasn't ruled out, and the best of them.
-pub data Finding { shortest: Size, best: Size, longest: Size }
 
 pub type Evidence {
   scales: Scales,
@@ -96,30 +97,40 @@ pub fn Evidence.add(edit self, seconds: F64, measured: Value, model: Model) {
 }
 
 // Returns the delay that the measurements point to, or none if they don't single one out.
-pub fn Evidence.finding(self) -> Finding? {
-  errors = @candidates.map(candidate => @error(candidate, best_scale(candidate)))
+pub fn Evidence.finding(self) -> Size? {
+  errors = @candidates.map(candidate => @least_error(candidate))
   best = try errors.find_min_by(error => error)
   if @candidates[best].power <= @scales.faint_power { return none }
   if errors[best] >= max_unexplained * @power { return none }
 
-  // The second term keeps rounding from deciding between candidates that all fit exactly.
-  bar = ruled_out_ratio * errors[best] + 1e-9 * @power
+  bar = rival_ratio * errors[best] + @rounding()
   first = try errors.find_where(error => error <= bar)
   last = try errors.find_last_where(error => error <= bar)
 
   // A ramp fits every delay, and a repeating input fits several that are a period apart.
   if F64(last - first) > max_spread * @scales.horizon_ticks { return none }
   if errors[first..last].any(error => error > bar) { return none }
-  Finding { shortest: @min_delay + first, best: @min_delay + best, longest: @min_delay + last }
+  @min_delay + best
 }
 
-// Returns true if a finding shows that a delay is wrong.
-pub fn Evidence.rules_out(self, delay: Size, finding: Finding) -> Bool {
-  if delay <= finding.longest { return delay < finding.shortest }
+// Returns true if the delay that was found is so much better that another must be wrong.
+pub fn Evidence.rules_out(self, delay: Size, found: Size) -> Bool {
+  candidate = @candidate(delay)
+  best = @candidate(found)
 
   // An early movement may be a disturbance, with the real response still to come. So a longer delay
   // stands until it has predicted a movement of its own.
-  @candidate(delay).power >= 0.5 * @candidate(finding.best).power
+  if delay > found and candidate.power < 0.5 * best.power { return false }
+  @least_error(candidate) > ruled_out_ratio * @least_error(best) + @rounding()
+}
+
+// Returns the share of the recent movement that the model gets wrong with a delay, at the gain that
+// the user gave. A faint error, such as noise at rest, counts for little.
+pub fn Evidence.misfit(self, delay: Size) -> Share {
+  candidate = @candidate(delay)
+  error = @error(candidate, 1.0)
+  movement = max(@power, candidate.power) + 4.0 * @scales.faint_power
+  if error == 0.0 { 0.0 } else { min(1.0, error / movement) }
 }
 
 fn Evidence.candidate(self, delay: Size) -> Candidate { @candidates[delay - @min_delay] }
@@ -129,7 +140,11 @@ fn Evidence.error(self, candidate: Candidate, scale: F64) -> F64 {
   max(0.0, @power - 2.0 * scale * candidate.agreement + scale * scale * candidate.power)
 }
 
-fn best_scale(candidate: Candidate) -> F64 {
-  if candidate.power <= 0.0 { return 1.0 }
-  (candidate.agreement / candidate.power).clamp(1.0 / max_scale, max_scale)
+// Returns a candidate's error at the scale that suits it best.
+fn Evidence.least_error(self, candidate: Candidate) -> F64 {
+  if candidate.power <= 0.0 { return @power }
+  @error(candidate, (candidate.agreement / candidate.power).clamp(1.0 / max_scale, max_scale))
 }
+
+// Returns a margin that keeps rounding from deciding between candidates that all fit exactly.
+fn Evidence.rounding(self) -> F64 { 1e-9 * @power }

@@ -2,7 +2,7 @@ import math { tau }
 
 // Runs a process with no lag, and returns what the evidence finds at the end. The
 // candidates run from 2 to 30 ticks.
-fn finding_for(input: fn(Int) -> F64, measure: fn(Int) -> F64, seconds: Int = 90) -> Finding? {
+fn finding_for(input: fn(Int) -> F64, measure: fn(Int) -> F64, seconds: Int = 90) -> Size? {
   scales = Scales { gain: 1.0, horizon: 31.0, horizon_ticks: 31.0, faint_power: 0.25 }
   var model = Model.new(1s, 0s, 30, input(0))
   var evidence = Evidence.new(scales, 2, 30, measure(0), input(0))
@@ -24,7 +24,7 @@ test "a step reveals the delay, whatever the offset and despite a wrong gain" {
   delay = each(2..=30)
   gain = each(0.4, 1.0, 3.0)
   found = finding_for(step, second => 1000.0 + gain * step(second - delay))
-  expect found == Finding { shortest: delay, best: delay, longest: delay }
+  expect found == delay
 }
 
 test "a step that hasn't shown yet reveals nothing" {

@@ -1,5 +1,5 @@
 // What the user says about the process, and the checks on it.
-import ./numbers { largest_value }
+import ./numbers { Share, largest_value }
 
 // A description of the process, and of how to steer it.
 pub data Settings {
@@ -79,10 +79,12 @@ pub fn longest_wait(settings: ValidSettings) -> Duration {
   settings.tick * settings.max_delay + settings.tick
 }
 
-// Returns the response time in seconds.
-pub fn response_seconds(settings: ValidSettings) -> F64 {
-  if settings.response_time is some(time) { return time.float_seconds() }
-  (settings.time_constant + longest_wait(settings)).float_seconds() / 4.0
+// Returns the response time in seconds. Full caution adds twice the longest wait, which keeps the
+// loop stable with any delay in the range, even if the real gain is up to three times the model's.
+pub fn response_seconds(settings: ValidSettings, caution: Share) -> F64 {
+  wait = longest_wait(settings)
+  when_trusted = settings.response_time else ((settings.time_constant + wait) / 4)
+  when_trusted.float_seconds() + caution * 2.0 * wait.float_seconds()
 }
 
 pub fn revealing_change(settings: ValidSettings) -> F64 {

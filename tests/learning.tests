@@ -12,6 +12,14 @@ test "one step by hand reveals any delay in the range, and no other is adopted o
   expect rig.controller.delay() == delay
 }
 
+test "a step of just the revealing change is enough, however fast or slow the process" {
+  lag = each(0, 5, 40, 200, 5000)
+  delay = each(2, 12, 40)
+  var rig = Rig.new(Settings { ..usual, time_constant: 1s * lag }, Plant { lag: F64(lag), delay })
+  rig.hold(5.0, 150 + lag)
+  expect rig.controller.delay() == delay
+}
+
 test "it finds the delay while it steers through noise, with a gain that's off" {
   delay = each(4, 15, 38)
   plant = Plant { delay, gain: each(0.35, 0.5, 0.65), noise: 0.1 }
@@ -64,14 +72,25 @@ test "noise and disturbances don't lure it from the right delay" {
   }
 }
 
-// Such a disturbance can look just like a larger gain with a slightly different delay.
-test "a disturbance in the middle of a response misleads it a little, until the next clean one" {
-  var rig = Rig.new(usual, Plant { noise: 0.2 }, seed: each(9, 21, 64))
-  rig.steer(45.0, each(20, 31, 40))
-  rig.plant.load = each(-10.0, 12.0)
-  expect rig.steer(45.0, 800).all(row => (row.delay - 25).abs() <= 2)
-  rig.steer(28.0, 400)
-  expect rig.controller.delay() == 25
+// One as large as the correction can look just like another gain with another delay.
+test "a disturbance that overlaps a response seldom misleads it, and never for good" {
+  seed = each(9, 21, 64)
+  var misled = 0, tried = 0
+  for load in [-20.0, -10.0, -5.0, 5.0, 12.0, 20.0] {
+    for start in List.filled_by(18, n => 1 + 4 * n) + [20, 31, 40] {
+      var rig = Rig.new(usual, Plant { noise: 0.2 }, seed)
+      rig.steer(45.0, start)
+      rig.plant.load = load
+      tried += 1
+      if rig.steer(45.0, 800).any(row => row.delay != 25) { misled += 1 }
+      expect rig.value.is_near(45.0, 0.5)
+      rig.steer(28.0, 400)
+      expect rig.controller.delay() == 25
+    }
+  }
+
+  // About one in seven of these misleads it. This catches a change that makes that worse.
+  expect misled * 6 <= tried
 }
 
 test "a disturbance while a step is on its way isn't taken for an early response" {
@@ -103,24 +122,28 @@ test "a step whose response fell in a long silence teaches it nothing" {
 }
 
 test "adopting a delay doesn't jolt the output" {
-  // The twin gets the same readings, but may never change its delay.
+  // The twins get the same readings, but their ranges hold only the old delay or the new one.
   settings = Settings { ..usual, initial_delay: 40 }
   var rig = Rig.new(settings, Plant { delay: 3 })
-  var twin = Rig.new(Settings { ..settings, revealing_change: 1000.0 }, rig.plant)
-  var gaps = List<F64>()
-  for second in 0..100 {
-    // The second step is still on its way when the delay changes.
-    output = if second < 42 { 30.0 } else { 0.0 }
-    rig.hold(output, 1)
-    twin.hold(output, 1)
-    gap = rig.controller.predicted() - twin.controller.predicted()
-    if rig.controller.delay() == 3 { gaps.push(gap) }
-    if gaps.size <= 1 {
-      expect rig.controller.output(40.0) == twin.controller.output(40.0)
+  var before = Rig.new(Settings { ..settings, min_delay: 40 }, rig.plant)
+  var after = Rig.new(Settings { ..usual, min_delay: 3, max_delay: 3, initial_delay: 3 }, rig.plant)
+
+  // How far the prediction is from the old delay's to the new one's, from the adoption on.
+  var shares = List<F64>()
+  for _ in 0..100 {
+    rig.hold(30.0, 1)
+    before.hold(30.0, 1)
+    after.hold(30.0, 1)
+    if rig.controller.delay() == 3 {
+      start = before.controller.predicted()
+      shares.push((rig.controller.predicted() - start) / (after.controller.predicted() - start))
+    }
+
+    if shares.size <= 1 {
+      expect rig.controller.output(40.0) == before.controller.output(40.0)
     }
   }
 
-  // The two delays can disagree by the whole step of 15, and the fade takes 23 readings.
-  expect gaps.any(gap => gap.abs() > 3.0)
-  for index in 1..gaps.size { expect gaps[index].is_near(gaps[index - 1], 15.0 / 23.0) }
+  expect shares[0] == 0.0 and shares[shares.size - 1].is_near(1.0, 1e-9)
+  for index in 1..shares.size { expect shares[index].is_near(shares[index - 1], 0.05) }
 }

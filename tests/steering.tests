@@ -8,8 +8,10 @@ test "with the right model, it reaches the target without overshoot" {
   expect rig.value.is_near(45.0, 0.01)
 }
 
-test "it approaches the target at the response time" {
+test "once it trusts the model, it approaches the target at the response time" {
   var rig = Rig.new(Settings { ..usual, response_time: 10s }, Plant {})
+  rig.hold(30.0, 100)
+  rig.hold(0.0, 1000)
   rig.steer(30.0, 25 + 10)
   expect rig.value.is_near(20.0 + 6.32, 0.01)
 }
@@ -53,6 +55,8 @@ test "it takes over from manual control without a bump" {
 
 test "readings that are many ticks apart don't make it oscillate" {
   var rig = Rig.new(Settings { ..usual, response_time: 1s }, Plant {})
+  rig.hold(30.0, 100)
+  rig.hold(0.0, 1000)
   expect rig.steer(25.0, 2000, period: 10).last_items(20).all(row => row.value.is_near(25.0, 0.01))
 }
 

@@ -1,0 +1,59 @@
+import smith { Settings }
+import ./rig { Plant, Rig, peak, usual }
+
+// Returns a rig whose controller has seen its model fit, and whose process is at rest again.
+fn trusting_rig() -> Rig {
+  var rig = Rig.new(usual, Plant {})
+  rig.hold(30.0, 100)
+  rig.hold(0.0, 1000)
+  rig
+}
+
+test "it stays cautious until a response has tested the model" {
+  var rig = Rig.new(usual, Plant {})
+  rig.hold(0.0, 2000)
+  expect rig.controller.caution() == 1.0
+  rig.steer(45.0, 500)
+  expect rig.controller.caution() < 0.01
+}
+
+test "a poor fit softens the response to the same error" {
+  var rig = trusting_rig()
+  brisk = rig.controller.output(25.0)
+
+  rig.plant.gain = 1.5
+  rig.hold(30.0, 100)
+  rig.hold(0.0, 1000)
+  expect 0.0 < rig.controller.output(25.0) < brisk / 3.0
+}
+
+test "a disturbance softens the response only for a while" {
+  var rig = trusting_rig()
+  rig.plant.load = -20.0
+  rig.steer(20.0, 40)
+  expect rig.controller.caution() > 0.8
+  rig.steer(20.0, 1000)
+  expect rig.controller.caution() < 0.01
+}
+
+test "one reading after a long silence doesn't restore trust" {
+  var rig = trusting_rig()
+  rig.plant.load = -20.0
+  rig.hold(0.0, 60)
+  _ = rig.apply(0.0, seconds: 5000)
+  expect rig.controller.caution() > 0.8
+}
+
+test "the first move doesn't overshoot much, however wrong the first guess at the delay" {
+  var rig =
+    Rig.new(Settings { ..usual, initial_delay: each(2, 40) }, Plant { delay: each(2, 20, 40) })
+  expect peak(rig.steer(45.0, 1000)) < 45.0 + 0.1 * 25.0
+  expect rig.value.is_near(45.0, 0.01)
+}
+
+test "when a trusted model goes wrong, the loop settles and stays settled" {
+  var rig = trusting_rig()
+  rig.plant = Plant { gain: each(0.25, 0.5, 1.5), delay: each(2, 40), lag: each(10.0, 20.0, 40.0) }
+  rig.steer(35.0, 3000)
+  expect rig.steer(35.0, 3000).all(row => row.value.is_near(35.0, 0.5))
+}
