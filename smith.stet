@@ -47,11 +47,17 @@ pub type Controller {
   measured: Value,
   level_measured: Value,
 }
+  claim @estimator.evidence.min_delay == @settings.min_delay
+  claim @estimator.evidence.max_delay() == @settings.max_delay
+  claim @estimator.variation.enough == setup.revealing_change(@settings)
+  claim @estimator.variation.window == setup.horizon(@settings) * 3
 
 // Starts from a first reading, which needs a measurement. Its output is taken to have been applied
 // for long enough that the process is at rest.
 pub fn Controller.new(settings: Settings, first: Reading) -> Controller
     fails BadSetting | BadInput {
+  claim if succeeds { identical(result.settings, settings) }
+
   if setup.first_bad(settings) is some(bad) { fail bad }
   measured = checked_measurement(first) else fail BadInput.measured
   applied = Value.of(first.applied) else fail BadInput.applied
@@ -70,6 +76,26 @@ pub fn Controller.new(settings: Settings, first: Reading) -> Controller
 // Takes in the next reading. Call it under manual control too, so that the model keeps up. A
 // reading that's refused changes nothing.
 pub fn Controller.observe(edit self, reading: Reading) fails BadInput {
+  claim succeeds
+    == (reading.at > old @now
+      and is_usable(reading.applied)
+      and is_usable(reading.measured else 0.0))
+  claim if fails { identical(self, old self) }
+  claim identical(@settings, old @settings)
+
+  // The model is driven by the applied output alone.
+  claim if succeeds {
+    identical(@model, driven(old @model, reading.at - old @now, reading.applied))
+  }
+
+  // The delay changes only within three horizons of a revealing change.
+  claim if @delay() != (old self).delay() { @estimator.variation.is_recent(reading.at) }
+
+  // When it does, the prediction still comes wholly from the old delay. The new one then fades in
+  // by at most a tenth with each reading.
+  claim if @delay() != (old self).delay() { @level_measured == @model.delayed((old self).delay()) }
+  claim @estimator.handover.follows(old @estimator.handover)
+
   if reading.at <= @now { fail :at }
   measurement = checked_measurement(reading)
   applied = Value.of(reading.applied) else fail :applied
@@ -92,6 +118,9 @@ fn checked_measurement(reading: Reading) -> Value? fails BadInput {
 // Returns the output to apply until the next reading. Asking changes nothing, so you're free to
 // apply something else.
 pub fn Controller.output(self, target: F64) -> F64 fails BadInput {
+  claim succeeds == is_usable(target)
+  claim if succeeds { @settings.min_output <= result <= @settings.max_output }
+
   goal = Value.of(target) else fail :target
 
   // This is a PI controller whose integral term is the model's level. That only follows what was
@@ -105,7 +134,11 @@ pub fn Controller.output(self, target: F64) -> F64 fails BadInput {
 pub fn Controller.predicted(self) -> F64 { @measured + @settings.gain * @on_its_way() }
 
 // Returns the estimated delay in ticks.
-pub fn Controller.delay(self) -> Int { @estimator.handover.to }
+pub fn Controller.delay(self) -> Int {
+  claim @settings.min_delay <= result <= @settings.max_delay
+
+  @estimator.handover.to
+}
 
 // Returns how much the response is being softened, from 0 when the model fits to 1 when it fits
 // poorly or hasn't been tested yet.
@@ -114,8 +147,11 @@ pub fn Controller.caution(self) -> F64 { @estimator.caution.level }
 // Returns how far the model has moved beyond what the latest measurement could show.
 fn Controller.on_its_way(self) -> F64 { @model.level - @level_measured }
 
+// The slowest lag that a Duration can hold closes about 1e-18 of a gap in the shortest tick.
+type Push = F64 where 0.0 <= it <= 1e19
+
 // Returns how hard to push on a shortfall, so that the prediction closes in at the response time.
-fn Controller.push(self) -> F64 {
+fn Controller.push(self) -> Push {
   response = setup.response_seconds(@settings, @estimator.caution.level)
   lag = @settings.time_constant.float_seconds()
   tick = @settings.tick.float_seconds()
@@ -126,4 +162,26 @@ fn Controller.push(self) -> F64 {
     closed_in(tick, response) / closed_in(tick, lag),
     closed_in(hold, response) / closed_in(hold, lag),
   )
+}
+
+// The claims here and in proved.stet are written in terms of these definitions.
+
+spec fn is_usable(number: F64) -> Bool { -1e18 <= number <= 1e18 }
+
+fn driven(take model: Model, elapsed: Duration, applied: Value) -> Model {
+  model.advance(elapsed, applied)
+  model
+}
+
+internal spec fn Controller.has_settings(self, settings: Settings) -> Bool {
+  identical(@settings, settings)
+}
+
+// Says that no revealing change has been seen, and that the outputs that count toward one came from
+// these readings.
+internal spec fn Controller.has_only_seen(self, readings: [Reading]) -> Bool {
+  variation = @estimator.variation
+  variation.varied_at is none
+    and readings.any(reading => identical(reading.applied, variation.low))
+    and readings.any(reading => identical(reading.applied, variation.high))
 }

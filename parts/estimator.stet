@@ -23,13 +23,15 @@ type Streak { delay: Size, seconds: F64 = 0.0, count: Int = 1 }
 
 pub type Estimator {
   scales: Scales,
-  evidence: Evidence,
+  pub readonly evidence: Evidence,
   pub readonly variation: Variation,
   pub readonly handover: Handover,
   pub readonly caution: Caution,
   streak: Streak? = none,
   measured_at: Duration,
 }
+  claim @evidence.min_delay <= @handover.from <= @evidence.max_delay()
+  claim @evidence.min_delay <= @handover.to <= @evidence.max_delay()
 
 pub fn Estimator.new(
   settings: ValidSettings,
@@ -77,6 +79,8 @@ pub fn Estimator.observe(
   applied: Value,
   model: Model,
 ) {
+  claim @handover.follows(old @handover)
+
   @variation.add(now, applied)
   measured = measurement else return
   seconds = (now - @measured_at).float_seconds()

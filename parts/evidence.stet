@@ -59,12 +59,14 @@ pub data Scales {
 
 pub type Evidence {
   scales: Scales,
-  min_delay: Size,
+  pub readonly min_delay: Size,
   candidates: List<Candidate>,
   band: BandPass,
   // The mean square of the measured movement.
   power: F64 = 0.0,
 }
+
+pub spec fn Evidence.max_delay(self) -> Int { @min_delay + @candidates.size - 1 }
 
 pub fn Evidence.new(
   scales: Scales,
@@ -74,6 +76,7 @@ pub fn Evidence.new(
   applied: Value,
 ) -> Evidence {
   require min_delay <= max_delay
+  claim result.min_delay == min_delay and result.max_delay() == max_delay
 
   at_rest = Candidate { band: BandPass(scales.gain * applied) }
   candidates = List.filled(max_delay - min_delay + 1, at_rest)
@@ -82,6 +85,8 @@ pub fn Evidence.new(
 
 // Adds a measurement that was taken some seconds after the one before it.
 pub fn Evidence.add(edit self, seconds: F64, measured: Value, model: Model) {
+  claim @min_delay == old @min_delay and @max_delay() == (old self).max_delay()
+
   fast_share = closed_in(seconds, noise_cutoff * @scales.horizon)
   slow_share = closed_in(seconds, drift_cutoff * @scales.horizon)
   weight = closed_in(seconds, memory * @scales.horizon)
@@ -98,6 +103,8 @@ pub fn Evidence.add(edit self, seconds: F64, measured: Value, model: Model) {
 
 // Returns the delay that the measurements point to, or none if they don't single one out.
 pub fn Evidence.finding(self) -> Size? {
+  claim if result is some(delay) { @min_delay <= delay <= @max_delay() }
+
   errors = @candidates.map(candidate => @least_error(candidate))
   best = try errors.find_min_by(error => error)
   if @candidates[best].power <= @scales.faint_power { return none }

@@ -17,9 +17,26 @@ pub fn Handover.offer(edit self, delay: Size) {
   if @share == 1.0 { self = Handover { from: @to, to: delay, share: 0.0 } }
 }
 
-pub fn Handover.advance(edit self, step: Share) { @share = min(1.0, @share + min(step, max_step)) }
+pub fn Handover.advance(edit self, step: Share) {
+  claim @from == old @from and @to == old @to
+  claim old @share <= @share <= old @share + 0.1
+
+  @share = min(1.0, @share + min(step, max_step))
+}
 
 // Blends what the two delays give for something.
 pub fn Handover.blend(self, value_for: fn(Size) -> Value) -> Value {
   between(value_for(@from), value_for(@to), @share)
+}
+
+// Says that this is at most a tenth of a fade beyond an earlier state. A new fade starts from
+// nothing, at the delay that the last one had all but reached.
+pub spec fn Handover.follows(self, earlier: Handover) -> Bool {
+  if @from == earlier.from
+      and @to == earlier.to
+      and earlier.share <= @share <= earlier.share + 0.1 {
+    return true
+  }
+
+  @from == earlier.to and @share == 0.0 and earlier.share + 0.1 >= 1.0
 }

@@ -18,6 +18,10 @@ pub fn Variation.new(enough: F64, window: Duration, now: Duration, applied: Valu
 }
 
 pub fn Variation.add(edit self, now: Duration, applied: Value) {
+  claim if @varied_at != old @varied_at {
+    @varied_at == now and max(old @high, applied) - min(old @low, applied) >= @enough
+  }
+
   if applied < @low { @low = applied }
   if applied > @high { @high = applied }
 
