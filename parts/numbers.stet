@@ -19,7 +19,7 @@ pub fn between(from: Value, to: Value, share: Share) -> Value {
   (from + (to - from) * share).clamp(min(from, to), max(from, to))
 }
 
-// Returns the share of a gap that a first-order lag closes in some time. Both are in seconds.
+// Returns the share of a gap that a first-order lag closes in some time. Both are in one unit.
 pub fn closed_in(elapsed: F64, time_constant: F64) -> Share {
   require elapsed >= 0.0, time_constant >= 0.0
 

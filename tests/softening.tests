@@ -57,3 +57,14 @@ test "when a trusted model goes wrong, the loop settles and stays settled" {
   rig.steer(35.0, 3000)
   expect rig.steer(35.0, 3000).all(row => row.value.is_near(35.0, 0.5))
 }
+
+test "after one wild measurement, it settles and learns again" {
+  var rig = trusting_rig()
+  rig.plant.noise = each(1e3, 1e15)
+  rig.steer(35.0, 1)
+  rig.plant = Plant { delay: 10 }
+  rig.steer(35.0, 8000)
+  expect rig.value.is_near(35.0, 0.01)
+  rig.steer(50.0, 1000)
+  expect rig.controller.delay() == 10 and rig.controller.caution() < 0.05
+}
