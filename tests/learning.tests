@@ -147,3 +147,13 @@ test "adopting a delay doesn't jolt the output" {
   expect shares[0] == 0.0 and shares[shares.size - 1].is_near(1.0, 1e-9)
   for index in 1..shares.size { expect shares[index].is_near(shares[index - 1], 0.05) }
 }
+
+// The old delay's response is still in the evidence, which can leave the estimate a tick off.
+test "a delay that changes soon after a step is found exactly within a few more" {
+  var rig = Rig.new(usual, Plant { delay: 40 })
+  period = each(130, 170, 250)
+  rig.hold(50.0, period)
+  rig.plant.delay = each(2, 10, 20)
+  for output in [20.0, 70.0, 30.0, 60.0] { rig.hold(output, period) }
+  expect rig.controller.delay() == rig.plant.delay
+}
