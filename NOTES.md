@@ -14,3 +14,20 @@
 5. The output is always a number within my limits.
 6. A correction that's still on its way isn't made again, and a poor fit makes the response softer.
 7. A reading that's refused changes nothing.
+
+## Other rules
+- The applied output may lie outside the output's limits, as under an override. The model follows it.
+- An actuator that always gives a little more or less than it's asked for leaves a steady offset,
+  since there's no integral of the error apart from the model.
+- A delay is adopted once it has been the clear best for a horizon and three measurements, and its
+  error is under a quarter of the current one's. Delays that fit equally well, as under a ramp or a
+  steady wave, change nothing.
+- A shorter delay isn't adopted until the current one has had its chance to show.
+- The delay is still found if the real gain is from a quarter to four times the given one.
+- A fade to a new delay takes half a horizon, and at least ten measurements. `delay()` gives the new
+  delay from its start, and no other is adopted until its end.
+- Caution that a clear response called for stays until another clear response fits better.
+- One wild measurement is believed: it moves the output, and keeps the controller cautious until it
+  has faded from the evidence.
+- The size of `gain` is from 1e-18 to 1e18, so that no arithmetic overflows.
+- `max_delay` has no limit but memory, and one that doesn't fit ends the program.

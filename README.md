@@ -1,3 +1,76 @@
 # smith
+A Smith predictor: a controller for a process whose response arrives late, such as a heater at the far end of a pipe. It steers by where the process will be once the corrections that are on their way have arrived. It finds the delay as it runs, and softens its response while its model fits poorly.
 
-A Smith predictor: a controller for a process whose response arrives late.
+Add it with `stet add PATH/TO/THIS/FOLDER control/smith`. It reads no clock and touches no device.
+
+```stet
+import control/smith { Controller, Reading, Settings }
+
+// Replace these two with your own. The heater reports the power that it really gave.
+fn read_thermometer() -> F64 { 15.0 }
+fn set_heater(power: F64) -> F64 { min(power, 80.0) }
+
+fn main() {
+  settings = Settings {
+    tick: 5s,
+    gain: 0.6,  // Each 1% of power adds 0.6 degrees in the end,
+    time_constant: 1m,  // and 63% of that comes within a minute of its first showing.
+    min_delay: 12,  // The delay is from 12 to 60 ticks.
+    max_delay: 60,
+    min_output: 0.0,
+    max_output: 100.0,
+  }
+
+  start = Clock.monotonic()
+  var controller = Controller.new(settings, Reading { at: 0s, measured: read_thermometer(), applied: 0.0 })
+  loop {
+    applied = set_heater(controller.output(50.0))
+    _ = Timer.sleep(settings.tick)
+    controller.observe(Reading { at: Clock.monotonic() - start, measured: read_thermometer(), applied })
+    Console.print("power {applied.to_fixed(1)}, delay {controller.delay()} ticks")
+  }
+}
+```
+
+demo/main.stet steers a simulated pipe whose delay halves partway through, and draws a chart. Build it with `stet build demo/main.stet -o tmp/demo`, and run `tmp/demo`.
+
+| Call | What it does |
+|-|-|
+| `Controller.new(settings, first)` | Starts from a first reading of a process at rest. It fails with `BadSetting` or `BadInput`. |
+| `observe(reading)` | Takes in a time, a measurement, and the output that was really applied **since the last reading**. It fails with `BadInput` for a time that isn't later, or a number that's NaN or over 1e18 in size. |
+| `output(target)` | Returns the output to apply next. It changes nothing, and refuses such a number too. |
+| `predicted()` | The measurement that's expected one delay from now. |
+| `delay()` | The estimated delay, in ticks. |
+| `caution()` | How much the response is softened, from 0 to 1. |
+
+Readings needn't be evenly spaced. If the sensor gives nothing, pass `measured: none`, and the controller steers by its model. Keep calling `observe` under manual control, so that it can take over smoothly.
+
+Three settings are optional:
+
+| Setting | What it is | Default |
+|-|-|-|
+| `initial_delay` | The first guess at the delay | The middle of the range |
+| `response_time` | The time constant of the approach to the target, when the model fits | A quarter of `time_constant + (max_delay + 1) * tick` |
+| `revealing_change` | How far the applied output has to vary before the delay may change. Its effect should stand well clear of the noise | 5% of the output's range |
+
+## What to expect
+The model is a first-order lag, so it suits a process that settles when its input is held. It doesn't suit one that keeps rising, like a tank with no drain. You give the gain and the time constant, which one step by hand will show you.
+
+Learning is paced by the *horizon*, which is `(max_delay + 1) * tick + time_constant / 4`, so a narrow range learns sooner.
+- **It starts at full caution,** which adds twice the longest delay to the response time. It speeds up once it has seen a clear response that fits.
+- **It learns from changes of target, and from steps by hand,** a horizon or two after the response begins. Disturbances alone seldom teach it anything, and soften it for a few horizons.
+- **A large disturbance that overlaps a response can mislead it,** since that can look like another gain with another delay. That happens in about one in seven of the tests' overlaps. The next clean step puts it right.
+- **A wrong time constant shifts the estimate** toward the delay that best makes up for it.
+
+Each tick of `max_delay` costs about 50 bytes, and 10 ns a reading (bench/main.stet).
+
+## What's proved
+These hold for every call that returns.
+- Each reading advances the model by the applied output that you reported, and nothing else moves it.
+- The delay is a whole number of ticks within your range.
+- The delay changes only within three horizons of the applied output's covering `revealing_change`. If it never covers that much, the delay never changes, whatever is measured (proved.stet).
+- At the reading where a delay is adopted, the prediction still comes wholly from the old one. The new one's share then grows by at most a tenth with each reading.
+- The output is a number within your limits. That relies on the controller's own gain being finite, which is checked on every call.
+- A reading is refused exactly when its time isn't later or a number is unusable, and then it changes nothing.
+
+The rest is only tested, mostly against a simulated process: that the model follows a lag's formula, that the right delay is found, that the output itself is unmoved by an adoption, that the loop settles without windup or much overshoot, that a poor fit softens it, and that extreme inputs don't make it panic. Stability isn't proved. It's tested with a real gain from half to three times the model's, and a time constant from half to twice.
