@@ -56,13 +56,31 @@ pub type Controller {
 // for long enough that the process is at rest.
 pub fn Controller.new(settings: Settings, first: Reading) -> Controller
     fails BadSetting | BadInput {
-  claim if succeeds { identical(result.settings, settings) }
+  claim succeeds
+    == (are_usable(settings)
+      and is_usable(first.measured else F64.nan())
+      and is_usable(first.applied))
+  claim if succeeds {
+    identical(result.settings, settings) and result.now == first.at
+  }
+
+  // Whatever output the process was running at, nothing is on its way, and holding the process
+  // where it is takes that same output.
+  claim if succeeds and first.measured is some(measured) {
+    result.model.rests_at(first.applied)
+      and result.estimator.evidence.rests_at(measured, settings.gain * first.applied)
+      and result.predicted() == measured
+  }
+
+  claim if succeeds and first.measured is some(measured) and result.output(measured) returns held {
+    held == first.applied.clamp(settings.min_output, settings.max_output)
+  }
 
   if setup.first_bad(settings) is some(bad) { fail bad }
   measured = checked_measurement(first) else fail BadInput.measured
   applied = Value.of(first.applied) else fail BadInput.applied
 
-  Controller {
+  controller = Controller {
     settings,
     model: Model.new(settings.tick, settings.time_constant, settings.max_delay, applied),
     estimator: Estimator(settings, first.at, measured, applied),
@@ -71,6 +89,10 @@ pub fn Controller.new(settings: Settings, first: Reading) -> Controller
     measured,
     level_measured: applied,
   }
+
+  prove controller.model.level - applied == 0.0
+  prove (measured - measured) / settings.gain == 0.0
+  controller
 }
 
 // Takes in the next reading. Call it under manual control too, so that the model keeps up. A
@@ -121,6 +143,11 @@ pub fn Controller.output(self, target: F64) -> F64 fails BadInput {
   claim succeeds == is_usable(target)
   claim if succeeds { @settings.min_output <= result <= @settings.max_output }
 
+  // If what's on its way will just reach the target, it isn't sent again.
+  claim if succeeds and (target - @measured) / @settings.gain == @model.level - @level_measured {
+    result == @model.level.clamp(@settings.min_output, @settings.max_output)
+  }
+
   goal = Value.of(target) else fail :target
 
   // This is a PI controller whose integral term is the model's level. That only follows what was
@@ -167,6 +194,18 @@ fn Controller.push(self) -> Push {
 // The claims here and in proved.stet are written in terms of these definitions.
 
 spec fn is_usable(number: F64) -> Bool { -1e18 <= number <= 1e18 }
+
+spec fn are_usable(settings: Settings) -> Bool {
+  settings.tick > 0s
+    and settings.time_constant >= 0s
+    and (settings.response_time else 0s) >= 0s
+    and is_usable(settings.gain)
+    and settings.gain.abs() >= 1e-18
+    and settings.min_delay >= 0
+    and settings.min_delay <= (settings.initial_delay else settings.min_delay) <= settings.max_delay
+    and -1e18 <= settings.min_output < settings.max_output <= 1e18
+    and 0.0 < (settings.revealing_change else 1.0) <= 1e18
+}
 
 fn driven(take model: Model, elapsed: Duration, applied: Value) -> Model {
   model.advance(elapsed, applied)

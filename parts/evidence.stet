@@ -68,6 +68,20 @@ pub type Evidence {
 
 pub spec fn Evidence.max_delay(self) -> Int { @min_delay + @candidates.size - 1 }
 
+// Says that no movement has been seen or predicted, and that none will be while the measurement and
+// the model's version of it keep these values.
+pub spec fn Evidence.rests_at(self, measured: F64, modeled: F64) -> Bool {
+  @band.fast == measured
+    and @band.slow == measured
+    and @power == 0.0
+    and every candidate in @candidates {
+      candidate.band.fast == modeled
+        and candidate.band.slow == modeled
+        and candidate.power == 0.0
+        and candidate.agreement == 0.0
+    }
+}
+
 pub fn Evidence.new(
   scales: Scales,
   min_delay: Size,

@@ -20,6 +20,8 @@ pub type Model {
 
 // Starts at rest, as if the output had always been applied.
 pub fn Model.new(tick: Tick, time_constant: Span, max_delay: Size, applied: Value) -> Model {
+  claim result.rests_at(applied)
+
   history = Deque.of(List<Value>.filled(max_delay + 1, applied))
   Model { tick, time_constant, level: applied, history, phase: 0s }
 }
@@ -51,4 +53,9 @@ pub fn Model.delayed(self, ticks: Size) -> Value {
 
   if ticks == 0 { return @level }
   between(@history[ticks], @history[ticks - 1], F64(@phase.micros()) / F64(@tick.micros()))
+}
+
+// Says that the level has been the same for as long as any delay can look back.
+pub spec fn Model.rests_at(self, level: F64) -> Bool {
+  @level == level and every earlier in @history.items() { earlier == level }
 }

@@ -23,6 +23,8 @@ pub data Plant {
   noise: F64 = 0.0,
   // The actuator clamps the output to this.
   ceiling: F64 = 100.0,
+  // The output that it had settled at before the first reading.
+  running_at: F64 = 0.0,
 }
 
 // What happened in one second.
@@ -32,13 +34,14 @@ pub data Rig {
   plant: Plant,
   controller: Controller,
   rng: random.Rng,
-  value: F64 = 20.0,
+  value: F64,
   inputs: List<F64> = [],
 }
 
 pub fn Rig.new(settings: Settings, plant: Plant, seed: Int = 1) -> Rig {
-  first = Reading { at: 0s, measured: 20.0, applied: 0.0 }
-  Rig { plant, controller: Controller.new(settings, first), rng: random.new(seed) }
+  value = 20.0 + plant.gain * plant.running_at
+  first = Reading { at: 0s, measured: value, applied: plant.running_at }
+  Rig { plant, controller: Controller.new(settings, first), rng: random.new(seed), value }
 }
 
 // Applies an output for some seconds, and then gives the controller one reading.
@@ -46,7 +49,7 @@ pub fn Rig.apply(edit self, output: F64, seconds: Int = 1) -> Row {
   applied = min(output, @plant.ceiling)
   for _ in 0..seconds {
     @inputs.push(applied)
-    arriving = @inputs.get(@inputs.size - 1 - @plant.delay) else 0.0
+    arriving = @inputs.get(@inputs.size - 1 - @plant.delay) else @plant.running_at
     kept = (-1.0 / @plant.lag).exp()
     @value = kept * @value + (1.0 - kept) * (20.0 + @plant.gain * (arriving + @plant.load))
   }
