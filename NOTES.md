@@ -19,6 +19,8 @@
 - The applied output may lie outside the output's limits, as under an override. The model follows it.
 - An actuator that always gives a little more or less than it's asked for leaves a steady offset,
   since there's no integral of the error apart from the model.
+- A revealing change counts for three horizons from when it took effect, which is at the reading
+  before the one that reports it. So readings over half a horizon apart may not reveal the delay.
 - A delay is adopted once it has been the clear best for a horizon and three measurements, and its
   error is under a quarter of the current one's. Delays that fit equally well, as under a ramp or a
   steady wave, change nothing.

@@ -10,9 +10,9 @@ expect not is_revealing([4.9, 0.0, 4.9])
 expect is_revealing([5.0]) and is_revealing([-5.0])
 expect is_revealing([3.0, -3.0])
 
-test "a step counts for one window" {
-  expect is_revealing(List.filled(11, 5.0))
-  expect not is_revealing(List.filled(12, 5.0))
+test "a step counts for one window from when it took effect" {
+  expect is_revealing(List.filled(10, 5.0))
+  expect not is_revealing(List.filled(11, 5.0))
 }
 
 test "a step counts wherever it falls in the window" {

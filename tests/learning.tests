@@ -121,6 +121,22 @@ test "a step whose response fell in a long silence teaches it nothing" {
   expect rig.hold(30.0, 200).all(row => row.delay == 25)
 }
 
+test "a step that's long past doesn't let a small one change the delay" {
+  var rig = Rig.new(usual, Plant { delay: 8 })
+  _ = rig.apply(30.0, seconds: each(150, 5000))
+  expect rig.hold(32.0, 300).all(row => row.delay == 25)
+  rig.hold(37.0, 300)
+  expect rig.controller.delay() == 8
+}
+
+test "it finds the delay from readings that are up to half a horizon apart" {
+  delay = each(2, 12, 30, 40)
+  var rig = Rig.new(usual, Plant { delay })
+  period = each(2, 10, 23)
+  for _ in 0..200 / period { _ = rig.apply(30.0, period) }
+  expect rig.controller.delay() == delay
+}
+
 test "adopting a delay doesn't jolt the output" {
   // The twins get the same readings, but their ranges hold only the old delay or the new one.
   settings = Settings { ..usual, initial_delay: 40 }
