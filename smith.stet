@@ -9,6 +9,7 @@ import ./parts/estimator { Estimator }
 import ./parts/model { Model }
 import ./parts/numbers { Value, closed_in }
 import ./parts/settings as setup { ValidSettings }
+import ./parts/variation { Applied, changes_at }
 
 pub type Settings = setup.Settings
 pub type BadSetting = setup.BadSetting
@@ -49,8 +50,9 @@ pub type Controller {
 }
   claim @estimator.evidence.min_delay == @settings.min_delay
   claim @estimator.evidence.max_delay() == @settings.max_delay
-  claim @estimator.variation.enough == setup.revealing_change(@settings)
-  claim @estimator.variation.window == setup.horizon(@settings) * 3
+  claim identical(@estimator.variation.enough, enough_to_reveal(@settings))
+  claim @estimator.variation.window == three_horizons(@settings)
+  claim @estimator.variation.latest == @now
 
 // Starts from a first reading, which needs a measurement. Its output is taken to have been applied
 // for long enough that the process is at rest.
@@ -61,7 +63,9 @@ pub fn Controller.new(settings: Settings, first: Reading) -> Controller
       and is_usable(first.measured else F64.nan())
       and is_usable(first.applied))
   claim if succeeds {
-    identical(result.settings, settings) and result.now == first.at
+    identical(result.settings, settings)
+      and result.now == first.at
+      and identical(result.outputs(), [Applied { output: first.applied, until: first.at }])
   }
 
   // Whatever output the process was running at, nothing is on its way, and holding the process
@@ -111,7 +115,12 @@ pub fn Controller.observe(edit self, reading: Reading) fails BadInput {
   }
 
   // The delay changes only within three horizons of a revealing change.
-  claim if @delay() != (old self).delay() { @estimator.variation.is_recent(reading.at) }
+  spec reported = Applied { output: reading.applied, until: reading.at }
+  claim if succeeds {
+    @now == reading.at and identical(@outputs(), (old self).outputs() + [reported])
+  }
+
+  claim if @delay() != (old self).delay() { is_revealed(@settings, @outputs(), reading.at) }
 
   // When it does, the prediction still comes wholly from the old delay. The new one then fades in
   // by at most a tenth with each reading.
@@ -191,7 +200,8 @@ fn Controller.push(self) -> Push {
   )
 }
 
-// The claims here and in proved.stet are written in terms of these definitions.
+// The claims here and in proved.stet are written in terms of these definitions. They call
+// none of the code that they judge, so that one slip can't change both.
 
 spec fn is_usable(number: F64) -> Bool { -1e18 <= number <= 1e18 }
 
@@ -216,11 +226,21 @@ internal spec fn Controller.has_settings(self, settings: Settings) -> Bool {
   identical(@settings, settings)
 }
 
-// Says that no revealing change has been seen, and that the outputs that count toward one came from
-// these readings.
-internal spec fn Controller.has_only_seen(self, readings: [Reading]) -> Bool {
-  variation = @estimator.variation
-  variation.varied_at is none
-    and readings.any(reading => identical(reading.applied, variation.low))
-    and readings.any(reading => identical(reading.applied, variation.high))
+// The applied output of each reading that was accepted, from the first on.
+internal spec fn Controller.outputs(self) -> [Applied] { @estimator.variation.outputs }
+
+// Says that a revealing change took effect at most three horizons before a time.
+spec fn is_revealed(settings: Settings, outputs: [Applied], now: Duration) -> Bool {
+  window = three_horizons(settings)
+  any time: Duration {
+    now - time <= window and changes_at(outputs, time, enough_to_reveal(settings), window)
+  }
+}
+
+spec fn three_horizons(settings: Settings) -> Duration {
+  (settings.tick * settings.max_delay + settings.tick + settings.time_constant / 4) * 3
+}
+
+internal spec fn enough_to_reveal(settings: Settings) -> F64 {
+  settings.revealing_change else ((settings.max_output - settings.min_output) / 20.0)
 }

@@ -79,6 +79,7 @@ pub fn Estimator.observe(
   applied: Value,
   model: Model,
 ) {
+  proved require now >= @variation.latest
   claim @handover.follows(old @handover)
 
   @variation.add(now, applied)

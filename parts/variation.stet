@@ -1,36 +1,86 @@
 // Notices when the applied output has varied enough to reveal the delay.
+import ./model { Span }
 import ./numbers { Value }
+
+// An output, and the time of the reading that reported it.
+pub data Applied { output: F64, until: Duration }
 
 pub type Variation {
   // The range that the output has to cover, and how long that then counts for.
   pub readonly enough: F64,
-  pub readonly window: Duration,
+  pub readonly window: Span,
   // The range that the output has covered since `opened`.
-  pub readonly low: Value,
-  pub readonly high: Value,
+  low: Value,
+  high: Value,
   opened: Duration,
   // When the latest reading was taken, and so when the next one's output takes effect.
   pub readonly latest: Duration,
   // When the last output that covered enough took effect.
-  pub readonly varied_at: Duration? = none,
+  varied_at: Duration? = none,
+  // Every output so far, for the claims to refer to. It isn't stored.
+  pub readonly outputs: ProofOnly<List<Applied>>,
+}
+  claim @outputs.size > 0 and @outputs[@outputs.size - 1].until == @latest
+  claim @opened <= @latest and @latest - @opened <= @window
+  claim @outputs.any(applied => identical(applied.output, @low) and applied.until >= @opened)
+  claim @outputs.any(applied => identical(applied.output, @high) and applied.until >= @opened)
+  claim @low == @high or (@low < @high and not (@high - @low >= @enough))
+  claim if @varied_at is some(time) { changes_at(@outputs, time, @enough, @window) }
+
+// Says that an output took effect at this time, and differed by enough from one that was in force
+// at most a window before.
+pub spec fn changes_at(outputs: [Applied], time: Duration, enough: F64, window: Duration) -> Bool {
+  any later in 1..outputs.size {
+    outputs[later - 1].until == time and any earlier in 0..later {
+      time - outputs[earlier].until <= window
+        and are_apart(outputs[later].output, outputs[earlier].output, enough)
+    }
+  }
 }
 
-pub fn Variation.new(enough: F64, window: Duration, now: Duration, applied: Value) -> Variation {
-  Variation { enough, window, low: applied, high: applied, opened: now, latest: now }
+spec fn are_apart(one: F64, other: F64, enough: F64) -> Bool {
+  one - other >= enough or other - one >= enough
+}
+
+pub fn Variation.new(enough: F64, window: Span, now: Duration, applied: Value) -> Variation {
+  Variation {
+    enough,
+    window,
+    low: applied,
+    high: applied,
+    opened: now,
+    latest: now,
+    outputs: proof_only([Applied { output: applied, until: now }]),
+  }
 }
 
 // Takes in the output that was applied from the latest reading until now.
 pub fn Variation.add(edit self, now: Duration, applied: Value) {
-  claim if @varied_at != old @varied_at {
-    @varied_at == old @latest and max(old @high, applied) - min(old @low, applied) >= @enough
-  }
+  proved require now >= @latest
+  claim identical(@outputs, old @outputs + [Applied { output: applied, until: now }])
+  claim @latest == now
 
+  @outputs = proof_only(@outputs + [Applied { output: applied, until: now }])
   if applied < @low { @low = applied }
   if applied > @high { @high = applied }
 
   // A change is dated from when it took effect. If it were dated from the reading that reports it,
   // one from before a long silence would count as recent.
   has_varied = @high - @low >= @enough
+  spec last = @outputs.size - 1
+  prove if has_varied {
+    are_apart(applied, old @low, @enough) or are_apart(applied, old @high, @enough)
+  }
+
+  prove if has_varied {
+    any earlier in 0..last {
+      @latest - @outputs[earlier].until <= @window
+        and are_apart(@outputs[last].output, @outputs[earlier].output, @enough)
+    }
+  }
+
+  prove @outputs[last - 1].until == @latest
+  prove if has_varied { changes_at(@outputs, @latest, @enough, @window) }
   if has_varied { @varied_at = @latest }
   @latest = now
 
@@ -43,5 +93,11 @@ pub fn Variation.add(edit self, now: Duration, applied: Value) {
 }
 
 pub fn Variation.is_recent(self, now: Duration) -> Bool {
+  claim if result {
+    any time: Duration {
+      now - time <= @window and changes_at(@outputs, time, @enough, @window)
+    }
+  }
+
   @varied_at is some(time) and now - time <= @window
 }

@@ -22,3 +22,7 @@ test "a step counts wherever it falls in the window" {
 test "a slow creep doesn't count" {
   expect not is_revealing(List.filled_by(each(1..60), second => 0.4 * F64(second)))
 }
+
+test "a creep that covers enough within a window counts" {
+  expect is_revealing(List.filled_by(10, second => 0.5 * F64(second + 1)))
+}

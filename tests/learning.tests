@@ -62,6 +62,19 @@ test "it's the applied output that has to vary, and not the one that's asked for
   for target in [60.0, 10.0, 60.0] { expect rig.steer(target, 300).all(row => row.delay == 25) }
 }
 
+test "the revealing change is 5% of the output's range, unless it's given" {
+  var rig = Rig.new(Settings { ..usual, min_output: -60.0 }, Plant { delay: 8 })
+  expect rig.hold(7.9, 300).all(row => row.delay == 25)
+  rig.hold(16.0, 300)
+  expect rig.controller.delay() == 8
+}
+
+test "a step that's applied beyond the output's limits reveals the delay" {
+  var rig = Rig.new(usual, Plant { delay: 8 })
+  rig.hold(-30.0, 150)
+  expect rig.controller.delay() == 8
+}
+
 test "noise and disturbances don't lure it from the right delay" {
   seed = each(1..=10)
   var rig = Rig.new(usual, Plant { noise: 0.2 }, seed), rng = random.new(seed)
