@@ -48,6 +48,7 @@ pub type Controller {
   measured: Value,
   level_measured: Value,
 }
+  claim @model.is_for(@settings.tick, @settings.time_constant, @settings.max_delay)
   claim @estimator.evidence.min_delay == @settings.min_delay
   claim @estimator.evidence.max_delay() == @settings.max_delay
   claim identical(@estimator.variation.enough, enough_to_reveal(@settings))
@@ -111,7 +112,7 @@ pub fn Controller.observe(edit self, reading: Reading) fails BadInput {
 
   // The model is driven by the applied output alone.
   claim if succeeds {
-    identical(@model, driven(old @model, reading.at - old @now, reading.applied))
+    @model.follows(old @model, reading.at - old @now, reading.applied)
   }
 
   // The delay changes only within three horizons of a revealing change.
@@ -215,11 +216,6 @@ spec fn are_usable(settings: Settings) -> Bool {
     and settings.min_delay <= (settings.initial_delay else settings.min_delay) <= settings.max_delay
     and -1e18 <= settings.min_output < settings.max_output <= 1e18
     and 0.0 < (settings.revealing_change else 1.0) <= 1e18
-}
-
-fn driven(take model: Model, elapsed: Duration, applied: Value) -> Model {
-  model.advance(elapsed, applied)
-  model
 }
 
 internal spec fn Controller.has_settings(self, settings: Settings) -> Bool {

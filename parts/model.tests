@@ -57,3 +57,13 @@ test "between ticks, the delayed level is from the same part of an earlier tick"
   model.advance(7.3s, 100.0)
   expect model.delayed(5).is_near(exact_level([(0s, 100.0)], 2.3s), 0.03)
 }
+
+test "one long step leaves the same history as many short ones" {
+  seconds = each(1, 299, 300, 301, 1000)
+  var long = Model.new(1s, 200s, 300, 10.0), short = Model.new(1s, 200s, 300, 10.0)
+  long.advance(1s * seconds, 90.0)
+  for _ in 0..seconds { short.advance(1s, 90.0) }
+  for ticks in 0..=300 {
+    expect long.delayed(ticks).is_near(short.delayed(ticks), 1e-9)
+  }
+}

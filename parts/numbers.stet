@@ -11,12 +11,23 @@ pub type Share = F64 where 0.0 <= it <= 1.0
 
 // Returns the value that's a share of the way from one value to another.
 pub fn between(from: Value, to: Value, share: Share) -> Value {
+  claim identical(result, part_way(from, to, share))
+  claim min(from, to) <= result <= max(from, to)
   claim if share == 0.0 { result == from }
   claim if share == 1.0 { result == to }
 
   // Rounding could otherwise stop just short of the end, or go just past it.
   if share == 1.0 { return to }
   (from + (to - from) * share).clamp(min(from, to), max(from, to))
+}
+
+// The claims' own version of `between`.
+pub spec fn part_way(from: Value, to: Value, share: F64) -> F64 {
+  if share == 1.0 {
+    to
+  } else {
+    (from + (to - from) * share).clamp(min(from, to), max(from, to))
+  }
 }
 
 // Returns the share of a gap that a first-order lag closes in some time. Both are in one unit.

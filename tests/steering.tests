@@ -47,6 +47,14 @@ test "an actuator that clamps the output doesn't wind the controller up" {
   expect rig.value.is_near(35.0, 0.01)
 }
 
+test "the model follows an override that's beyond the output's limits" {
+  var rig = Rig.new(usual, Plant { ceiling: 5000.0 })
+  rig.hold(each(-80.0, 5000.0), 30)
+  predicted = rig.controller.predicted()
+  rig.hold(0.0, 25)
+  expect rig.value.is_near(predicted, 1e-9)
+}
+
 test "it takes over from manual control without a bump" {
   var rig = Rig.new(usual, Plant {})
   rig.hold(60.0, 500)
