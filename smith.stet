@@ -7,7 +7,7 @@ pub module
 
 import ./parts/estimator { Estimator }
 import ./parts/model { Model }
-import ./parts/numbers { Value, closed_in }
+import ./parts/numbers { Share, Value, closed_in, part_way }
 import ./parts/settings as setup { ValidSettings }
 import ./parts/variation { Applied, changes_at }
 
@@ -47,7 +47,10 @@ pub type Controller {
   // The latest measurement, and the model's delayed level when it was taken.
   measured: Value,
   level_measured: Value,
+  // The whole model as it was then, for the claims to refer to. It isn't stored.
+  model_measured: ProofOnly<Model>,
 }
+  claim @level_measured == @faded_level()
   claim @model.is_for(@settings.tick, @settings.time_constant, @settings.max_delay)
   claim @estimator.evidence.min_delay == @settings.min_delay
   claim @estimator.evidence.max_delay() == @settings.max_delay
@@ -85,9 +88,11 @@ pub fn Controller.new(settings: Settings, first: Reading) -> Controller
   measured = checked_measurement(first) else fail BadInput.measured
   applied = Value.of(first.applied) else fail BadInput.applied
 
+  model = Model.new(settings.tick, settings.time_constant, settings.max_delay, applied)
   controller = Controller {
     settings,
-    model: Model.new(settings.tick, settings.time_constant, settings.max_delay, applied),
+    model_measured: proof_only(model),
+    model,
     estimator: Estimator(settings, first.at, measured, applied),
     now: first.at,
     interval: settings.tick,
@@ -96,6 +101,9 @@ pub fn Controller.new(settings: Settings, first: Reading) -> Controller
   }
 
   prove controller.model.level - applied == 0.0
+  prove controller.model.level - controller.faded_level() == 0.0
+  prove settings.gain * (controller.model.level - controller.faded_level()) == 0.0
+  prove measured + settings.gain * (controller.model.level - controller.faded_level()) == measured
   prove (measured - measured) / settings.gain == 0.0
   controller
 }
@@ -125,8 +133,18 @@ pub fn Controller.observe(edit self, reading: Reading) fails BadInput {
 
   // When it does, the prediction still comes wholly from the old delay. The new one then fades in
   // by at most a tenth with each reading.
-  claim if @delay() != (old self).delay() { @level_measured == @model.delayed((old self).delay()) }
+  claim if @delay() != (old self).delay() {
+    @faded_level() == @model.level_before((old self).delay())
+  }
+
   claim @estimator.handover.follows(old @estimator.handover)
+
+  // The prediction starts from the latest measurement, and the model as it was then.
+  claim if succeeds and reading.measured is some(measured) {
+    @measured == measured and identical(@model_measured, @model)
+  } else {
+    @measured == old @measured and identical(@model_measured, old @model_measured)
+  }
 
   if reading.at <= @now { fail :at }
   measurement = checked_measurement(reading)
@@ -138,6 +156,7 @@ pub fn Controller.observe(edit self, reading: Reading) fails BadInput {
   @estimator.observe(@now, measurement, applied, @model)
   if measurement is some(measured) {
     @measured = measured
+    @model_measured = proof_only(@model)
     @level_measured = @estimator.handover.blend(delay => @model.delayed(delay))
   }
 }
@@ -153,6 +172,13 @@ pub fn Controller.output(self, target: F64) -> F64 fails BadInput {
   claim succeeds == is_usable(target)
   claim if succeeds { @settings.min_output <= result <= @settings.max_output }
 
+  // The delays reach the output only through the fade, and through caution.
+  spec remaining = (target - @measured) / @settings.gain - (@model.level - @faded_level())
+  spec wanted = @model.level + push(@settings, @estimator.caution.level, @interval) * remaining
+  claim if succeeds {
+    result == wanted.clamp(@settings.min_output, @settings.max_output)
+  }
+
   // If what's on its way will just reach the target, it isn't sent again.
   claim if succeeds and (target - @measured) / @settings.gain == @model.level - @level_measured {
     result == @model.level.clamp(@settings.min_output, @settings.max_output)
@@ -163,12 +189,17 @@ pub fn Controller.output(self, target: F64) -> F64 fails BadInput {
   // This is a PI controller whose integral term is the model's level. That only follows what was
   // applied, so it can't wind up.
   shortfall = (goal - @measured) / @settings.gain - @on_its_way()
-  (@model.level + @push() * shortfall).clamp(@settings.min_output, @settings.max_output)
+  correction = push(@settings, @estimator.caution.level, @interval) * shortfall
+  (@model.level + correction).clamp(@settings.min_output, @settings.max_output)
 }
 
 // Returns the measurement that's expected once the delay has passed: the latest one, plus the
 // corrections that are still on their way.
-pub fn Controller.predicted(self) -> F64 { @measured + @settings.gain * @on_its_way() }
+pub fn Controller.predicted(self) -> F64 {
+  claim result == @measured + @settings.gain * (@model.level - @faded_level())
+
+  @measured + @settings.gain * @on_its_way()
+}
 
 // Returns the estimated delay in ticks.
 pub fn Controller.delay(self) -> Int {
@@ -188,13 +219,13 @@ fn Controller.on_its_way(self) -> F64 { @model.level - @level_measured }
 type Push = F64 where 0.0 <= it <= 1e19
 
 // Returns how hard to push on a shortfall, so that the prediction closes in at the response time.
-fn Controller.push(self) -> Push {
-  response = setup.response_seconds(@settings, @estimator.caution.level)
-  lag = @settings.time_constant.float_seconds()
-  tick = @settings.tick.float_seconds()
+fn push(settings: ValidSettings, caution: Share, interval: Duration) -> Push {
+  response = setup.response_seconds(settings, caution)
+  lag = settings.time_constant.float_seconds()
+  tick = settings.tick.float_seconds()
 
   // If readings are further apart than a tick, a push that suits one tick would overshoot.
-  hold = max(tick, @interval.float_seconds())
+  hold = max(tick, interval.float_seconds())
   min(
     closed_in(tick, response) / closed_in(tick, lag),
     closed_in(hold, response) / closed_in(hold, lag),
@@ -216,6 +247,17 @@ spec fn are_usable(settings: Settings) -> Bool {
     and settings.min_delay <= (settings.initial_delay else settings.min_delay) <= settings.max_delay
     and -1e18 <= settings.min_output < settings.max_output <= 1e18
     and 0.0 < (settings.revealing_change else 1.0) <= 1e18
+}
+
+// The part of the model's level that the latest measurement could show, going by the old delay and
+// the new one in their shares of the fade.
+spec fn Controller.faded_level(self) -> F64 {
+  fade = @estimator.handover
+  part_way(
+    @model_measured.level_before(fade.from),
+    @model_measured.level_before(fade.to),
+    fade.share,
+  )
 }
 
 internal spec fn Controller.has_settings(self, settings: Settings) -> Bool {

@@ -81,6 +81,7 @@ pub fn Estimator.observe(
 ) {
   proved require now >= @variation.latest
   claim @handover.follows(old @handover)
+  claim if measurement is none { identical(@handover, old @handover) }
 
   @variation.add(now, applied)
   measured = measurement else return

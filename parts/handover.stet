@@ -20,6 +20,7 @@ pub fn Handover.offer(edit self, delay: Size) {
 pub fn Handover.advance(edit self, step: Share) {
   claim @from == old @from and @to == old @to
   claim old @share <= @share <= old @share + 0.1
+  claim @share == min(1.0, old @share + min(step, 0.1))
 
   @share = min(1.0, @share + min(step, max_step))
 }
