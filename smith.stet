@@ -139,6 +139,13 @@ pub fn Controller.observe(edit self, reading: Reading) fails BadInput {
 
   claim @estimator.handover.follows(old @estimator.handover)
 
+  // Caution goes by the same fade, and nothing but a measurement moves it.
+  claim if succeeds and reading.measured is not none {
+    @estimator.caution.follows(old @estimator.caution, @estimator.faded_misfit())
+  } else {
+    @caution() == (old self).caution()
+  }
+
   // The prediction starts from the latest measurement, and the model as it was then.
   claim if succeeds and reading.measured is some(measured) {
     @measured == measured and identical(@model_measured, @model)

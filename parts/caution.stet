@@ -1,5 +1,5 @@
 // How little to trust the model, from 0 when it fits to 1 when it doesn't.
-import ./numbers { Share, between, closed_in }
+import ./numbers { Share, between, closed_in, part_way }
 
 // Caution comes quickly and goes slowly. These are its time constants, in horizons.
 const rise_time = 0.25
@@ -25,6 +25,8 @@ pub fn Caution.new() -> Caution { Caution {} }
 // Takes in the fit after some time, in horizons. `is_test` says that the process has responded
 // clearly to the output, so that a misfit is the model's fault and not a disturbance's.
 pub fn Caution.update(edit self, horizons: F64, misfit: Share, is_test: Bool) {
+  claim @follows(old self, misfit)
+
   called_for = ((misfit - good_misfit) / (poor_misfit - good_misfit)).clamp(0.0, 1.0)
   if is_test { @at_last_test = called_for }
 
@@ -35,5 +37,31 @@ pub fn Caution.update(edit self, horizons: F64, misfit: Share, is_test: Bool) {
     min(max_fall, closed_in(horizons, fall_time))
   }
 
+  proof keeps_most(@level, goal, step)
   @level = between(@level, goal, step)
+}
+
+// Says that this has moved from an earlier state toward what a misfit calls for, or what the last
+// test did if that's more, and has lost at most a tenth of its level.
+pub spec fn Caution.follows(self, earlier: Caution, misfit: F64) -> Bool {
+  called_for = ((misfit - good_misfit) / (poor_misfit - good_misfit)).clamp(0.0, 1.0)
+  goal = max(called_for, @at_last_test)
+  (@at_last_test == earlier.at_last_test or @at_last_test == called_for)
+    and min(earlier.level, goal) <= @level <= max(earlier.level, goal)
+    and @level >= 0.9 * earlier.level - 1e-12
+}
+
+proof fn keeps_most(level: F64, goal: F64, step: F64) {
+  require 0.0 <= level <= 1.0, 0.0 <= goal <= 1.0, 0.0 <= step <= 1.0
+  claim if step <= 0.1 { part_way(level, goal, step) >= 0.9 * level - 1e-12 }
+
+  prove if step <= 0.1 { level + (goal - level) * step >= 0.9 * level - 1e-12 }
+}
+
+// Two floats can be equal without being the same, as 0.0 and -0.0 are.
+pub proof fn same_misfit(later: Caution, earlier: Caution, one: F64, other: F64) {
+  require one == other, later.follows(earlier, one)
+  claim later.follows(earlier, other)
+
+  prove identical(one - good_misfit, other - good_misfit)
 }

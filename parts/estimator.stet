@@ -1,9 +1,9 @@
 // Decides which delay to use, and how far to trust the model.
-import ./caution { Caution }
+import ./caution { Caution, same_misfit }
 import ./evidence { Evidence, Scales }
 import ./handover { Handover }
 import ./model { Model }
-import ./numbers { Value }
+import ./numbers { Value, part_way, starts_at_from }
 import ./settings as setup { ValidSettings }
 import ./variation { Variation }
 
@@ -81,7 +81,11 @@ pub fn Estimator.observe(
 ) {
   proved require now >= @variation.latest
   claim @handover.follows(old @handover)
-  claim if measurement is none { identical(@handover, old @handover) }
+  claim if measurement is none {
+    identical(@handover, old @handover) and identical(@caution, old @caution)
+  } else {
+    @caution.follows(old @caution, @faded_misfit())
+  }
 
   @variation.add(now, applied)
   measured = measurement else return
@@ -99,8 +103,22 @@ pub fn Estimator.observe(
   @caution.update(seconds / @scales.horizon, misfit, @is_confirmed())
 
   if found is some(delay) and @is_confirmed() and @evidence.rules_out(@handover.to, delay) {
+    spec before = @handover
+    prove identical(@faded_misfit(), misfit)
+    prove if before.share == 1.0 { identical(misfit, @evidence.misfit(before.to)) }
     @handover.offer(delay)
+    prove if before.share == 1.0 { part_way(misfit, @evidence.misfit(delay), 0.0) == misfit } by {
+      starts_at_from(misfit, @evidence.misfit(delay))
+    }
+
+    prove @faded_misfit() == misfit
+    proof same_misfit(@caution, old @caution, misfit, @faded_misfit())
   }
+}
+
+// How poorly the old delay and the new one fit, in their shares of the fade.
+pub spec fn Estimator.faded_misfit(self) -> F64 {
+  part_way(@evidence.misfit(@handover.from), @evidence.misfit(@handover.to), @handover.share)
 }
 
 fn Estimator.streak_with(self, found: Size, seconds: F64) -> Streak {

@@ -30,6 +30,8 @@ pub spec fn part_way(from: Value, to: Value, share: F64) -> F64 {
   }
 }
 
+pub proof fn starts_at_from(from: Value, to: Value) { claim part_way(from, to, 0.0) == from }
+
 // Returns the share of a gap that a first-order lag closes in some time. Both are in one unit.
 pub fn closed_in(elapsed: F64, time_constant: F64) -> Share {
   require elapsed >= 0.0, time_constant >= 0.0
