@@ -48,3 +48,56 @@ test "a steady ramp reveals nothing" {
 test "a steady wave, which fits delays that are a period apart, reveals nothing" {
   expect finding_for(wave, second => wave(second - 17), seconds: 3000) is none
 }
+
+// Returns evidence in which the measured movement has a power of 100, and so does each candidate's.
+// They run from 2 ticks up, and have these errors at their best scales.
+fn with_errors(errors: [F64]) -> Evidence {
+  Evidence {
+    scales: Scales { gain: 1.0, horizon: 31.0, horizon_ticks: 31.0, faint_power: 0.25 },
+    min_delay: 2,
+    candidates: errors.map(error => Candidate {
+      band: BandPass(0.0),
+      power: 100.0,
+      agreement: 10.0 * (100.0 - error).sqrt(),
+    }),
+    band: BandPass(0.0),
+    power: 100.0,
+  }
+}
+
+test "the best delay counts only if it explains nine tenths of the movement" {
+  expect with_errors([50.0, 9.9, 50.0]).finding() == 3
+  expect with_errors([50.0, 10.1, 50.0]).finding() is none
+}
+
+test "two delays that fit about equally well, with a worse one between them, reveal nothing" {
+  expect with_errors([1.0, 50.0, 1.9]).finding() is none
+  expect with_errors([1.0, 50.0, 2.1]).finding() == 2
+  expect with_errors([1.0, 1.5, 1.9]).finding() == 2
+}
+
+test "rounding doesn't choose between delays that fit exactly" {
+  evidence = with_errors([0.0, 50.0, 1e-10])
+  expect evidence.finding() is none and not evidence.rules_out(4, found: 2)
+}
+
+test "a delay is ruled out once the best one has under a quarter of its error" {
+  evidence = with_errors([4.1, 3.9, 1.0, 3.9, 4.1])
+  expect evidence.rules_out(each(2, 6), found: 4)
+  expect not evidence.rules_out(each(3, 4, 5), found: 4)
+}
+
+test "a longer delay isn't ruled out before it has predicted a movement of its own" {
+  var evidence = with_errors([50.0, 1.0, 50.0])
+  for index in [0, 2] {
+    evidence.candidates[index] = Candidate { band: BandPass(0.0), power: 49.0 }
+  }
+
+  expect evidence.rules_out(2, found: 3)
+  expect not evidence.rules_out(4, found: 3)
+}
+
+test "a response that's far from the given gain reveals nothing" {
+  gain = each(0.1, 10.0)
+  expect finding_for(step, second => gain * step(second - 9)) is none
+}

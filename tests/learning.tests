@@ -29,6 +29,25 @@ test "it finds the delay while it steers through noise, with a gain that's off" 
   expect rig.value.is_near(45.0, 0.3)
 }
 
+test "it finds the delay with a real gain from a quarter to four times the given one" {
+  delay = each(2, 12, 40)
+  var rig = Rig.new(usual, Plant { delay, gain: each(0.125, 2.0) })
+  rig.hold(30.0, 150)
+  expect rig.controller.delay() == delay
+}
+
+test "a pulse that was applied while the sensor was silent still reveals the delay" {
+  var controller = Controller.new(usual, Reading { at: 0s, measured: 20.0, applied: 0.0 })
+  var plant = Rig.new(usual, Plant { delay: 35 })
+  for second in 1..=150 {
+    row = plant.apply(if second <= 10 { 30.0 } else { 0.0 })
+    measured = if second <= 20 { none } else { some(row.value) }
+    controller.observe(Reading { at: 1s * second, measured, applied: row.applied })
+  }
+
+  expect controller.delay() == 35
+}
+
 test "it follows a delay that changes" {
   var rig = Rig.new(usual, Plant {})
   for (delay, target) in [(25, 45.0), (12, 30.0), (35, 45.0)] {
