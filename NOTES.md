@@ -5,6 +5,10 @@
   first-order lag whose gain and time constant the user gives, and those two are never adjusted.
 - SPEC.md doesn't say how much variation is "enough". It's the setting `revealing_change`, which is
   5% of the output's range unless the user gives it.
+- SPEC.md doesn't say how far apart measurements may be. If they're over a horizon apart, the fit
+  can't be judged, so rule 6's softening doesn't happen: a model that was trusted stays trusted, and
+  the loop can swing if the real gain has since doubled. Should such a gap restore full caution? That
+  would slow a good model after each outage, so for now README.md says to set `tick` to the spacing.
 
 ## Rules that must always hold
 1. The model follows the output that I really applied, and never the one that was asked for.
@@ -28,6 +32,7 @@
 - The delay is still found if the real gain is from a quarter to four times the given one.
 - A fade to a new delay takes half a horizon, and at least ten measurements. `delay()` gives the new
   delay from its start, and no other is adopted until its end.
+- If readings are more than a tick apart, caution allows for the longer wait, and softens more.
 - Caution that a clear response called for stays until another clear response fits better.
 - One wild measurement is believed: it moves the output, and keeps the controller cautious until it
   has faded from the evidence.

@@ -227,16 +227,18 @@ type Push = F64 where 0.0 <= it <= 1e19
 
 // Returns how hard to push on a shortfall, so that the prediction closes in at the response time.
 fn push(settings: ValidSettings, caution: Share, interval: Duration) -> Push {
-  response = setup.response_seconds(settings, caution)
-  lag = settings.time_constant.float_seconds()
-  tick = settings.tick.float_seconds()
-
   // If readings are further apart than a tick, a push that suits one tick would overshoot.
-  hold = max(tick, interval.float_seconds())
   min(
-    closed_in(tick, response) / closed_in(tick, lag),
-    closed_in(hold, response) / closed_in(hold, lag),
+    push_held(settings, caution, settings.tick),
+    push_held(settings, caution, max(settings.tick, interval)),
   )
+}
+
+// Returns the push that suits an output that's held for some time.
+fn push_held(settings: ValidSettings, caution: Share, hold: Duration) -> F64 {
+  response = setup.response_seconds(settings, caution, hold)
+  lag = settings.time_constant.float_seconds()
+  closed_in(hold.float_seconds(), response) / closed_in(hold.float_seconds(), lag)
 }
 
 // The claims here and in proved.stet are written in terms of these definitions. They call

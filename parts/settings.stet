@@ -81,9 +81,10 @@ pub fn longest_wait(settings: ValidSettings) -> Duration {
 
 // Returns the response time in seconds. Full caution adds twice the longest wait, which keeps the
 // loop stable with any delay in the range, even if the real gain is up to three times the model's.
-pub fn response_seconds(settings: ValidSettings, caution: Share) -> F64 {
-  wait = longest_wait(settings)
-  when_trusted = settings.response_time else ((settings.time_constant + wait) / 4)
+// If each output is held for longer than a tick, the wait for its reading is that much longer.
+pub fn response_seconds(settings: ValidSettings, caution: Share, hold: Duration) -> F64 {
+  when_trusted = settings.response_time else ((settings.time_constant + longest_wait(settings)) / 4)
+  wait = settings.tick * settings.max_delay + hold
   when_trusted.float_seconds() + caution * 2.0 * wait.float_seconds()
 }
 

@@ -27,6 +27,13 @@ test "a poor fit softens the response to the same error" {
   expect 0.0 < rig.controller.output(25.0) < brisk / 3.0
 }
 
+test "a response that never comes softens it" {
+  var rig = trusting_rig()
+  rig.plant.gain = 0.0
+  rig.hold(30.0, 70)
+  expect rig.controller.caution() > 0.9
+}
+
 test "a disturbance softens the response only for a while" {
   var rig = trusting_rig()
   rig.plant.load = -20.0
@@ -67,4 +74,13 @@ test "after one wild measurement, it settles and learns again" {
   expect rig.value.is_near(35.0, 0.01)
   rig.steer(50.0, 1000)
   expect rig.controller.delay() == 10 and rig.controller.caution() < 0.05
+}
+
+test "caution steadies a wrong gain even when readings are much further apart than any delay" {
+  lag = each(2, 20, 100)
+  settings = Settings { ..usual, time_constant: 1s * lag, max_delay: 4, initial_delay: 3 }
+  var rig = Rig.new(settings, Plant { gain: each(0.25, 1.0, 1.5), lag: F64(lag), delay: 3 })
+  period = each(10, 40, 100, 300)
+  rig.steer(35.0, 2000 + 100 * period, period)
+  expect rig.steer(35.0, 20 * period, period).all(row => row.value.is_near(35.0, 0.5))
 }

@@ -16,6 +16,21 @@ test "once it trusts the model, it approaches the target at the response time" {
   expect rig.value.is_near(20.0 + 6.32, 0.01)
 }
 
+test "the default response time is a quarter of the lag and the longest wait" {
+  var rig = Rig.new(Settings { ..usual, max_delay: 39 }, Plant {})
+  rig.hold(30.0, 100)
+  rig.hold(0.0, 1000)
+  rig.steer(30.0, 25 + (20 + 40) / 4)
+  expect rig.value.is_near(20.0 + 6.32, 0.01)
+}
+
+test "full caution adds twice the longest wait to the response time" {
+  // The first 46 s are too few to test the model, and the prediction shows where they lead.
+  var rig = Rig.new(Settings { ..usual, response_time: 10s }, Plant {})
+  rig.steer(30.0, (10 + 2 * 41) / 2)
+  expect rig.controller.predicted().is_near(30.0 - 10.0 * (-0.5).exp(), 1e-9)
+}
+
 test "the prediction is what the process shows one delay later" {
   var rig = Rig.new(usual, Plant {})
   rig.steer(45.0, each(1, 10, 40))
@@ -36,6 +51,14 @@ test "a steady disturbance leaves no offset" {
   rig.plant.load = -20.0
   rig.steer(45.0, 1000)
   expect rig.value.is_near(45.0, 0.01)
+}
+
+test "an actuator that always gives a little more than it's asked for leaves a steady offset" {
+  var rig = Rig.new(usual, Plant {})
+  for _ in 0..1000 { _ = rig.apply(rig.controller.output(45.0) + 2.0) }
+  settled = rig.value
+  for _ in 0..1000 { _ = rig.apply(rig.controller.output(45.0) + 2.0) }
+  expect 45.1 < settled < 46.0 and rig.value.is_near(settled, 1e-3)
 }
 
 test "an actuator that clamps the output doesn't wind the controller up" {
