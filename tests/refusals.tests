@@ -8,6 +8,7 @@ fn start(settings: Settings) -> Controller { Controller.new(settings, first) }
 
 expect start(Settings { ..usual, tick: 0s }) fails BadSetting.tick
 expect start(Settings { ..usual, gain: 0.0 }) fails BadSetting.gain
+expect start(Settings { ..usual, gain: each(9e-19, -9e-19) }) fails BadSetting.gain
 expect start(Settings { ..usual, time_constant: -1s }) fails BadSetting.time_constant
 expect start(Settings { ..usual, min_delay: -1 }) fails BadSetting.delay_range
 expect start(Settings { ..usual, min_delay: 41 }) fails BadSetting.delay_range

@@ -50,8 +50,9 @@ test "it steers, learns and softens the same way in any units, and from any orig
   var rig = Rig.new(usual, Plant { delay: 10, gain: 0.6 })
   var twin = Controller.new(units.settings(usual), units.reading(0, 20.0, 0.0))
 
-  // The real delay changes with each target, and a disturbance comes with the last.
-  for (target, delay, load) in [(45.0, 10, 0.0), (30.0, 35, 0.0), (50.0, 18, -5.0)] {
+  // The real delay changes with each target. A slight load moves the very first reading, so that
+  // its time matters, and a larger one comes with the last target.
+  for (target, delay, load) in [(45.0, 10, 0.2), (30.0, 35, 0.0), (50.0, 18, -5.0)] {
     rig.plant = Plant { ..rig.plant, delay, load }
     for _ in 0..600 {
       output = rig.controller.output(target)
