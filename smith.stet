@@ -101,8 +101,6 @@ pub fn Controller.new(settings: Settings, first: Reading) -> Controller
   }
 
   prove controller.model.level - applied == 0.0
-  prove controller.model.level - controller.faded_level() == 0.0
-  prove settings.gain * (controller.model.level - controller.faded_level()) == 0.0
   prove measured + settings.gain * (controller.model.level - controller.faded_level()) == measured
   prove (measured - measured) / settings.gain == 0.0
   controller

@@ -104,14 +104,13 @@ pub fn Estimator.observe(
 
   if found is some(delay) and @is_confirmed() and @evidence.rules_out(@handover.to, delay) {
     spec before = @handover
-    prove identical(@faded_misfit(), misfit)
-    prove if before.share == 1.0 { identical(misfit, @evidence.misfit(before.to)) }
     @handover.offer(delay)
+
+    // A fade starts wholly on the old delay, so the misfit that caution was given still stands.
     prove if before.share == 1.0 { part_way(misfit, @evidence.misfit(delay), 0.0) == misfit } by {
       starts_at_from(misfit, @evidence.misfit(delay))
     }
 
-    prove @faded_misfit() == misfit
     proof same_misfit(@caution, old @caution, misfit, @faded_misfit())
   }
 }
