@@ -115,6 +115,7 @@ pub fn Controller.observe(edit self, reading: Reading) fails BadInput {
       and is_usable(reading.measured else 0.0))
   claim if fails { identical(self, old self) }
   claim identical(@settings, old @settings)
+  claim if succeeds { @interval == reading.at - old @now }
 
   // The model is driven by the applied output alone.
   claim if succeeds {
@@ -143,6 +144,8 @@ pub fn Controller.observe(edit self, reading: Reading) fails BadInput {
   } else {
     @caution() == (old self).caution()
   }
+
+  claim @caution() >= 0.9 * (old self).caution() - 1e-12
 
   // The prediction starts from the latest measurement, and the model as it was then.
   claim if succeeds and reading.measured is some(measured) {

@@ -22,9 +22,12 @@ pub type Variation {
 }
   claim @outputs.size > 0 and @outputs[@outputs.size - 1].until == @latest
   claim @opened <= @latest and @latest - @opened <= @window
+
+  // The range's ends are outputs that were applied since it opened, and it's still short of enough.
   claim @outputs.any(applied => identical(applied.output, @low) and applied.until >= @opened)
   claim @outputs.any(applied => identical(applied.output, @high) and applied.until >= @opened)
   claim @low == @high or (@low < @high and not (@high - @low >= @enough))
+
   claim if @varied_at is some(time) { changes_at(@outputs, time, @enough, @window) }
 
 // Says that an output took effect at this time, and differed by enough from one that was in force
