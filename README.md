@@ -36,7 +36,7 @@ demo/main.stet steers a simulated pipe whose delay halves partway through, and d
 
 | Call | What it does |
 |-|-|
-| `Controller.new(settings, first)` | Starts from a first reading of a process at rest. It fails with `BadSetting` or `BadInput`. |
+| `Controller.new(settings, first)` | Starts from a first reading of a process that has settled, at any output. It fails with `BadSetting` or `BadInput`. |
 | `observe(reading)` | Takes in a time, a measurement, and the output that was really applied **since the last reading**. It fails with `BadInput` for a time that isn't later, or a number that's NaN or over 1e18 in size. |
 | `output(target)` | Returns the output to apply next. It changes nothing, and refuses such a number too. |
 | `predicted()` | The measurement that's expected one delay from now. |
@@ -60,17 +60,29 @@ Learning is paced by the *horizon*, which is `(max_delay + 1) * tick + time_cons
 - **It starts at full caution,** which adds twice the longest delay to the response time. It speeds up once it has seen a clear response that fits.
 - **It learns from changes of target, and from steps by hand,** a horizon or two after the response begins. Disturbances alone seldom teach it anything, and soften it for a few horizons.
 - **A large disturbance that overlaps a response can mislead it,** since that can look like another gain with another delay. That happens in about one in seven of the tests' overlaps. The next clean step puts it right.
+- **It needs a measurement at least every half horizon.** With fewer it may not find the delay, and with under one a horizon it can't see a poor fit, so the loop may swing. Set `tick` to how often you really measure.
 - **A wrong time constant shifts the estimate** toward the delay that best makes up for it.
 
 Each tick of `max_delay` costs about 50 bytes, and 10 ns a reading (bench/main.stet).
 
 ## What's proved
-These hold for every call that returns.
-- Each reading advances the model by the applied output that you reported, and nothing else moves it.
-- The delay is a whole number of ticks within your range.
-- The delay changes only within three horizons of the applied output's covering `revealing_change`. If it never covers that much, the delay never changes, whatever is measured (proved.stet).
-- At the reading where a delay is adopted, the prediction still comes wholly from the old one. The new one's share then grows by at most a tenth with each reading.
-- The output is a number within your limits. That relies on the controller's own gain being finite, which is checked on every call.
-- A reading is refused exactly when its time isn't later or a number is unusable, and then it changes nothing.
+These hold for every call that returns. Times are taken to differ by under 36,000 years, where a Duration ends.
+- **The start.** It's accepted exactly when the settings and the first reading are usable. Whatever output the process was running at, the prediction starts at the first measurement, and holding that takes the same output, or the nearest limit.
+- **The model** is a first-order lag with your time constant, driven by the applied output that you reported. Nothing else moves it, and it never passes that output. A delay reads its level from that many ticks ago, on a straight line between ticks.
+- **The delay** is a whole number of ticks within your range.
+- **The delay changes only within three horizons of a revealing change.** That's when an applied output took effect that differs by `revealing_change` from one in force at most three horizons earlier. If no two outputs differ that much, the delay never changes, whatever is measured (proved.stet).
+- **An adopted delay fades in.** Its share is 0 at the reading of the adoption, and grows by at most a tenth with each reading. At every point, `predicted` and `output` blend the old delay and the new one in those shares.
+- **Caution follows the same fade.** It moves only toward what the two delays' misfits call for in those shares, or what the last clear response did. It loses at most a tenth of its level with each measurement. The delay has no other way to reach the output.
+- **The output** is a number within your limits. If what's on its way will just reach the target, the output is the model's level, within those limits, with no further push.
+- **A reading is refused** exactly when its time isn't later or a number is unusable, and then it changes nothing.
 
-The rest is only tested, mostly against a simulated process: that the model follows a lag's formula, that the right delay is found, that the output itself is unmoved by an adoption, that the loop settles without windup or much overshoot, that a poor fit softens it, and that extreme inputs don't make it panic. Stability isn't proved. It's tested with a real gain from half to three times the model's, and a time constant from half to twice.
+The output's limits rely on the controller's own gain being finite, which is checked on every call. So are the ranges of its shares and indexes. It isn't proved that those checks never panic.
+
+## What's only tested
+The proofs say what can't happen. They would still hold if the controller never learned anything, and they take the misfit and the strength of the push as the code works them out. These are tested, mostly against a simulated process:
+- The right delay is found, on the evidence that NOTES.md asks for, and its fade ends on time.
+- Over a whole fade, the output itself moves only a little with each reading.
+- A poor fit raises caution, and more caution gives a softer push.
+- The loop settles without windup or much overshoot. Stability is tested with a real gain from half to three times the model's, and a time constant from half to twice.
+- It behaves the same in any units, from any origin of time, and on a process that's already running.
+- Extreme inputs don't make it panic.
