@@ -14,3 +14,31 @@ test "a reading every ten ticks doesn't make a quick process ten times slower" {
   rig.steer(35.0, 800, period: 10)
   expect rig.value.is_near(35.0, 0.1)
 }
+
+type Period = Int where 1 <= it <= 30
+
+test "a response that's slower than the lag takes the same time at any steady rate of readings" (
+  tick: Period,
+  period: Period,
+  lag: u8,
+  response: u8,
+) {
+  settings = Settings {
+    ..usual,
+    tick: 1s * tick,
+    time_constant: 1s * Int(lag),
+    max_delay: 400,
+    initial_delay: 400,
+    response_time: 1s * Int(response),
+    revealing_change: 1000.0,  // No move is this large, so it stays at full caution.
+  }
+
+  // Two readings show it the rate. The real delay and the guess are longer than the whole run.
+  var rig = Rig.new(settings, Plant { delay: 400 })
+  rig.steer(20.0, 2 * period, period)
+  rig.steer(30.0, 10 * period, period)
+
+  softened = Int(response) + 2 * (400 * tick + max(tick, period))
+  left = 10.0 * (-F64(10 * period) / F64(softened)).exp()
+  expect rig.controller.predicted().is_near(30.0 - left, 1e-9)
+}
