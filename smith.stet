@@ -9,6 +9,7 @@ import ./parts/estimator { Estimator }
 import ./parts/model { Model }
 import ./parts/numbers { Share, Value, closed_in, part_way }
 import ./parts/settings as setup { ValidSettings }
+import ./parts/spacing { Spacing }
 import ./parts/variation { Applied, changes_at }
 
 pub type Settings = setup.Settings
@@ -41,9 +42,9 @@ pub type Controller {
   settings: ValidSettings,
   model: Model,
   estimator: Estimator,
-  // The latest reading's time, and how long after the one before it that was.
+  // The latest reading's time, and how far apart the readings have been.
   now: Duration,
-  interval: Duration,
+  readings: Spacing,
   // The latest measurement, and the model's delayed level when it was taken.
   measured: Value,
   level_measured: Value,
@@ -95,7 +96,7 @@ pub fn Controller.new(settings: Settings, first: Reading) -> Controller
     model,
     estimator: Estimator(settings, first.at, measured, applied),
     now: first.at,
-    interval: settings.tick,
+    readings: Spacing(settings.tick),
     measured,
     level_measured: applied,
   }
@@ -115,7 +116,7 @@ pub fn Controller.observe(edit self, reading: Reading) fails BadInput {
       and is_usable(reading.measured else 0.0))
   claim if fails { identical(self, old self) }
   claim identical(@settings, old @settings)
-  claim if succeeds { @interval == reading.at - old @now }
+  claim if succeeds { @readings.latest == reading.at - old @now }
 
   // The model is driven by the applied output alone.
   claim if succeeds {
@@ -158,9 +159,9 @@ pub fn Controller.observe(edit self, reading: Reading) fails BadInput {
   measurement = checked_measurement(reading)
   applied = Value.of(reading.applied) else fail :applied
 
-  @interval = reading.at - @now
+  @readings.add(reading.at - @now)
   @now = reading.at
-  @model.advance(@interval, applied)
+  @model.advance(@readings.latest, applied)
   @estimator.observe(@now, measurement, applied, @model)
   if measurement is some(measured) {
     @measured = measured
@@ -182,7 +183,7 @@ pub fn Controller.output(self, target: F64) -> F64 fails BadInput {
 
   // The delays reach the output only through the fade, and through caution.
   spec remaining = (target - @measured) / @settings.gain - (@model.level - @faded_level())
-  spec wanted = @model.level + push(@settings, @estimator.caution.level, @interval) * remaining
+  spec wanted = @model.level + push(@settings, @estimator.caution.level, @readings) * remaining
   claim if succeeds {
     result == wanted.clamp(@settings.min_output, @settings.max_output)
   }
@@ -197,7 +198,7 @@ pub fn Controller.output(self, target: F64) -> F64 fails BadInput {
   // This is a PI controller whose integral term is the model's level. That only follows what was
   // applied, so it can't wind up.
   shortfall = (goal - @measured) / @settings.gain - @on_its_way()
-  correction = push(@settings, @estimator.caution.level, @interval) * shortfall
+  correction = push(@settings, @estimator.caution.level, @readings) * shortfall
   (@model.level + correction).clamp(@settings.min_output, @settings.max_output)
 }
 
@@ -227,11 +228,12 @@ fn Controller.on_its_way(self) -> F64 { @model.level - @level_measured }
 type Push = F64 where 0.0 <= it <= 1e19
 
 // Returns how hard to push on a shortfall, so that the prediction closes in at the response time.
-fn push(settings: ValidSettings, caution: Share, interval: Duration) -> Push {
-  // If readings are further apart than a tick, a push that suits one tick would overshoot.
+fn push(settings: ValidSettings, caution: Share, readings: Spacing) -> Push {
+  // A push can overshoot if it's held for longer than it was meant for, and also if it's repeated
+  // sooner. So this takes the softer of the two that suit the shortest and longest likely holds.
   min(
-    push_held(settings, caution, settings.tick),
-    push_held(settings, caution, max(settings.tick, interval)),
+    push_held(settings, caution, readings.recurring),
+    push_held(settings, caution, max(settings.tick, readings.latest)),
   )
 }
 

@@ -12,6 +12,14 @@ fn settings_for(tick: Seconds, lag: u16, response: u16?, max_delay: u8) -> Setti
   }
 }
 
+// Returns the push after one interval between readings.
+fn push_after(settings: Settings, caution: Share, interval: Duration) -> F64 {
+  first = Reading { at: 0s, measured: 0.0, applied: 0.0 }
+  var controller = Controller.new(settings, first)
+  controller.observe(Reading { ..first, at: interval })
+  push(settings, caution, controller.readings)
+}
+
 test "more caution always means a softer push, and never none at all" (
   tick: Seconds,
   lag: u16,
@@ -20,24 +28,23 @@ test "more caution always means a softer push, and never none at all" (
   interval: Seconds,
 ) {
   settings = settings_for(tick, lag, response, max_delay)
-  pushes = List.filled_by(11, tenths => push(settings, F64(tenths) / 10.0, 1s * Int(interval)))
+  pushes =
+    List.filled_by(11, tenths => push_after(settings, F64(tenths) / 10.0, 1s * Int(interval)))
   for index in 1..pushes.size { expect 0.0 < pushes[index] <= pushes[index - 1] }
   expect pushes[10] < pushes[0]
 }
 
 test "full caution softens the push when readings are 73 ticks apart" {
   settings = settings_for(tick: 1, lag: 10, response: 0, max_delay: 0)
-  expect push(settings, 1.0, 73s) < 0.5 * push(settings, 0.0, 73s)
+  expect push_after(settings, 1.0, 73s) < 0.5 * push_after(settings, 0.0, 73s)
 }
 
-test "readings that are sparser or denser than a tick never make it push harder" (
+test "neither an early reading nor one outage makes it push harder" (
   tick: Seconds,
   lag: u16,
   response: u16?,
   interval: Seconds,
 ) {
   settings = settings_for(tick, lag, response, 3)
-  usual_push = push(settings, 0.0, settings.tick)
-  actual = push(settings, 0.0, 1s * Int(interval))
-  expect if interval <= tick { actual == usual_push } else { actual <= usual_push }
+  expect push_after(settings, 0.0, 1s * Int(interval)) <= push_after(settings, 0.0, settings.tick)
 }

@@ -84,7 +84,7 @@ pub fn longest_wait(settings: ValidSettings) -> Duration {
 // If each output is held for longer than a tick, the wait for its reading is that much longer.
 pub fn response_seconds(settings: ValidSettings, caution: Share, hold: Duration) -> F64 {
   when_trusted = settings.response_time else ((settings.time_constant + longest_wait(settings)) / 4)
-  wait = settings.tick * settings.max_delay + hold
+  wait = settings.tick * settings.max_delay + max(settings.tick, hold)
   when_trusted.float_seconds() + caution * 2.0 * wait.float_seconds()
 }
 
