@@ -73,4 +73,19 @@ pub fn Rig.steer(edit self, target: F64, seconds: Int, period: Int = 1) -> ignor
   rows
 }
 
+// Lets the controller steer, with readings that are these many seconds apart, over and over.
+pub fn Rig.steer_unevenly(
+  edit self,
+  target: F64,
+  seconds: Int,
+  gaps: [Int],
+) -> ignorable List<Row> {
+  var rows = List<Row>()
+  for _ in 0..seconds.ceil_div(gaps.sum()) {
+    for gap in gaps { rows.push(@apply(@controller.output(target), gap)) }
+  }
+
+  rows
+}
+
 pub fn peak(rows: [Row]) -> F64 { rows.map(row => row.value).max() else panic("no rows") }

@@ -1,6 +1,18 @@
 // How the loop behaves when readings or measurements don't come once a tick.
 import smith { Settings }
-import ./rig { Plant, Rig, peak, usual }
+import ./rig { Plant, Rig, Row, peak, usual }
+
+// Returns a rig whose controller has seen its model fit, and whose process is at rest again.
+fn trusting_rig(lag: Int, response_time: Duration? = none) -> Rig {
+  var rig =
+    Rig.new(Settings { ..usual, time_constant: 1s * lag, response_time }, Plant { lag: F64(lag) })
+  rig.hold(30.0, 300)
+  rig.hold(0.0, 2000)
+  expect rig.controller.caution() < 1e-6
+  rig
+}
+
+fn stays_near(rows: [Row], target: F64) -> Bool { rows.all(row => row.value.is_near(target, 0.1)) }
 
 test "twenty readings a tick don't make a quick process overshoot" {
   settings = Settings { ..usual, tick: 20s, time_constant: 0s }
@@ -41,4 +53,10 @@ test "a response that's slower than the lag takes the same time at any steady ra
   softened = Int(response) + 2 * (400 * tick + max(tick, period))
   left = 10.0 * (-F64(10 * period) / F64(softened)).exp()
   expect rig.controller.predicted().is_near(30.0 - left, 1e-9)
+}
+
+test "readings that come in pairs don't make a right model swing" {
+  var rig = trusting_rig(lag: 20, response_time: 5s)
+  rig.steer_unevenly(35.0, 1000, [1, 20])
+  expect stays_near(rig.steer_unevenly(35.0, 1000, [1, 20]), 35.0)
 }
