@@ -60,3 +60,22 @@ test "readings that come in pairs don't make a right model swing" {
   rig.steer_unevenly(35.0, 1000, [1, 20])
   expect stays_near(rig.steer_unevenly(35.0, 1000, [1, 20]), 35.0)
 }
+
+// Some events a second apart, and then a gap.
+data Burst { count: Count, gap: Gap }
+type Count = Int where 0 <= it <= 12
+type Gap = Int where 1 <= it <= 200
+
+fn gaps_of(bursts: [Burst]) -> List<Int> {
+  bursts.flat_map(burst => List<Int>.filled(burst.count, 1) + [burst.gap])
+}
+
+test "a right model settles however its readings are spaced" (
+  lag: u8,
+  response: u8,
+  bursts: [Burst; 2],
+) {
+  var rig = trusting_rig(Int(lag), response_time: 100ms * Int(response))
+  rig.steer_unevenly(35.0, 15_000, gaps_of(bursts))
+  expect stays_near(rig.steer_unevenly(35.0, 1000, gaps_of(bursts)), 35.0)
+}
