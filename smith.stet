@@ -6,10 +6,10 @@
 pub module
 
 import ./parts/estimator { Estimator }
-import ./parts/model { Model }
+import ./parts/model { Model, Span }
 import ./parts/numbers { Share, Value, closed_in, part_way }
 import ./parts/settings as setup { ValidSettings }
-import ./parts/spacing { Spacing }
+import ./parts/spacing { Spacing, longest_after }
 import ./parts/variation { Applied, changes_at }
 
 pub type Settings = setup.Settings
@@ -45,6 +45,8 @@ pub type Controller {
   // The latest reading's time, and how far apart the readings have been.
   now: Duration,
   readings: Spacing,
+  // The longest that an output is likely to be held, as far as that matters to the lag.
+  longest_hold: Span,
   // The latest measurement, and the model's delayed level when it was taken.
   measured: Value,
   level_measured: Value,
@@ -97,6 +99,7 @@ pub fn Controller.new(settings: Settings, first: Reading) -> Controller
     estimator: Estimator(settings, first.at, measured, applied),
     now: first.at,
     readings: Spacing(settings.tick),
+    longest_hold: settings.tick,
     measured,
     level_measured: applied,
   }
@@ -161,6 +164,11 @@ pub fn Controller.observe(edit self, reading: Reading) fails BadInput {
 
   @readings.add(reading.at - @now)
   @now = reading.at
+
+  // A lag has all but finished after two time constants, so an outage counts for no more than that.
+  earlier = min(@longest_hold, @settings.time_constant * 2)
+  @longest_hold = longest_after(@readings.latest, earlier, @settings.tick)
+
   @model.advance(@readings.latest, applied)
   @estimator.observe(@now, measurement, applied, @model)
   if measurement is some(measured) {
@@ -183,7 +191,8 @@ pub fn Controller.output(self, target: F64) -> F64 fails BadInput {
 
   // The delays reach the output only through the fade, and through caution.
   spec remaining = (target - @measured) / @settings.gain - (@model.level - @faded_level())
-  spec wanted = @model.level + push(@settings, @estimator.caution.level, @readings) * remaining
+  spec wanted = @model.level
+    + push(@settings, @estimator.caution.level, @readings.recurring, @longest_hold) * remaining
   claim if succeeds {
     result == wanted.clamp(@settings.min_output, @settings.max_output)
   }
@@ -198,7 +207,8 @@ pub fn Controller.output(self, target: F64) -> F64 fails BadInput {
   // This is a PI controller whose integral term is the model's level. That only follows what was
   // applied, so it can't wind up.
   shortfall = (goal - @measured) / @settings.gain - @on_its_way()
-  correction = push(@settings, @estimator.caution.level, @readings) * shortfall
+  correction =
+    push(@settings, @estimator.caution.level, @readings.recurring, @longest_hold) * shortfall
   (@model.level + correction).clamp(@settings.min_output, @settings.max_output)
 }
 
@@ -228,13 +238,10 @@ fn Controller.on_its_way(self) -> F64 { @model.level - @level_measured }
 type Push = F64 where 0.0 <= it <= 1e19
 
 // Returns how hard to push on a shortfall, so that the prediction closes in at the response time.
-fn push(settings: ValidSettings, caution: Share, readings: Spacing) -> Push {
+fn push(settings: ValidSettings, caution: Share, shortest_hold: Span, longest_hold: Span) -> Push {
   // A push can overshoot if it's held for longer than it was meant for, and also if it's repeated
   // sooner. So this takes the softer of the two that suit the shortest and longest likely holds.
-  min(
-    push_held(settings, caution, readings.recurring),
-    push_held(settings, caution, max(settings.tick, readings.latest)),
-  )
+  min(push_held(settings, caution, shortest_hold), push_held(settings, caution, longest_hold))
 }
 
 // Returns the push that suits an output that's held for some time.

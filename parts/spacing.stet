@@ -7,13 +7,25 @@ pub type Spacing {
   pub readonly latest: Span,
   // As much of the latest gap as could be expected, so that one outage isn't taken for a new rate.
   pub readonly recurring: Span,
+  // The longest gap that's still likely.
+  pub readonly longest: Span,
 }
 
-pub fn Spacing.new(tick: Tick) -> Spacing { Spacing { tick, latest: tick, recurring: tick } }
+pub fn Spacing.new(tick: Tick) -> Spacing {
+  Spacing { tick, latest: tick, recurring: tick, longest: tick }
+}
 
 pub fn Spacing.add(edit self, gap: Span) {
   claim @latest == gap
 
-  @recurring = min(gap, max(@tick, @latest))
+  @recurring = min(gap, @longest)
+  @longest = longest_after(gap, @longest, @tick)
   @latest = gap
+}
+
+// Returns the longest gap that's likely, after one more. An earlier one is forgotten at the rate
+// that time passes. That's slow enough that if it does come again, it can't undo all the progress
+// that was made in between.
+pub fn longest_after(gap: Span, longest: Span, tick: Tick) -> Span {
+  max(max(gap, tick), longest - gap)
 }

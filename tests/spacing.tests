@@ -79,3 +79,11 @@ test "a right model settles however its readings are spaced" (
   rig.steer_unevenly(35.0, 15_000, gaps_of(bursts))
   expect stays_near(rig.steer_unevenly(35.0, 1000, gaps_of(bursts)), 35.0)
 }
+
+test "two time constants after an outage, it steers as briskly as before" {
+  var rig = trusting_rig(lag: 20, response_time: 5s)
+  brisk = rig.controller.output(25.0)
+  _ = rig.apply(0.0, seconds: each(100, 50_000))
+  rig.hold(0.0, 40)
+  expect rig.controller.output(25.0).is_near(brisk, 1e-6)
+}
