@@ -45,7 +45,7 @@ pub fn Rig.new(settings: Settings, plant: Plant, seed: Int = 1) -> Rig {
 }
 
 // Applies an output for some seconds, and then gives the controller one reading.
-pub fn Rig.apply(edit self, output: F64, seconds: Int = 1) -> Row {
+pub fn Rig.apply(edit self, output: F64, seconds: Int = 1, is_measured: Bool = true) -> Row {
   applied = min(output, @plant.ceiling)
   for _ in 0..seconds {
     @inputs.push(applied)
@@ -54,7 +54,7 @@ pub fn Rig.apply(edit self, output: F64, seconds: Int = 1) -> Row {
     @value = kept * @value + (1.0 - kept) * (20.0 + @plant.gain * (arriving + @plant.load))
   }
 
-  measured = @value + @plant.noise * @rng.normal()
+  measured = if is_measured { some(@value + @plant.noise * @rng.normal()) } else { none }
   @controller.observe(Reading { at: 1s * @inputs.size, measured, applied })
   Row { value: @value, applied, delay: @controller.delay() }
 }
@@ -83,6 +83,26 @@ pub fn Rig.steer_unevenly(
   var rows = List<Row>()
   for _ in 0..seconds.ceil_div(gaps.sum()) {
     for gap in gaps { rows.push(@apply(@controller.output(target), gap)) }
+  }
+
+  rows
+}
+
+// Lets the controller steer with a reading each second, but with measurements these many seconds
+// apart.
+pub fn Rig.steer_between_measurements(
+  edit self,
+  target: F64,
+  seconds: Int,
+  gaps: [Int],
+) -> ignorable List<Row> {
+  var rows = List<Row>()
+  for _ in 0..seconds.ceil_div(gaps.sum()) {
+    for gap in gaps {
+      for second in 1..=gap {
+        rows.push(@apply(@controller.output(target), is_measured: second == gap))
+      }
+    }
   }
 
   rows

@@ -87,3 +87,22 @@ test "two time constants after an outage, it steers as briskly as before" {
   rig.hold(0.0, 40)
   expect rig.controller.output(25.0).is_near(brisk, 1e-6)
 }
+
+// Returns a rig that stays at full caution, since no move is large enough to test its model.
+fn cautious_rig(lag: Int, gain: F64) -> Rig {
+  settings = Settings {
+    ..usual,
+    time_constant: 1s * lag,
+    max_delay: 4,
+    initial_delay: 3,
+    revealing_change: 1000.0,
+  }
+
+  Rig.new(settings, Plant { gain, lag: F64(lag), delay: 3 })
+}
+
+test "caution steadies a wrong gain when only one reading in forty has a measurement" {
+  var rig = cautious_rig(lag: 20, gain: 1.5)
+  rig.steer_between_measurements(35.0, 2000, [40])
+  expect stays_near(rig.steer_between_measurements(35.0, 1000, [40]), 35.0)
+}
