@@ -106,3 +106,17 @@ test "caution steadies a wrong gain when only one reading in forty has a measure
   rig.steer_between_measurements(35.0, 2000, [40])
   expect stays_near(rig.steer_between_measurements(35.0, 1000, [40]), 35.0)
 }
+
+test "full caution steadies a wrong gain however its measurements are spaced" (
+  lag: u8,
+  bursts: [Burst; 2],
+) {
+  gaps = gaps_of(bursts)
+  for gain in [0.25, 1.5] {
+    var held = cautious_rig(Int(lag), gain), steered = cautious_rig(Int(lag), gain)
+    held.steer_unevenly(35.0, 15_000, gaps)
+    expect stays_near(held.steer_unevenly(35.0, 1000, gaps), 35.0)
+    steered.steer_between_measurements(35.0, 15_000, gaps)
+    expect stays_near(steered.steer_between_measurements(35.0, 1000, gaps), 35.0)
+  }
+}
