@@ -191,8 +191,7 @@ pub fn Controller.output(self, target: F64) -> F64 fails BadInput {
 
   // The delays reach the output only through the fade, and through caution.
   spec remaining = (target - @measured) / @settings.gain - (@model.level - @faded_level())
-  spec wanted = @model.level
-    + push(@settings, @estimator.caution.level, @readings.recurring, @longest_hold) * remaining
+  spec wanted = @model.level + push(@settings, @estimator.caution.level, @timing()) * remaining
   claim if succeeds {
     result == wanted.clamp(@settings.min_output, @settings.max_output)
   }
@@ -207,8 +206,7 @@ pub fn Controller.output(self, target: F64) -> F64 fails BadInput {
   // This is a PI controller whose integral term is the model's level. That only follows what was
   // applied, so it can't wind up.
   shortfall = (goal - @measured) / @settings.gain - @on_its_way()
-  correction =
-    push(@settings, @estimator.caution.level, @readings.recurring, @longest_hold) * shortfall
+  correction = push(@settings, @estimator.caution.level, @timing()) * shortfall
   (@model.level + correction).clamp(@settings.min_output, @settings.max_output)
 }
 
@@ -234,19 +232,34 @@ pub fn Controller.caution(self) -> F64 { @estimator.caution.level }
 // Returns how far the model has moved beyond what the latest measurement could show.
 fn Controller.on_its_way(self) -> F64 { @model.level - @level_measured }
 
+// How long the next output is likely to be held, and how much longer it's likely to go unmeasured.
+data Timing { shortest_hold: Span, longest_hold: Span, silence: Span }
+
+fn Controller.timing(self) -> Timing {
+  gap = @estimator.measurements.expected(@now - @estimator.measured_at)
+  Timing {
+    shortest_hold: @readings.recurring,
+    longest_hold: @longest_hold,
+    silence: max(0s, gap - @readings.latest),
+  }
+}
+
 // The slowest lag that a Duration can hold closes about 1e-18 of a gap in the shortest tick.
 type Push = F64 where 0.0 <= it <= 1e19
 
 // Returns how hard to push on a shortfall, so that the prediction closes in at the response time.
-fn push(settings: ValidSettings, caution: Share, shortest_hold: Span, longest_hold: Span) -> Push {
+fn push(settings: ValidSettings, caution: Share, timing: Timing) -> Push {
   // A push can overshoot if it's held for longer than it was meant for, and also if it's repeated
   // sooner. So this takes the softer of the two that suit the shortest and longest likely holds.
-  min(push_held(settings, caution, shortest_hold), push_held(settings, caution, longest_hold))
+  min(
+    push_held(settings, caution, timing.shortest_hold, timing.silence),
+    push_held(settings, caution, timing.longest_hold, timing.silence),
+  )
 }
 
 // Returns the push that suits an output that's held for some time.
-fn push_held(settings: ValidSettings, caution: Share, hold: Duration) -> F64 {
-  response = setup.response_seconds(settings, caution, hold)
+fn push_held(settings: ValidSettings, caution: Share, hold: Span, silence: Span) -> F64 {
+  response = setup.response_seconds(settings, caution, hold + silence)
   lag = settings.time_constant.float_seconds()
   closed_in(hold.float_seconds(), response) / closed_in(hold.float_seconds(), lag)
 }

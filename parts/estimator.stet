@@ -5,6 +5,7 @@ import ./handover { Handover }
 import ./model { Model }
 import ./numbers { Value, part_way, starts_at_from }
 import ./settings as setup { ValidSettings }
+import ./spacing { Spacing }
 import ./variation { Variation }
 
 // A finding is confirmed once it has stood for this many horizons and this many measurements. A
@@ -28,7 +29,8 @@ pub type Estimator {
   pub readonly handover: Handover,
   pub readonly caution: Caution,
   streak: Streak? = none,
-  measured_at: Duration,
+  pub readonly measured_at: Duration,
+  pub readonly measurements: Spacing,
 }
   claim @evidence.min_delay <= @handover.from <= @evidence.max_delay()
   claim @evidence.min_delay <= @handover.to <= @evidence.max_delay()
@@ -53,6 +55,7 @@ pub fn Estimator.new(
     handover: Handover(setup.starting_delay(settings)),
     caution: Caution(),
     measured_at: now,
+    measurements: Spacing(settings.tick),
   }
 }
 
@@ -89,8 +92,9 @@ pub fn Estimator.observe(
 
   @variation.add(now, applied)
   measured = measurement else return
-  seconds = (now - @measured_at).float_seconds()
+  @measurements.add(now - @measured_at)
   @measured_at = now
+  seconds = @measurements.latest.float_seconds()
 
   @evidence.add(seconds, measured, model)
   @handover.advance(min(1.0, seconds / (fade_time * @scales.horizon)))

@@ -81,10 +81,10 @@ pub fn longest_wait(settings: ValidSettings) -> Duration {
 
 // Returns the response time in seconds. Full caution adds twice the longest wait, which keeps the
 // loop stable with any delay in the range, even if the real gain is up to three times the model's.
-// If each output is held for longer than a tick, the wait for its reading is that much longer.
-pub fn response_seconds(settings: ValidSettings, caution: Share, hold: Duration) -> F64 {
+// If the gap between measurements is over a tick, the wait is that much longer.
+pub fn response_seconds(settings: ValidSettings, caution: Share, gap: Duration) -> F64 {
   when_trusted = settings.response_time else ((settings.time_constant + longest_wait(settings)) / 4)
-  wait = settings.tick * settings.max_delay + max(settings.tick, hold)
+  wait = settings.tick * settings.max_delay + max(settings.tick, gap)
   when_trusted.float_seconds() + caution * 2.0 * wait.float_seconds()
 }
 

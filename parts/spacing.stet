@@ -23,6 +23,11 @@ pub fn Spacing.add(edit self, gap: Span) {
   @latest = gap
 }
 
+// Returns how long the gap that's under way is likely to be, once it has lasted some time.
+pub fn Spacing.expected(self, so_far: Duration) -> Span {
+  if so_far < @latest { @latest } else { @longest }
+}
+
 // Returns the longest gap that's likely, after one more. An earlier one is forgotten at the rate
 // that time passes. That's slow enough that if it does come again, it can't undo all the progress
 // that was made in between.

@@ -120,3 +120,11 @@ test "full caution steadies a wrong gain however its measurements are spaced" (
     expect stays_near(steered.steer_between_measurements(35.0, 1000, gaps), 35.0)
   }
 }
+
+test "once the sensor is back, a silence leaves a cautious push as it was" {
+  var rig = cautious_rig(lag: 20, gain: 0.5)
+  usual_output = rig.controller.output(25.0)
+  for _ in 0..5000 { _ = rig.apply(0.0, is_measured: false) }
+  rig.hold(0.0, 2)
+  expect rig.controller.output(25.0).is_near(usual_output, 1e-6)
+}
