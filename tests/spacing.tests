@@ -128,3 +128,10 @@ test "once the sensor is back, a silence leaves a cautious push as it was" {
   rig.hold(0.0, 2)
   expect rig.controller.output(25.0).is_near(usual_output, 1e-6)
 }
+
+test "a trusted model is doubted once its measurements are too sparse to check it" {
+  var rig = trusting_rig(lag: 20)
+  rig.plant.gain = 1.5
+  rig.steer(35.0, 3000, period: 100)
+  expect stays_near(rig.steer(35.0, 1000, period: 100), 35.0)
+}
