@@ -135,3 +135,30 @@ test "a trusted model is doubted once its measurements are too sparse to check i
   rig.steer(35.0, 3000, period: 100)
   expect stays_near(rig.steer(35.0, 1000, period: 100), 35.0)
 }
+
+// No horizon here is over 105 s.
+type LongGap = Int where 150 <= it <= 400
+
+test "a trusted model that goes wrong settles, if long gaps keep coming" (
+  lag: u8,
+  burst: Burst,
+  long: LongGap,
+) {
+  gaps = gaps_of([burst]) + [long]
+  var held = trusting_rig(Int(lag))
+  held.plant.gain = 1.5
+  var steered = copy held
+  held.steer_unevenly(35.0, 15_000, gaps)
+  expect stays_near(held.steer_unevenly(35.0, 1000, gaps), 35.0)
+  steered.steer_between_measurements(35.0, 15_000, gaps)
+  expect stays_near(steered.steer_between_measurements(35.0, 1000, gaps), 35.0)
+}
+
+test "one outage doesn't cost a right model its trust" {
+  var rig = trusting_rig(lag: 20)
+  _ = rig.apply(30.0, seconds: each(30, 100, 50_000))
+  for _ in 0..100 {
+    expect rig.controller.caution() < 1e-6
+    rig.hold(30.0, 1)
+  }
+}
