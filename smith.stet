@@ -144,7 +144,11 @@ pub fn Controller.observe(edit self, reading: Reading) fails BadInput {
 
   // Caution goes by the same fade, and nothing but a measurement moves it.
   claim if succeeds and reading.measured is not none {
-    @estimator.caution.follows(old @estimator.caution, @estimator.faded_misfit())
+    @estimator.caution.follows(
+      old @estimator.caution,
+      @estimator.faded_misfit(),
+      @estimator.spacing(),
+    )
   } else {
     @caution() == (old self).caution()
   }

@@ -23,9 +23,10 @@ pub type Caution {
 pub fn Caution.new() -> Caution { Caution {} }
 
 // Takes in the fit after some time, in horizons. `is_test` says that the process has responded
-// clearly to the output, so that a misfit is the model's fault and not a disturbance's.
-pub fn Caution.update(edit self, horizons: F64, misfit: Share, is_test: Bool) {
-  claim @follows(old self, misfit)
+// clearly to the output, so that a misfit is the model's fault and not a disturbance's. `spacing`
+// is how many horizons apart the measurements keep coming.
+pub fn Caution.update(edit self, horizons: F64, misfit: Share, is_test: Bool, spacing: F64) {
+  claim @follows(old self, misfit, spacing)
 
   called_for = ((misfit - good_misfit) / (poor_misfit - good_misfit)).clamp(0.0, 1.0)
   if is_test { @at_last_test = called_for }
@@ -37,17 +38,22 @@ pub fn Caution.update(edit self, horizons: F64, misfit: Share, is_test: Bool) {
     min(max_fall, closed_in(horizons, fall_time))
   }
 
+  // Measurements over half a horizon apart may not test the model, and those over a whole one
+  // can't.
+  least = (2.0 * spacing - 1.0).clamp(0.0, 1.0)
   proof keeps_most(@level, goal, step)
-  @level = between(@level, goal, step)
+  @level = max(least, between(@level, goal, step))
 }
 
 // Says that this has moved from an earlier state toward what a misfit calls for, or what the last
-// test did if that's more, and has lost at most a tenth of its level.
-pub spec fn Caution.follows(self, earlier: Caution, misfit: F64) -> Bool {
+// test did if that's more, and has lost at most a tenth of its level. But it's never less than
+// the spacing of the measurements calls for.
+pub spec fn Caution.follows(self, earlier: Caution, misfit: F64, spacing: F64) -> Bool {
   called_for = ((misfit - good_misfit) / (poor_misfit - good_misfit)).clamp(0.0, 1.0)
   goal = max(called_for, @at_last_test)
+  least = (2.0 * spacing - 1.0).clamp(0.0, 1.0)
   (@at_last_test == earlier.at_last_test or @at_last_test == called_for)
-    and min(earlier.level, goal) <= @level <= max(earlier.level, goal)
+    and max(least, min(earlier.level, goal)) <= @level <= max(least, max(earlier.level, goal))
     and @level >= 0.9 * earlier.level - 1e-12
 }
 
@@ -59,9 +65,9 @@ proof fn keeps_most(level: F64, goal: F64, step: F64) {
 }
 
 // Two floats can be equal without being the same, as 0.0 and -0.0 are.
-pub proof fn same_misfit(later: Caution, earlier: Caution, one: F64, other: F64) {
-  require one == other, later.follows(earlier, one)
-  claim later.follows(earlier, other)
+pub proof fn same_misfit(later: Caution, earlier: Caution, one: F64, other: F64, spacing: F64) {
+  require one == other, later.follows(earlier, one, spacing)
+  claim later.follows(earlier, other, spacing)
 
   prove identical(one - good_misfit, other - good_misfit)
 }

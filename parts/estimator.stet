@@ -87,7 +87,7 @@ pub fn Estimator.observe(
   claim if measurement is none {
     identical(@handover, old @handover) and identical(@caution, old @caution)
   } else {
-    @caution.follows(old @caution, @faded_misfit())
+    @caution.follows(old @caution, @faded_misfit(), @spacing())
   }
 
   @variation.add(now, applied)
@@ -104,7 +104,7 @@ pub fn Estimator.observe(
 
   // The misfit fades along with the delay, or adopting one would jolt the output by way of caution.
   misfit = @handover.blend(delay => @evidence.misfit(delay))
-  @caution.update(seconds / @scales.horizon, misfit, @is_confirmed())
+  @caution.update(seconds / @scales.horizon, misfit, @is_confirmed(), @spacing())
 
   if found is some(delay) and @is_confirmed() and @evidence.rules_out(@handover.to, delay) {
     spec before = @handover
@@ -115,7 +115,7 @@ pub fn Estimator.observe(
       starts_at_from(misfit, @evidence.misfit(delay))
     }
 
-    proof same_misfit(@caution, old @caution, misfit, @faded_misfit())
+    proof same_misfit(@caution, old @caution, misfit, @faded_misfit(), @spacing())
   }
 }
 
@@ -123,6 +123,9 @@ pub fn Estimator.observe(
 pub spec fn Estimator.faded_misfit(self) -> F64 {
   part_way(@evidence.misfit(@handover.from), @evidence.misfit(@handover.to), @handover.share)
 }
+
+// Returns how many horizons apart the measurements keep coming.
+pub fn Estimator.spacing(self) -> F64 { @measurements.recurring.float_seconds() / @scales.horizon }
 
 fn Estimator.streak_with(self, found: Size, seconds: F64) -> Streak {
   wander = 1.0 + max_wander * @scales.horizon_ticks

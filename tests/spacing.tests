@@ -162,3 +162,14 @@ test "one outage doesn't cost a right model its trust" {
     rig.hold(30.0, 1)
   }
 }
+
+test "sparse measurements call for no caution at half a horizon, and all of it at a whole one" {
+  // The horizon is 48 s.
+  (period, caution) = each((24, 0.0), (36, 0.5), (48, 1.0), (500, 1.0))
+  var rig = trusting_rig(lag: 28)
+  rig.steer(20.0, 2 * period, period)
+  expect rig.controller.caution().is_near(caution, 1e-6)
+
+  rig.steer(20.0, 3 * 48)
+  expect rig.controller.caution() < 0.05
+}
