@@ -76,6 +76,14 @@ test "the delay stays until the output varies by the revealing change" {
   expect rig.controller.delay() == 8
 }
 
+test "a step that a slow actuator spreads over a few seconds reveals the delay, whenever it comes" {
+  var rig = Rig.new(usual, Plant { delay: 8 })
+  rig.hold(0.0, each(100, 134, 272))
+  for output in 1..=7 { rig.hold(F64(output), 1) }
+  rig.hold(7.0, 200)
+  expect rig.controller.delay() == 8
+}
+
 test "it's the applied output that has to vary, and not the one that's asked for" {
   var rig = Rig.new(usual, Plant { delay: 8, ceiling: 3.0 })
   for target in [60.0, 10.0, 60.0] { expect rig.steer(target, 300).all(row => row.delay == 25) }
