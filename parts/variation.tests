@@ -26,3 +26,25 @@ test "a slow creep doesn't count" {
 test "a creep that covers enough within a window counts" {
   expect is_revealing(List.filled_by(10, second => 0.5 * F64(second + 1)))
 }
+
+type Gap = Int where 1 <= it <= 12
+type Nudge = Int where -3 <= it <= 3
+
+test "every change that's made within half a window counts" (steps: List<(Gap, Nudge)>) {
+  var variation = Variation.new(5.0, 20s, 0s, 0.0)
+  var outputs = List<Applied>(), now = 0s, output = 0.0
+  for (gap, nudge) in steps {
+    outputs.push(Applied { output, until: now })
+    output += F64(nudge)
+    is_enough =
+      outputs.any(earlier => now - earlier.until <= 10s and (output - earlier.output).abs() >= 5.0)
+
+    // A change that's part of one that has just been counted may keep that one's date.
+    variation.add(now + 1s * gap, output)
+    if is_enough {
+      expect variation.varied_at is some(time) and now - time <= 10s
+    }
+
+    now += 1s * gap
+  }
+}
