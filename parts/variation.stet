@@ -5,14 +5,35 @@ import ./numbers { Value }
 // An output, and the time of the reading that reported it.
 pub data Applied { output: F64, until: Duration }
 
+// The lowest and highest outputs since some time.
+type Extent { low: Value, high: Value, opened: Duration }
+
+fn Extent.new(now: Duration, applied: Value) -> Extent {
+  Extent { low: applied, high: applied, opened: now }
+}
+
+fn Extent.include(edit self, applied: Value) {
+  if applied < @low { @low = applied }
+  if applied > @high { @high = applied }
+}
+
+fn Extent.covers(self, enough: F64) -> Bool { @high - @low >= enough }
+
+// Says that its ends are outputs that were applied since it opened, and it's still short of enough.
+spec fn Extent.falls_short(self, outputs: [Applied], enough: F64) -> Bool {
+  outputs.any(applied => identical(applied.output, @low) and applied.until >= @opened)
+    and outputs.any(applied => identical(applied.output, @high) and applied.until >= @opened)
+    and (@low == @high or (@low < @high and not (@high - @low >= enough)))
+}
+
 pub type Variation {
   // The range that the output has to cover, and how long that then counts for.
   pub readonly enough: F64,
   pub readonly window: Span,
-  // The range that the output has covered since `opened`.
-  low: Value,
-  high: Value,
-  opened: Duration,
+  // An extent is only kept for one window, so that a slow creep doesn't add up to a change. Two of
+  // them overlap, so that a change within half a window is never split.
+  older: Extent,
+  newer: Extent,
   // When the latest reading was taken, and so when the next one's output takes effect.
   pub readonly latest: Duration,
   // When the last output that covered enough took effect.
@@ -21,13 +42,8 @@ pub type Variation {
   pub readonly outputs: ProofOnly<List<Applied>>,
 }
   claim @outputs.size > 0 and @outputs[@outputs.size - 1].until == @latest
-  claim @opened <= @latest and @latest - @opened <= @window
-
-  // The range's ends are outputs that were applied since it opened, and it's still short of enough.
-  claim @outputs.any(applied => identical(applied.output, @low) and applied.until >= @opened)
-  claim @outputs.any(applied => identical(applied.output, @high) and applied.until >= @opened)
-  claim @low == @high or (@low < @high and not (@high - @low >= @enough))
-
+  claim @older.opened <= @newer.opened <= @latest and @latest - @older.opened <= @window
+  claim @older.falls_short(@outputs, @enough) and @newer.falls_short(@outputs, @enough)
   claim if @varied_at is some(time) { changes_at(@outputs, time, @enough, @window) }
 
 // Says that an output took effect at this time, and differed by enough from one that was in force
@@ -49,9 +65,8 @@ pub fn Variation.new(enough: F64, window: Span, now: Duration, applied: Value) -
   Variation {
     enough,
     window,
-    low: applied,
-    high: applied,
-    opened: now,
+    older: Extent(now, applied),
+    newer: Extent(now, applied),
     latest: now,
     outputs: proof_only([Applied { output: applied, until: now }]),
   }
@@ -64,15 +79,19 @@ pub fn Variation.add(edit self, now: Duration, applied: Value) {
   claim @latest == now
 
   @outputs = proof_only(@outputs + [Applied { output: applied, until: now }])
-  if applied < @low { @low = applied }
-  if applied > @high { @high = applied }
+  @older.include(applied)
+  @newer.include(applied)
 
   // A change is dated from when it took effect. If it were dated from the reading that reports it,
   // one from before a long silence would count as recent.
-  has_varied = @high - @low >= @enough
+  has_varied = @older.covers(@enough) or @newer.covers(@enough)
   spec last = @outputs.size - 1
-  prove if has_varied {
-    are_apart(applied, old @low, @enough) or are_apart(applied, old @high, @enough)
+  prove if @older.covers(@enough) {
+    are_apart(applied, old @older.low, @enough) or are_apart(applied, old @older.high, @enough)
+  }
+
+  prove if @newer.covers(@enough) {
+    are_apart(applied, old @newer.low, @enough) or are_apart(applied, old @newer.high, @enough)
   }
 
   prove if has_varied {
@@ -87,11 +106,12 @@ pub fn Variation.add(edit self, now: Duration, applied: Value) {
   if has_varied { @varied_at = @latest }
   @latest = now
 
-  // A range is only kept for one window, so that a slow creep doesn't add up to a change.
-  if has_varied or now - @opened >= @window {
-    @low = applied
-    @high = applied
-    @opened = now
+  if has_varied or now - @newer.opened >= @window {
+    @older = Extent(now, applied)
+    @newer = Extent(now, applied)
+  } else if now - @older.opened >= @window or now - @newer.opened >= @window / 2 {
+    @older = @newer
+    @newer = Extent(now, applied)
   }
 }
 
