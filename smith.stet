@@ -60,6 +60,7 @@ pub type Controller {
   claim identical(@estimator.variation.enough, enough_to_reveal(@settings))
   claim @estimator.variation.window == three_horizons(@settings)
   claim @estimator.variation.latest == @now
+  claim @estimator.measured_at <= @now
 
 // Starts from a first reading, which needs a measurement. Its output is taken to have been applied
 // for long enough that the process is at rest.
@@ -119,7 +120,20 @@ pub fn Controller.observe(edit self, reading: Reading) fails BadInput {
       and is_usable(reading.measured else 0.0))
   claim if fails { identical(self, old self) }
   claim identical(@settings, old @settings)
-  claim if succeeds { @readings.latest == reading.at - old @now }
+
+  // The timing that the push and caution allow for comes from the readings' times alone.
+  claim if succeeds {
+    @readings == (old @readings).after(reading.at - old @now)
+      and @longest_hold == longest_hold_after(reading.at - old @now, old @longest_hold, @settings)
+  }
+
+  spec gaps = old @estimator.measurements
+  claim if succeeds and reading.measured is not none {
+    @estimator.measured_at == reading.at
+      and @estimator.measurements == gaps.after(reading.at - old @estimator.measured_at)
+  } else {
+    @estimator.measured_at == old @estimator.measured_at and @estimator.measurements == gaps
+  }
 
   // The model is driven by the applied output alone.
   claim if succeeds {
@@ -166,14 +180,11 @@ pub fn Controller.observe(edit self, reading: Reading) fails BadInput {
   measurement = checked_measurement(reading)
   applied = Value.of(reading.applied) else fail :applied
 
-  @readings.add(reading.at - @now)
+  interval = reading.at - @now
+  @readings = @readings.after(interval)
+  @longest_hold = longest_hold_after(interval, @longest_hold, @settings)
   @now = reading.at
-
-  // A lag has all but finished after two time constants, so an outage counts for no more than that.
-  earlier = min(@longest_hold, @settings.time_constant * 2)
-  @longest_hold = longest_after(@readings.latest, earlier, @settings.tick)
-
-  @model.advance(@readings.latest, applied)
+  @model.advance(interval, applied)
   @estimator.observe(@now, measurement, applied, @model)
   if measurement is some(measured) {
     @measured = measured
@@ -230,7 +241,7 @@ pub fn Controller.delay(self) -> Int {
 }
 
 // Returns how much the response is being softened, from 0 when the model fits to 1 when it fits
-// poorly or hasn't been tested yet.
+// poorly, hasn't been tested yet, or is measured too seldom to tell.
 pub fn Controller.caution(self) -> F64 { @estimator.caution.level }
 
 // Returns how far the model has moved beyond what the latest measurement could show.
@@ -246,6 +257,11 @@ fn Controller.timing(self) -> Timing {
     longest_hold: @longest_hold,
     silence: max(0s, gap - @readings.latest),
   }
+}
+
+// A lag has all but finished after two time constants, so an outage counts for no more than that.
+fn longest_hold_after(interval: Span, longest_hold: Span, settings: ValidSettings) -> Span {
+  longest_after(interval, min(longest_hold, settings.time_constant * 2), settings.tick)
 }
 
 // The slowest lag that a Duration can hold closes about 1e-18 of a gap in the shortest tick.

@@ -92,7 +92,7 @@ pub fn Estimator.observe(
 
   @variation.add(now, applied)
   measured = measurement else return
-  @measurements.add(now - @measured_at)
+  @measurements = @measurements.after(now - @measured_at)
   @measured_at = now
   seconds = @measurements.latest.float_seconds()
 

@@ -15,12 +15,15 @@ pub fn Spacing.new(tick: Tick) -> Spacing {
   Spacing { tick, latest: tick, recurring: tick, longest: tick }
 }
 
-pub fn Spacing.add(edit self, gap: Span) {
-  claim @latest == gap
+pub fn Spacing.after(self, gap: Span) -> Spacing {
+  claim result.latest == gap and result.recurring <= gap <= result.longest
 
-  @recurring = min(gap, @longest)
-  @longest = longest_after(gap, @longest, @tick)
-  @latest = gap
+  Spacing {
+    tick: @tick,
+    latest: gap,
+    recurring: min(gap, @longest),
+    longest: longest_after(gap, @longest, @tick),
+  }
 }
 
 // Returns how long the gap that's under way is likely to be, once it has lasted some time.
