@@ -61,6 +61,19 @@ test "an actuator that always gives a little more than it's asked for leaves a s
   expect 45.1 < settled < 46.0 and rig.value.is_near(settled, 1e-3)
 }
 
+test "an actuator with whole steps reaches the target if the remainder is carried, as in README.md" {
+  lag = each(0, 2, 20)
+  var rig = Rig.new(Settings { ..usual, time_constant: 1s * lag }, Plant { lag: F64(lag) })
+  var remainder = 0.0
+  for _ in 0..1000 {
+    wanted = rig.controller.output(35.0) + remainder
+    remainder = wanted - wanted.round()
+    _ = rig.apply(wanted.round().clamp(0.0, 100.0))
+  }
+
+  expect rig.value.is_near(35.0, 0.01)
+}
+
 test "an actuator that clamps the output doesn't wind the controller up" {
   var rig = Rig.new(usual, Plant { ceiling: 40.0 })
   rig.steer(60.0, 2000)
