@@ -5,10 +5,21 @@
   first-order lag whose gain and time constant the user gives, and those two are never adjusted.
 - SPEC.md doesn't say how much variation is "enough". It's the setting `revealing_change`, which is
   5% of the output's range unless the user gives it.
-- SPEC.md doesn't say how far apart measurements may be. If they're over a horizon apart, the fit
-  can't be judged, so rule 6's softening doesn't happen: a model that was trusted stays trusted, and
-  the loop can swing if the real gain has since doubled. Should such a gap restore full caution? That
-  would slow a good model after each outage, so for now README.md says to set `tick` to the spacing.
+- Should the controller make up for an actuator that rounds, or is biased? It doesn't, since `output`
+  remembers nothing. With no lag and a delay of up to 40 ticks, one that moves in whole percents
+  never leaves 0 when 30% is needed. The alternative is for `output` to change the controller, or a
+  new setting. For now README.md shows how a caller carries the remainder.
+- Should a misfit that keeps coming back leave lasting caution? Only a clear response does now. So if
+  the process changes a lot at a steady target, or its delay leaves the range, trust returns whenever
+  the loop calms, and it can keep swinging by about 1% of its span. The alternative would let
+  repeated disturbances slow a good model until its target next moves.
+- Should a movement that falls between two measurements count in full? The evidence discounts it,
+  by about nine tenths at half a horizon. So there a small step teaches nothing, and a trusted model
+  whose gain has tripled can still swing widely under some uneven patterns. Counting it in full lets
+  outages lure the delay from the right value.
+- Should the model keep every reading, and not one level for each tick? With readings between ticks
+  and a lag of a few ticks or less, the straight line can favor a wrong delay, by up to about the gap
+  between measurements. An exact history would make memory grow with the rate of readings.
 
 ## Rules that must always hold
 1. The model follows the output that I really applied, and never the one that was asked for.
@@ -21,18 +32,23 @@
 
 ## Other rules
 - The applied output may lie outside the output's limits, as under an override. The model follows it.
-- An actuator that always gives a little more or less than it's asked for leaves a steady offset,
-  since there's no integral of the error apart from the model.
 - A revealing change counts for three horizons from when it took effect, which is at the reading
   before the one that reports it. So readings over half a horizon apart may not reveal the delay.
-- A delay is adopted once it has been the clear best for a horizon and three measurements, and its
-  error is under a quarter of the current one's. Delays that fit equally well, as under a ramp or a
-  steady wave, change nothing.
+- A change that's made within a horizon and a half always counts. A slower one may not.
+- A delay is adopted once there has been a clear best for a horizon and three measurements, and its
+  error is under a quarter of the current one's. The best may wander meanwhile by a tick and a
+  twentieth of a horizon. Delays that fit equally well, as under a ramp or a steady wave, change
+  nothing.
 - A shorter delay isn't adopted until the current one has had its chance to show.
 - The delay is still found if the real gain is from a quarter to four times the given one.
 - A fade to a new delay takes half a horizon, and at least ten measurements. `delay()` gives the new
   delay from its start, and no other is adopted until its end.
-- If readings are more than a tick apart, caution allows for the longer wait, and softens more.
+- If measurements are more than a tick apart, caution allows for the longer wait, and softens more.
+- A long gap is remembered for as long as it lasted, and another within that time counts as recurring.
+- A recurring gap between measurements sets the least caution: none at half a horizon, and all of it
+  at a whole one. One outage alone costs a good model no trust.
+- After a long gap between readings, the push is sized for another. That wears off in the length of
+  the gap, or in two time constants if that's sooner.
 - Caution that a clear response called for stays until another clear response fits better.
 - One wild measurement is believed: it moves the output, and keeps the controller cautious until it
   has faded from the evidence.

@@ -60,7 +60,10 @@ Learning is paced by the *horizon*, which is `(max_delay + 1) * tick + time_cons
 - **It starts at full caution,** which adds twice the longest delay to the response time. It speeds up once it has seen a clear response that fits.
 - **It learns from changes of target, and from steps by hand,** a horizon or two after the response begins. Disturbances alone seldom teach it anything, and soften it for a few horizons.
 - **A large disturbance that overlaps a response can mislead it,** since that can look like another gain with another delay. That happens in about one in seven of the tests' overlaps. The next clean step puts it right.
-- **It needs a measurement at least every half horizon.** With fewer it may not find the delay, and with under one a horizon it can't see a poor fit, so the loop may swing. Set `tick` to how often you really measure.
+- **It learns best with a measurement at least every fifth of a horizon.** At half a horizon it needs a step of several times `revealing_change`, and can overlook a poor fit. If the gaps keep being longer it turns cautious, and fully so at a whole horizon. The estimate can be off by about the gap between measurements.
+- **It can't foresee the first long gap.** An output that's held much longer than usual can overshoot, so set `tick` to how often you really take a reading.
+- **A process that changes a lot while the target stays put can keep swinging a little.** The next change of target puts that right, if the delay is still within your range.
+- **An actuator that rounds, or is biased, leaves an offset.** If the time constant is much shorter than the delay, that can be large, and small moves may be rounded away for good. So carry what's rounded off: `wanted = controller.output(target) + remainder`, then `remainder = wanted - wanted.round()`, and apply `wanted.round()` within your limits.
 - **A wrong time constant shifts the estimate** toward the delay that best makes up for it.
 
 Each tick of `max_delay` costs about 50 bytes, and 10 ns a reading (bench/main.stet).
@@ -72,17 +75,19 @@ These hold for every call that returns. Times are taken to differ by under 36,00
 - **The delay** is a whole number of ticks within your range.
 - **The delay changes only within three horizons of a revealing change.** That's when an applied output took effect that differs by `revealing_change` from one in force at most three horizons earlier. If no two outputs differ that much, the delay never changes, whatever is measured (proved.stet).
 - **An adopted delay fades in.** Its share is 0 at the reading of the adoption, and grows by at most a tenth with each reading. At every point, `predicted` and `output` blend the old delay and the new one in those shares.
-- **Caution follows the same fade.** It moves only toward what the two delays' misfits call for in those shares, or toward a higher level that was called for earlier. It loses at most a tenth of its level with each measurement. The delay has no other way to reach the output.
+- **Caution follows the same fade.** It moves only toward what the two delays' misfits call for in those shares, or toward a higher level that was called for earlier, or up to what the gaps between measurements call for. It loses at most a tenth of its level with each measurement. The delay has no other way to reach the output.
 - **The output** is a number within your limits. If what's on its way will just reach the target, the output is the model's level, within those limits, with no further push.
 - **A reading is refused** exactly when its time isn't later or a number is unusable, and then it changes nothing.
 
 The output's limits rely on the controller's own gain being finite, which is checked on every call. So are the ranges of its shares and indexes. It isn't proved that those checks never panic.
 
 ## What's only tested
-The proofs say what can't happen. They would still hold if the controller never learned anything, and they take the misfit and the strength of the push as the code works them out. These are tested, mostly against a simulated process:
+The proofs say what can't happen. They would still hold if the controller never learned anything, and they take the misfit, the gaps to expect and the strength of the push as the code works them out. These are tested, mostly against a simulated process:
 - The right delay is found, on the evidence that NOTES.md asks for, and its fade ends on time.
 - Over a whole fade, the output itself moves only a little with each reading.
 - A poor fit raises caution, and more caution gives a softer push.
-- The loop settles without windup or much overshoot. Stability is tested with a real gain from half to three times the model's, and a time constant from half to twice.
+- With the right gain, the loop settles without windup or much overshoot. Settling after a change of target is tested with a real gain from half to three times the model's, and a time constant from half to twice.
+- Under generated patterns of readings and measurements, a right model settles, and so does a wrong gain at full caution.
+- A change of output that's large and quick enough always counts as revealing.
 - It behaves the same in any units, from any origin of time, and on a process that's already running.
 - Extreme inputs don't make it panic.
