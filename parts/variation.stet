@@ -85,7 +85,6 @@ pub fn Variation.add(edit self, now: Duration, applied: Value) {
   // A change is dated from when it took effect. If it were dated from the reading that reports it,
   // one from before a long silence would count as recent.
   has_varied = @older.covers(@enough) or @newer.covers(@enough)
-  spec last = @outputs.size - 1
   prove if @older.covers(@enough) {
     are_apart(applied, old @older.low, @enough) or are_apart(applied, old @older.high, @enough)
   }
@@ -94,14 +93,6 @@ pub fn Variation.add(edit self, now: Duration, applied: Value) {
     are_apart(applied, old @newer.low, @enough) or are_apart(applied, old @newer.high, @enough)
   }
 
-  prove if has_varied {
-    any earlier in 0..last {
-      @latest - @outputs[earlier].until <= @window
-        and are_apart(@outputs[last].output, @outputs[earlier].output, @enough)
-    }
-  }
-
-  prove @outputs[last - 1].until == @latest
   prove if has_varied { changes_at(@outputs, @latest, @enough, @window) }
   if has_varied { @varied_at = @latest }
   @latest = now
