@@ -206,7 +206,9 @@ pub fn Controller.output(self, target: F64) -> F64 fails BadInput {
 
   // The delays reach the output only through the fade, and through caution.
   spec remaining = (target - @measured) / @settings.gain - (@model.level - @faded_level())
-  spec wanted = @model.level + push(@settings, @estimator.caution.level, @timing()) * remaining
+  spec likely =
+    Timing(@readings, @longest_hold, @estimator.measurements, @now - @estimator.measured_at)
+  spec wanted = @model.level + push(@settings, @estimator.caution.level, likely) * remaining
   claim if succeeds {
     result == wanted.clamp(@settings.min_output, @settings.max_output)
   }
@@ -217,11 +219,12 @@ pub fn Controller.output(self, target: F64) -> F64 fails BadInput {
   }
 
   goal = Value.of(target) else fail :target
+  timing = Timing(@readings, @longest_hold, @estimator.measurements, @now - @estimator.measured_at)
 
   // This is a PI controller whose integral term is the model's level. That only follows what was
   // applied, so it can't wind up.
   shortfall = (goal - @measured) / @settings.gain - @on_its_way()
-  correction = push(@settings, @estimator.caution.level, @timing()) * shortfall
+  correction = push(@settings, @estimator.caution.level, timing) * shortfall
   (@model.level + correction).clamp(@settings.min_output, @settings.max_output)
 }
 
@@ -250,13 +253,14 @@ fn Controller.on_its_way(self) -> F64 { @model.level - @level_measured }
 // How long the next output is likely to be held, and how much longer it's likely to go unmeasured.
 data Timing { shortest_hold: Span, longest_hold: Span, silence: Span }
 
-fn Controller.timing(self) -> Timing {
-  gap = @estimator.measurements.expected(@now - @estimator.measured_at)
-  Timing {
-    shortest_hold: @readings.recurring,
-    longest_hold: @longest_hold,
-    silence: max(0s, gap - @readings.latest),
-  }
+fn Timing.new(
+  readings: Spacing,
+  longest_hold: Span,
+  measurements: Spacing,
+  since_measured: Duration,
+) -> Timing {
+  silence = max(0s, measurements.expected(since_measured) - readings.latest)
+  Timing { shortest_hold: readings.recurring, longest_hold, silence }
 }
 
 // A lag has all but finished after two time constants, so an outage counts for no more than that.
