@@ -101,3 +101,17 @@ test "a response that's far from the given gain reveals nothing" {
   gain = each(0.1, 10.0)
   expect finding_for(step, second => gain * step(second - 9)) is none
 }
+
+test "a misfit is measured against the larger of the two movements" (measured: i8, predicted: i8) {
+  scales = Scales { gain: 1.0, horizon: 31.0, horizon_ticks: 31.0, faint_power: 0.0 }
+  var model = Model.new(1s, 0s, 0, 0.0)
+  var evidence = Evidence.new(scales, 0, 0, 0.0, 0.0)
+  for _ in 0..20 {
+    model.advance(1s, F64(predicted))
+    evidence.add(1.0, F64(measured), model)
+  }
+
+  larger = max(F64(measured).abs(), F64(predicted).abs())
+  missed = if larger == 0.0 { 0.0 } else { (F64(measured) - F64(predicted)) / larger }
+  expect evidence.misfit(0).is_near(min(1.0, missed * missed), 1e-9)
+}

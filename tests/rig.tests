@@ -13,8 +13,10 @@ pub const usual = Settings {
   max_output: 100.0,
 }
 
-// A process that rests at 20 with no output. Its times are in seconds.
+// A process, whose times are in seconds.
 pub data Plant {
+  // Where it rests with no output.
+  ambient: F64 = 20.0,
   gain: F64 = 0.5,
   lag: F64 = 20.0,
   delay: Int = 25,
@@ -39,7 +41,7 @@ pub data Rig {
 }
 
 pub fn Rig.new(settings: Settings, plant: Plant, seed: Int = 1) -> Rig {
-  value = 20.0 + plant.gain * plant.running_at
+  value = plant.ambient + plant.gain * plant.running_at
   first = Reading { at: 0s, measured: value, applied: plant.running_at }
   Rig { plant, controller: Controller.new(settings, first), rng: random.new(seed), value }
 }
@@ -51,7 +53,8 @@ pub fn Rig.apply(edit self, output: F64, seconds: Int = 1, is_measured: Bool = t
     @inputs.push(applied)
     arriving = @inputs.get(@inputs.size - 1 - @plant.delay) else @plant.running_at
     kept = (-1.0 / @plant.lag).exp()
-    @value = kept * @value + (1.0 - kept) * (20.0 + @plant.gain * (arriving + @plant.load))
+    @value =
+      kept * @value + (1.0 - kept) * (@plant.ambient + @plant.gain * (arriving + @plant.load))
   }
 
   measured = if is_measured { some(@value + @plant.noise * @rng.normal()) } else { none }
@@ -88,19 +91,20 @@ pub fn Rig.steer_unevenly(
   rows
 }
 
-// Lets the controller steer with a reading each second, but with measurements these many seconds
-// apart.
+// Lets the controller steer with a reading each `period` seconds, but with measurements these many
+// readings apart.
 pub fn Rig.steer_between_measurements(
   edit self,
   target: F64,
   seconds: Int,
   gaps: [Int],
+  period: Int = 1,
 ) -> ignorable List<Row> {
   var rows = List<Row>()
-  for _ in 0..seconds.ceil_div(gaps.sum()) {
+  for _ in 0..seconds.ceil_div(gaps.sum() * period) {
     for gap in gaps {
-      for second in 1..=gap {
-        rows.push(@apply(@controller.output(target), is_measured: second == gap))
+      for count in 1..=gap {
+        rows.push(@apply(@controller.output(target), period, is_measured: count == gap))
       }
     }
   }

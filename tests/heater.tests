@@ -1,0 +1,26 @@
+// A heater at the far end of a pipe, which is read every 5 s for hours on end.
+import smith { Settings }
+import ./rig { Plant, Rig, Row }
+
+const settings = Settings {
+  tick: 5s,
+  gain: 0.6,
+  time_constant: 1m,
+  min_delay: 12,
+  max_delay: 60,
+  min_output: 0.0,
+  max_output: 100.0,
+}
+
+const heater = Plant { ambient: 15.0, gain: 0.6, lag: 60.0, delay: 48 * 5 }
+
+// Steers with a reading each tick, and with measurements these many ticks apart.
+fn heat(edit rig: Rig, target: F64, time: Duration, gaps: [Int] = [1]) -> ignorable List<Row> {
+  rig.steer_between_measurements(target, time.seconds(), gaps, period: 5)
+}
+
+test "a heater with half the gain is treated with some caution, and not all of it" {
+  var rig = Rig.new(settings, Plant { ..heater, gain: 0.3 })
+  heat(edit rig, 40.0, 1h)
+  expect 0.2 <= rig.controller.caution() <= 0.45
+}
