@@ -1,10 +1,6 @@
 # Notes
 
 ## Open questions
-- SPEC.md asks for "a simple model", and only says that the delay is estimated. So the model is a
-  first-order lag whose gain and time constant the user gives, and those two are never adjusted.
-- SPEC.md doesn't say how much variation is "enough". It's the setting `revealing_change`, which is
-  5% of the output's range unless the user gives it.
 - Should the controller make up for an actuator that rounds, or is biased? It doesn't, since `output`
   remembers nothing. With no lag and a delay of up to 40 ticks, one that moves in whole percents
   never leaves 0 when 30% is needed. The alternative is for `output` to change the controller, or a
@@ -13,13 +9,6 @@
   the process changes a lot at a steady target, or its delay leaves the range, trust returns whenever
   the loop calms, and it can keep swinging by about 1% of its span. The alternative would let
   repeated disturbances slow a good model until its target next moves.
-- Should a movement that falls between two measurements count in full? The evidence discounts it,
-  by about nine tenths at half a horizon. So there a small step teaches nothing, and a trusted model
-  whose gain has tripled can still swing widely under some uneven patterns. Counting it in full lets
-  outages lure the delay from the right value.
-- Should the model keep every reading, and not one level for each tick? With readings between ticks
-  and a lag of a few ticks or less, the straight line can favor a wrong delay, by up to about the gap
-  between measurements. An exact history would make memory grow with the rate of readings.
 
 ## Rules that must always hold
 1. The model follows the output that I really applied, and never the one that was asked for.
@@ -31,6 +20,13 @@
 7. A reading that's refused changes nothing.
 
 ## Other rules
+- The model is a first-order lag, whose gain and time constant are never adjusted.
+- A revealing change is 5% of the output's range, unless the user gives it.
+- The model keeps one level for each tick. With readings between ticks and a lag of a few ticks or
+  less, the estimate can be off by about the gap between measurements.
+- In choosing a delay, movement between two measurements is discounted, by about nine tenths at half
+  a horizon, so that outages don't lure it.
+- A misfit is measured against the larger of the measured movement and the predicted one.
 - The applied output may lie outside the output's limits, as under an override. The model follows it.
 - A revealing change counts for three horizons from when it took effect, which is at the reading
   before the one that reports it. So readings over half a horizon apart may not reveal the delay.
@@ -50,6 +46,7 @@
 - After a long gap between readings, the push is sized for another. That wears off in the length of
   the gap, or in two time constants if that's sooner.
 - Caution that a clear response called for stays until another clear response fits better.
+- A large disturbance that overlaps a response can mislead the estimate, until the next clean step.
 - One wild measurement is believed: it moves the output, and keeps the controller cautious until it
   has faded from the evidence.
 - The size of `gain` is from 1e-18 to 1e18, so that no arithmetic overflows.
