@@ -24,13 +24,16 @@ pub data Reading {
   // The output that was really in force from the previous reading until this one, after any
   // clamping or override. If it varied, give its mean.
   applied: F64,
+  // What the actuator was asked for over that time, so that the next output can make up the
+  // difference. Leave it out under manual control.
+  asked: F64? = none,
 }
 
 // Says why a reading or a target was refused.
 pub table BadInput | rule: Str {
   at               | "a reading must be later than the one before it"
   measured         | "the measurement must be a number of at most 1e18 in size"
-  applied          | "the applied output must be a number of at most 1e18 in size"
+  applied          | "the applied output, and the one asked for, must be numbers of at most 1e18 in size"
   target           | "the target must be a number of at most 1e18 in size"
 }
 
@@ -69,7 +72,8 @@ pub fn Controller.new(settings: Settings, first: Reading) -> Controller
   claim succeeds
     == (are_usable(settings)
       and is_usable(first.measured else F64.nan())
-      and is_usable(first.applied))
+      and is_usable(first.applied)
+      and is_usable(first.asked else 0.0))
   claim if succeeds {
     identical(result.settings, settings)
       and result.now == first.at
@@ -91,6 +95,7 @@ pub fn Controller.new(settings: Settings, first: Reading) -> Controller
   if setup.first_bad(settings) is some(bad) { fail bad }
   measured = checked_measurement(first) else fail BadInput.measured
   applied = Value.of(first.applied) else fail BadInput.applied
+  _ = Value.of(first.asked else applied) else fail BadInput.applied
 
   model = Model.new(settings.tick, settings.time_constant, settings.max_delay, applied)
   controller = Controller {
@@ -117,6 +122,7 @@ pub fn Controller.observe(edit self, reading: Reading) fails BadInput {
   claim succeeds
     == (reading.at > old @now
       and is_usable(reading.applied)
+      and is_usable(reading.asked else 0.0)
       and is_usable(reading.measured else 0.0))
   claim if fails { identical(self, old self) }
   claim identical(@settings, old @settings)
@@ -179,6 +185,7 @@ pub fn Controller.observe(edit self, reading: Reading) fails BadInput {
   if reading.at <= @now { fail :at }
   measurement = checked_measurement(reading)
   applied = Value.of(reading.applied) else fail :applied
+  _ = Value.of(reading.asked else applied) else fail :applied
 
   interval = reading.at - @now
   @readings = @readings.after(interval)
@@ -304,6 +311,7 @@ spec fn are_usable(settings: Settings) -> Bool {
     and settings.min_delay <= (settings.initial_delay else settings.min_delay) <= settings.max_delay
     and -1e18 <= settings.min_output < settings.max_output <= 1e18
     and 0.0 < (settings.revealing_change else 1.0) <= 1e18
+    and 0.0 <= settings.actuator_allowance <= 1e18
 }
 
 // The part of the model's level that the latest measurement could show, going by the old delay and

@@ -24,16 +24,20 @@ pub data Settings {
   // How far the applied output has to vary before the delay may change. Choose a change whose
   // effect stands well clear of the noise. The default is 5% of the output's range.
   revealing_change: F64? = none,
+  // How far the actuator can be from what's asked of it, in the output's units. The output makes up
+  // for that much, if each reading says what was `asked`.
+  actuator_allowance: F64 = 0.0,
 }
 
-// Names the setting that can't be used, and says what it has to be.
+// Names the setting that can't be used, and says what it has to be. Users may match on every case,
+// so a new one would stop their programs from compiling.
 pub table BadSetting | rule: Str {
   tick               | "tick must be longer than 0s"
   gain               | "gain must be from 1e-18 to 1e18 in size"
   time_constant      | "time_constant can't be negative"
   delay_range        | "min_delay must be from 0 to max_delay"
   initial_delay      | "initial_delay must be from min_delay to max_delay"
-  output_range       | "min_output must be below max_output, and neither can be over 1e18 in size"
+  output_range       | "min_output must be below max_output, actuator_allowance can't be negative, and none can be over 1e18 in size"
   response_time      | "response_time can't be negative"
   revealing_change   | "revealing_change must be above 0 and at most 1e18"
 }
@@ -57,6 +61,7 @@ pub fn first_bad(settings: Settings) -> BadSetting? {
     return :output_range
   }
 
+  if not (0.0 <= settings.actuator_allowance <= largest_value) { return :output_range }
   if settings.response_time is some(time) and time < 0s { return :response_time }
   if settings.revealing_change is some(change) and not (0.0 < change <= largest_value) {
     return :revealing_change
