@@ -1,6 +1,6 @@
 // A heater at the far end of a pipe, which is read every 5 s for hours on end.
 import smith { Settings }
-import ./rig { Plant, Rig, Row }
+import ./rig { Actuator, Plant, Rig, Row, worst_miss }
 
 const settings = Settings {
   tick: 5s,
@@ -23,4 +23,11 @@ test "a heater with half the gain is treated with some caution, and not all of i
   var rig = Rig.new(settings, Plant { ..heater, gain: 0.3 })
   heat(edit rig, 40.0, 1h)
   expect 0.2 <= rig.controller.caution() <= 0.45
+}
+
+test "a heater reaches its target with an inexact actuator" {
+  actuator: Actuator = each(:rounds_to(5.0), :scales_by(0.9))
+  var rig = Rig.new(Settings { ..settings, actuator_allowance: 10.0 }, Plant { ..heater, actuator })
+  heat(edit rig, 50.0, 5h)
+  expect worst_miss(heat(edit rig, 50.0, 1h), 50.0) <= 0.3
 }

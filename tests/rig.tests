@@ -13,6 +13,18 @@ pub const usual = Settings {
   max_output: 100.0,
 }
 
+// What an actuator does to what it's asked for. One that adds never gives less than 0.
+pub type Actuator = exact | rounds_to(F64) | scales_by(F64) | adds(F64)
+
+fn Actuator.gives(self, asked: F64) -> F64 {
+  match self {
+    :exact => asked
+    :rounds_to(step) => (asked / step).round() * step
+    :scales_by(factor) => asked * factor
+    :adds(offset) => max(0.0, asked + offset)
+  }
+}
+
 // A process, whose times are in seconds.
 pub data Plant {
   // Where it rests with no output.
@@ -23,6 +35,7 @@ pub data Plant {
   // A disturbance, which adds to the output where the controller can't see it.
   load: F64 = 0.0,
   noise: F64 = 0.0,
+  actuator: Actuator = :exact,
   // The actuator clamps the output to this.
   ceiling: F64 = 100.0,
   // The output that it had settled at before the first reading.
@@ -46,9 +59,9 @@ pub fn Rig.new(settings: Settings, plant: Plant, seed: Int = 1) -> Rig {
   Rig { plant, controller: Controller.new(settings, first), rng: random.new(seed), value }
 }
 
-// Applies an output for some seconds, and then gives the controller one reading.
+// Asks for an output for some seconds, and then gives the controller one reading.
 pub fn Rig.apply(edit self, output: F64, seconds: Int = 1, is_measured: Bool = true) -> Row {
-  applied = min(output, @plant.ceiling)
+  applied = min(@plant.actuator.gives(output), @plant.ceiling)
   for _ in 0..seconds {
     @inputs.push(applied)
     arriving = @inputs.get(@inputs.size - 1 - @plant.delay) else @plant.running_at
@@ -58,7 +71,7 @@ pub fn Rig.apply(edit self, output: F64, seconds: Int = 1, is_measured: Bool = t
   }
 
   measured = if is_measured { some(@value + @plant.noise * @rng.normal()) } else { none }
-  @controller.observe(Reading { at: 1s * @inputs.size, measured, applied })
+  @controller.observe(Reading { at: 1s * @inputs.size, measured, applied, asked: output })
   Row { value: @value, applied, delay: @controller.delay() }
 }
 
@@ -113,3 +126,10 @@ pub fn Rig.steer_between_measurements(
 }
 
 pub fn peak(rows: [Row]) -> F64 { rows.map(row => row.value).max() else panic("no rows") }
+
+pub fn mean(rows: [Row]) -> F64 { rows.sum(row => row.value) / F64(rows.size) }
+
+// Returns the furthest that the process was from a target.
+pub fn worst_miss(rows: [Row], target: F64) -> F64 {
+  rows.map(row => (row.value - target).abs()).max() else panic("no rows")
+}
