@@ -1,10 +1,9 @@
 # Notes
 
 ## Open questions
-- Should the controller make up for an actuator that rounds, or is biased? It doesn't, since `output`
-  remembers nothing. With no lag and a delay of up to 40 ticks, one that moves in whole percents
-  never leaves 0 when 30% is needed. The alternative is for `output` to change the controller, or a
-  new setting. For now README.md shows how a caller carries the remainder.
+- Should a bad `actuator_allowance` and a bad `asked` have cases of their own? They're refused as
+  `BadSetting.output_range` and `BadInput.applied`, whose messages name them. New cases would be
+  clearer, but an existing program that matches on every case would no longer compile.
 - Should a misfit that keeps coming back leave lasting caution? Only a clear response does now. So if
   the process changes a lot at a steady target, or its delay leaves the range, trust returns whenever
   the loop calms, and it can keep swinging by about 1% of its span. The alternative would let
@@ -18,6 +17,7 @@
 5. The output is always a number within my limits.
 6. A correction that's still on its way isn't made again, and a poor fit makes the response softer.
 7. A reading that's refused changes nothing.
+8. What's added for my actuator never exceeds what I declared, and asking for an output changes nothing.
 
 ## Other rules
 - The model is a first-order lag, whose gain and time constant are never adjusted.
@@ -28,6 +28,7 @@
   a horizon, so that outages don't lure it.
 - A misfit is measured against the larger of the measured movement and the predicted one.
 - The applied output may lie outside the output's limits, as under an override. The model follows it.
+- The first reading's `asked` is made up for like any other's.
 - A revealing change counts for three horizons from when it took effect, which is at the reading
   before the one that reports it. So readings over half a horizon apart may not reveal the delay.
 - A change that's made within a horizon and a half always counts. A slower one may not.

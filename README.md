@@ -8,7 +8,7 @@ import control/smith { Controller, Reading, Settings }
 
 // Replace these two with your own. The heater reports the power that it really gave.
 fn read_thermometer() -> F64 { 15.0 }
-fn set_heater(power: F64) -> F64 { min(power, 80.0) }
+fn set_heater(power: F64) -> F64 { min(power.round(), 80.0) }
 
 fn main() {
   settings = Settings {
@@ -19,14 +19,16 @@ fn main() {
     max_delay: 60,
     min_output: 0.0,
     max_output: 100.0,
+    actuator_allowance: 2.0,  // Make up for a heater that misses by up to 2% of full power.
   }
 
   start = Clock.monotonic()
   var controller = Controller.new(settings, Reading { at: 0s, measured: read_thermometer(), applied: 0.0 })
   loop {
-    applied = set_heater(controller.output(50.0))
+    asked = controller.output(50.0)
+    applied = set_heater(asked)
     _ = Timer.sleep(settings.tick)
-    controller.observe(Reading { at: Clock.monotonic() - start, measured: read_thermometer(), applied })
+    controller.observe(Reading { at: Clock.monotonic() - start, measured: read_thermometer(), applied, asked })
     Console.print("power {applied.to_fixed(1)}, delay {controller.delay()} ticks")
   }
 }
@@ -37,7 +39,7 @@ demo/main.stet steers a simulated pipe whose delay halves partway through, and d
 | Call | What it does |
 |-|-|
 | `Controller.new(settings, first)` | Starts from a first reading of a process that has settled, at any output. It fails with `BadSetting` or `BadInput`. |
-| `observe(reading)` | Takes in a time, a measurement, and the output that was really applied **since the last reading**. It fails with `BadInput` for a time that isn't later, or a number that's NaN or over 1e18 in size. |
+| `observe(reading)` | Takes in a time, a measurement, the output that was really applied **since the last reading**, and optionally the one that was `asked` for. It fails with `BadInput` for a time that isn't later, or a number that's NaN or over 1e18 in size. |
 | `output(target)` | Returns the output to apply next. It changes nothing, and refuses such a number too. |
 | `predicted()` | The measurement that's expected one delay from now. |
 | `delay()` | The estimated delay, in ticks. |
@@ -45,13 +47,16 @@ demo/main.stet steers a simulated pipe whose delay halves partway through, and d
 
 Readings needn't be evenly spaced. If the sensor gives nothing, pass `measured: none`, and the controller steers by its model. Keep calling `observe` under manual control, so that it can take over smoothly.
 
-Three settings are optional:
+No real actuator is exact, and one that rounds or is biased can keep the process far from its target. So declare an `actuator_allowance`, **and** say with each reading what you `asked` for. The next output then adds what was missing, up to the allowance. Only the latest reading counts, so a clamp or an override builds nothing up. Leave `asked` out under manual control.
+
+Four settings are optional:
 
 | Setting | What it is | Default |
 |-|-|-|
 | `initial_delay` | The first guess at the delay | The middle of the range |
 | `response_time` | The time constant of the approach to the target, when the model fits | A quarter of `time_constant + (max_delay + 1) * tick` |
 | `revealing_change` | How far the applied output has to vary before the delay may change. Its effect should stand well clear of the noise | 5% of the output's range |
+| `actuator_allowance` | How far the actuator can be from what's asked, in the output's units. A negative or unusable one is refused as `BadSetting.output_range` | 0, which makes up for nothing |
 
 ## What to expect
 The model is a first-order lag, so it suits a process that settles when its input is held. It doesn't suit one that keeps rising, like a tank with no drain. You give the gain and the time constant, which one step by hand will show you.
@@ -63,20 +68,21 @@ Learning is paced by the *horizon*, which is `(max_delay + 1) * tick + time_cons
 - **It learns best with a measurement at least every fifth of a horizon.** At half a horizon it needs a step of several times `revealing_change`, and can overlook a poor fit. If the gaps keep being longer it turns cautious, and fully so at a whole horizon. The estimate can be off by about the gap between measurements.
 - **It can't foresee the first long gap.** An output that's held much longer than usual can overshoot, so set `tick` to how often you really take a reading.
 - **A process that changes a lot while the target stays put can keep swinging a little.** The next change of target puts that right, if the delay is still within your range.
-- **An actuator that rounds, or is biased, leaves an offset.** If the time constant is much shorter than the delay, that can be large, and small moves may be rounded away for good. So carry what's rounded off: `wanted = controller.output(target) + remainder`, then `remainder = wanted - wanted.round()`, and apply `wanted.round()` within your limits.
+- **An actuator that rounds keeps switching between steps,** if the target lies between them. With even readings the mean is on target, and with uneven ones it's within a step.
 - **A wrong time constant shifts the estimate** toward the delay that best makes up for it.
 
 Each tick of `max_delay` costs about 50 bytes, and 10 ns a reading (bench/main.stet).
 
 ## What's proved
 These hold for every call that returns. Times are taken to differ by under 36,000 years, where a Duration ends.
-- **The start.** It's accepted exactly when the settings and the first reading are usable. Whatever output the process was running at, the prediction starts at the first measurement, and holding that takes the same output, or the nearest limit.
+- **The start.** It's accepted exactly when the settings and the first reading are usable. Whatever output the process was running at, the prediction starts at the first measurement, and holding that takes the same output, or the nearest limit, plus what's made up.
 - **The model** is a first-order lag with your time constant, driven by the applied output that you reported. Nothing else moves it, and it never passes that output. A delay reads its level from that many ticks ago, on a straight line between ticks.
 - **The delay** is a whole number of ticks within your range.
 - **The delay changes only within three horizons of a revealing change.** That's when an applied output took effect that differs by `revealing_change` from one in force at most three horizons earlier. If no two outputs differ that much, the delay never changes, whatever is measured (proved.stet).
 - **An adopted delay fades in.** Its share is 0 at the reading of the adoption, and grows by at most a tenth with each reading. At every point, `predicted` and `output` blend the old delay and the new one in those shares.
 - **Caution follows the same fade.** It moves only toward what the two delays' misfits call for in those shares, or toward a higher level that was called for earlier, or up to what the gaps between measurements call for. It loses at most a tenth of its level with each measurement. The delay has no other way to reach the output.
-- **The output** is a number within your limits. If what's on its way will just reach the target, the output is the model's level, within those limits, with no further push.
+- **The output** is a number within your limits. If what's on its way will just reach the target, the output is the model's level, within those limits, with no further push but what's made up.
+- **What's made up** is the latest reading's `asked` less its `applied`, cut to your allowance. The output lies from the plain one less the allowance to the plain one plus it. It's the plain one if there's no allowance, no `asked`, or no difference.
 - **A reading is refused** exactly when its time isn't later or a number is unusable, and then it changes nothing.
 
 The output's limits rely on the controller's own gain being finite, which is checked on every call. So are the ranges of its shares and indexes. It isn't proved that those checks never panic.
@@ -87,6 +93,7 @@ The proofs say what can't happen. They would still hold if the controller never 
 - Over a whole fade, the output itself moves only a little with each reading.
 - A poor fit raises caution, and more caution gives a softer push.
 - With the right gain, the loop settles without windup or much overshoot. Settling after a change of target is tested with a real gain from half to three times the model's, and a time constant from half to twice.
+- The target is reached with an actuator that rounds, scales or adds, within the allowance.
 - Under generated patterns of readings and measurements, a right model settles, and so does a wrong gain at full caution.
 - A change of output that's large and quick enough always counts as revealing.
 - It behaves the same in any units, from any origin of time, and on a process that's already running.

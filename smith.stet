@@ -7,7 +7,7 @@ pub module
 
 import ./parts/estimator { Estimator }
 import ./parts/model { Model, Span }
-import ./parts/numbers { Share, Value, closed_in, part_way }
+import ./parts/numbers { Share, Value, closed_in, keeps_order, part_way }
 import ./parts/settings as setup { ValidSettings }
 import ./parts/spacing { Spacing, longest_after }
 import ./parts/variation { Applied, changes_at }
@@ -55,7 +55,10 @@ pub type Controller {
   level_measured: Value,
   // The whole model as it was then, for the claims to refer to. It isn't stored.
   model_measured: ProofOnly<Model>,
+  // What the next output adds, for what the actuator fell short by in the latest reading.
+  make_up: Value,
 }
+  claim -@settings.actuator_allowance <= @make_up <= @settings.actuator_allowance
   claim @level_measured == @faded_level()
   claim @model.is_for(@settings.tick, @settings.time_constant, @settings.max_delay)
   claim @estimator.evidence.min_delay == @settings.min_delay
@@ -81,7 +84,7 @@ pub fn Controller.new(settings: Settings, first: Reading) -> Controller
   }
 
   // Whatever output the process was running at, nothing is on its way, and holding the process
-  // where it is takes that same output.
+  // where it is takes that same output, once the actuator is made up for.
   claim if succeeds and first.measured is some(measured) {
     result.model.rests_at(first.applied)
       and result.estimator.evidence.rests_at(measured, settings.gain * first.applied)
@@ -89,13 +92,15 @@ pub fn Controller.new(settings: Settings, first: Reading) -> Controller
   }
 
   claim if succeeds and first.measured is some(measured) and result.output(measured) returns held {
-    held == first.applied.clamp(settings.min_output, settings.max_output)
+    held == made_up(first.applied, owed(first, settings), settings)
   }
+
+  claim if succeeds { result.make_up == owed(first, settings) }
 
   if setup.first_bad(settings) is some(bad) { fail bad }
   measured = checked_measurement(first) else fail BadInput.measured
   applied = Value.of(first.applied) else fail BadInput.applied
-  _ = Value.of(first.asked else applied) else fail BadInput.applied
+  asked = Value.of(first.asked else applied) else fail BadInput.applied
 
   model = Model.new(settings.tick, settings.time_constant, settings.max_delay, applied)
   controller = Controller {
@@ -108,11 +113,14 @@ pub fn Controller.new(settings: Settings, first: Reading) -> Controller
     longest_hold: settings.tick,
     measured,
     level_measured: applied,
+    make_up: make_up_for(asked, applied, settings),
   }
 
   prove controller.model.level - applied == 0.0
   prove measured + settings.gain * (controller.model.level - controller.faded_level()) == measured
   prove (measured - measured) / settings.gain == 0.0
+  prove identical(controller.model.level, first.applied)
+  prove identical(controller.make_up, owed(first, settings))
   controller
 }
 
@@ -145,6 +153,12 @@ pub fn Controller.observe(edit self, reading: Reading) fails BadInput {
   claim if succeeds {
     @model.follows(old @model, reading.at - old @now, reading.applied)
   }
+
+  // Only the latest reading is made up for, so nothing can build up. Nothing is made up without an
+  // allowance, or for an exact actuator.
+  claim if succeeds { @make_up == owed(reading, @settings) }
+  spec is_exact = (reading.asked else reading.applied) == reading.applied
+  claim if succeeds and (is_exact or @settings.actuator_allowance == 0.0) { @make_up == 0.0 }
 
   // The delay changes only within three horizons of a revealing change.
   spec reported = Applied { output: reading.applied, until: reading.at }
@@ -185,12 +199,13 @@ pub fn Controller.observe(edit self, reading: Reading) fails BadInput {
   if reading.at <= @now { fail :at }
   measurement = checked_measurement(reading)
   applied = Value.of(reading.applied) else fail :applied
-  _ = Value.of(reading.asked else applied) else fail :applied
+  asked = Value.of(reading.asked else applied) else fail :applied
 
   interval = reading.at - @now
   @readings = @readings.after(interval)
   @longest_hold = longest_hold_after(interval, @longest_hold, @settings)
   @now = reading.at
+  @make_up = make_up_for(asked, applied, @settings)
   @model.advance(interval, applied)
   @estimator.observe(@now, measurement, applied, @model)
   if measurement is some(measured) {
@@ -205,32 +220,66 @@ fn checked_measurement(reading: Reading) -> Value? fails BadInput {
   Value.of(measured) else fail :measured
 }
 
+// What was asked for included the last make-up. So a bias is canceled, and whatever is rounded off
+// is carried along until it adds up to a step.
+fn make_up_for(asked: Value, applied: Value, settings: ValidSettings) -> Value {
+  (asked - applied).clamp(-settings.actuator_allowance, settings.actuator_allowance)
+}
+
 // Returns the output to apply until the next reading. Asking changes nothing, so you're free to
 // apply something else.
 pub fn Controller.output(self, target: F64) -> F64 fails BadInput {
   claim succeeds == is_usable(target)
   claim if succeeds { @settings.min_output <= result <= @settings.max_output }
 
+  // It's the plain output but for what's made up, and that's never more than the allowance.
+  spec allowance = @settings.actuator_allowance
+  claim if succeeds {
+    result == made_up(@plain_output(target), @make_up, @settings)
+  }
+
+  claim if succeeds {
+    @plain_output(target) + -allowance <= result <= @plain_output(target) + allowance
+  }
+
+  claim if succeeds and @make_up == 0.0 { result == @plain_output(target) }
+
+  // If what's on its way will just reach the target, it isn't sent again.
+  spec is_on_its_way = (target - @measured) / @settings.gain == @model.level - @level_measured
+  claim if succeeds and is_on_its_way { result == made_up(@model.level, @make_up, @settings) }
+
+  goal = Value.of(target) else fail :target
+  plain = @plain_output(goal)
+  proof keeps_order(plain, -allowance, plain, @make_up)
+  proof keeps_order(plain, @make_up, plain, allowance)
+  prove if is_on_its_way {
+    made_up(plain, @make_up, @settings) == made_up(@model.level, @make_up, @settings)
+  } by {
+    same_made_up(plain, @model.level, @make_up, @settings)
+  }
+
+  (plain + @make_up).clamp(@settings.min_output, @settings.max_output)
+}
+
+// Returns the output that an exact actuator should be asked for.
+fn Controller.plain_output(self, target: Value) -> F64 {
+  claim @settings.min_output <= result <= @settings.max_output
+
   // The delays reach the output only through the fade, and through caution.
   spec remaining = (target - @measured) / @settings.gain - (@model.level - @faded_level())
   spec likely =
     Timing(@readings, @longest_hold, @estimator.measurements, @now - @estimator.measured_at)
   spec wanted = @model.level + push(@settings, @estimator.caution.level, likely) * remaining
-  claim if succeeds {
-    result == wanted.clamp(@settings.min_output, @settings.max_output)
-  }
-
-  // If what's on its way will just reach the target, it isn't sent again.
-  claim if succeeds and (target - @measured) / @settings.gain == @model.level - @level_measured {
+  claim result == wanted.clamp(@settings.min_output, @settings.max_output)
+  claim if (target - @measured) / @settings.gain == @model.level - @level_measured {
     result == @model.level.clamp(@settings.min_output, @settings.max_output)
   }
 
-  goal = Value.of(target) else fail :target
   timing = Timing(@readings, @longest_hold, @estimator.measurements, @now - @estimator.measured_at)
 
   // This is a PI controller whose integral term is the model's level. That only follows what was
   // applied, so it can't wind up.
-  shortfall = (goal - @measured) / @settings.gain - @on_its_way()
+  shortfall = (target - @measured) / @settings.gain - @on_its_way()
   correction = push(@settings, @estimator.caution.level, timing) * shortfall
   (@model.level + correction).clamp(@settings.min_output, @settings.max_output)
 }
@@ -312,6 +361,28 @@ spec fn are_usable(settings: Settings) -> Bool {
     and -1e18 <= settings.min_output < settings.max_output <= 1e18
     and 0.0 < (settings.revealing_change else 1.0) <= 1e18
     and 0.0 <= settings.actuator_allowance <= 1e18
+}
+
+// What the actuator fell short by in a reading, as far as the user allowed for.
+spec fn owed(reading: Reading, settings: Settings) -> F64 {
+  missing = (reading.asked else reading.applied) - reading.applied
+  missing.clamp(-settings.actuator_allowance, settings.actuator_allowance)
+}
+
+// An output is within the limits both before and after it's made up.
+spec fn made_up(wanted: F64, make_up: F64, settings: Settings) -> F64 {
+  plain = wanted.clamp(settings.min_output, settings.max_output)
+  (plain + make_up).clamp(settings.min_output, settings.max_output)
+}
+
+// Two floats can be equal without being the same, as 0.0 and -0.0 are.
+proof fn same_made_up(one: Value, other: Value, make_up: Value, settings: ValidSettings) {
+  require one == other.clamp(settings.min_output, settings.max_output)
+  claim made_up(one, make_up, settings) == made_up(other, make_up, settings)
+
+  spec plain = other.clamp(settings.min_output, settings.max_output)
+  keeps_order(one, make_up, plain, make_up)
+  keeps_order(plain, make_up, one, make_up)
 }
 
 // The part of the model's level that the latest measurement could show, going by the old delay and

@@ -32,6 +32,12 @@ pub spec fn part_way(from: Value, to: Value, share: F64) -> F64 {
 
 pub proof fn starts_at_from(from: Value, to: Value) { claim part_way(from, to, 0.0) == from }
 
+// Rounding doesn't change which of two sums is larger.
+pub proof fn keeps_order(low: F64, low_added: F64, high: F64, high_added: F64) {
+  require -1e18 <= low <= high <= 1e18, -1e18 <= low_added <= high_added <= 1e18
+  claim low + low_added <= high + high_added
+}
+
 // Returns the share of a gap that a first-order lag closes in some time. Both are in one unit.
 pub fn closed_in(elapsed: F64, time_constant: F64) -> Share {
   require elapsed >= 0.0, time_constant >= 0.0

@@ -1,6 +1,6 @@
 // A heater at the far end of a pipe, which is read every 5 s for hours on end.
 import smith { Settings }
-import ./rig { Actuator, Plant, Rig, Row, worst_miss }
+import ./rig { Actuator, Plant, Rig, Row, peak, worst_miss }
 
 const settings = Settings {
   tick: 5s,
@@ -19,6 +19,14 @@ fn heat(edit rig: Rig, target: F64, time: Duration, gaps: [Int] = [1]) -> ignora
   rig.steer_between_measurements(target, time.seconds(), gaps, period: 5)
 }
 
+// Returns a heater at 45, whose controller has found the delay and trusts its model.
+fn trusted_heater(actuator_allowance: F64 = 0.0) -> Rig {
+  var rig = Rig.new(Settings { ..settings, actuator_allowance }, heater)
+  for (target, time) in [(50.0, 1h), (30.0, 1h), (45.0, 2h)] { heat(edit rig, target, time) }
+  expect rig.controller.delay() == 48 and rig.controller.caution() < 0.01
+  rig
+}
+
 test "a heater with half the gain is treated with some caution, and not all of it" {
   var rig = Rig.new(settings, Plant { ..heater, gain: 0.3 })
   heat(edit rig, 40.0, 1h)
@@ -30,4 +38,17 @@ test "a heater reaches its target with an inexact actuator" {
   var rig = Rig.new(Settings { ..settings, actuator_allowance: 10.0 }, Plant { ..heater, actuator })
   heat(edit rig, 50.0, 5h)
   expect worst_miss(heat(edit rig, 50.0, 1h), 50.0) <= 0.3
+}
+
+test "two hours of clamping build nothing up" {
+  var rig = trusted_heater(actuator_allowance: 5.0)
+  rig.plant.ceiling = 40.0
+  expect peak(heat(edit rig, 50.0, 2h)) <= 50.5
+  rig.plant.ceiling = 100.0
+  expect peak(heat(edit rig, 50.0, 1h)) <= 50.5
+  expect rig.value.is_near(50.0, 0.05)
+}
+
+test "an allowance changes no output for an exact actuator" {
+  expect trusted_heater(actuator_allowance: 10.0).inputs == trusted_heater().inputs
 }

@@ -53,25 +53,12 @@ test "a steady disturbance leaves no offset" {
   expect rig.value.is_near(45.0, 0.01)
 }
 
-test "an actuator that always gives a little more than it's asked for leaves a steady offset" {
+test "with no allowance, an actuator that always gives a little too much leaves a steady offset" {
   var rig = Rig.new(usual, Plant {})
   for _ in 0..1000 { _ = rig.apply(rig.controller.output(45.0) + 2.0) }
   settled = rig.value
   for _ in 0..1000 { _ = rig.apply(rig.controller.output(45.0) + 2.0) }
   expect 45.1 < settled < 46.0 and rig.value.is_near(settled, 1e-3)
-}
-
-test "an actuator with whole steps reaches the target if the remainder is carried, as in README.md" {
-  lag = each(0, 2, 20)
-  var rig = Rig.new(Settings { ..usual, time_constant: 1s * lag }, Plant { lag: F64(lag) })
-  var remainder = 0.0
-  for _ in 0..1000 {
-    wanted = rig.controller.output(35.0) + remainder
-    remainder = wanted - wanted.round()
-    _ = rig.apply(wanted.round().clamp(0.0, 100.0))
-  }
-
-  expect rig.value.is_near(35.0, 0.01)
 }
 
 test "an actuator that clamps the output doesn't wind the controller up" {
