@@ -52,3 +52,41 @@ test "two hours of clamping build nothing up" {
 test "an allowance changes no output for an exact actuator" {
   expect trusted_heater(actuator_allowance: 10.0).inputs == trusted_heater().inputs
 }
+
+// Returns a trusted heater 12 hours after it changed, while its target stayed at 45.
+fn changed_heater(gain: F64, delay: Int, gaps: [Int] = [1]) -> Rig {
+  var rig = trusted_heater()
+  rig.plant = Plant { ..heater, gain, delay: delay * 5 }
+  heat(edit rig, 45.0, 12h, gaps)
+  rig
+}
+
+test "a heater that changes at a steady target stops swinging" {
+  (gain, delay) = each((1.8, 48), (1.8, 60), (1.2, 24))
+  var rig = changed_heater(gain, delay)
+  expect worst_miss(heat(edit rig, 45.0, 12h), 45.0) <= 0.1
+}
+
+const sparse: List<(List<Int>, Int)> = [([30], 48), ([5, 34], 48), ([36], 60)]
+
+test "a heater that changes stops swinging, though most readings have no measurement" {
+  (gaps, delay) = each(sparse)
+  var rig = changed_heater(1.8, delay, gaps)
+  expect worst_miss(heat(edit rig, 45.0, 12h, gaps), 45.0) <= 0.1
+}
+
+test "a heater that has swung is trusted again once its responses fit" {
+  var rig = changed_heater(1.8, 48)
+  heat(edit rig, 45.0, 12h)
+  rig.plant = heater
+  for target in [45.0, 30.0, 50.0, 30.0] { heat(edit rig, target, 2h) }
+  expect rig.controller.caution() < 0.05
+}
+
+test "a load that stays costs a good model no lasting trust" {
+  var rig = trusted_heater()
+  rig.plant.load = -20.0
+  heat(edit rig, 45.0, 3h)
+  expect rig.value.is_near(45.0, 0.05)
+  expect rig.controller.delay() == 48 and rig.controller.caution() < 0.05
+}

@@ -65,12 +65,12 @@ test "when a trusted model goes wrong, the loop settles and stays settled" {
   expect rig.steer(35.0, 3000).all(row => row.value.is_near(35.0, 0.5))
 }
 
-test "a model that goes wrong at a steady target may leave a small swing, until the target moves" {
+test "a model that goes wrong at a steady target settles there, and at the next one" {
   var rig = trusting_rig()
   rig.steer(35.0, 3000)
   rig.plant = Plant { gain: 1.5, delay: 40 }
   rig.steer(35.0, 3000)
-  expect rig.steer(35.0, 3000).all(row => row.value.is_near(35.0, 0.7))
+  expect rig.steer(35.0, 3000).all(row => row.value.is_near(35.0, 0.01))
 
   rig.steer(60.0, 3000)
   expect rig.steer(60.0, 3000).all(row => row.value.is_near(60.0, 0.01))
