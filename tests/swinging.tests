@@ -1,0 +1,74 @@
+// What leaves lasting caution while the target stays put, and what doesn't.
+import smith { Settings }
+import ./rig { Plant, Rig, usual, worst_miss }
+
+// Returns a rig that holds 35, with a model that it trusts.
+fn steady_rig(lag: Int, seed: Int = 1) -> Rig {
+  var rig = Rig.new(Settings { ..usual, time_constant: 1s * lag }, Plant { lag: F64(lag) }, seed)
+  rig.hold(30.0, 3000)
+  expect rig.controller.caution() < 1e-6
+  rig
+}
+
+// Full caution settles any of these gains, from half to three times the model's, at any delay.
+type GainPercent = Int where 50 <= it <= 300
+type Delay = Int where 2 <= it <= 40
+
+// Some measurements a second apart, and then two gaps.
+data Pattern { count: u8, gaps: (Gap, Gap) }
+type Gap = Int where 1 <= it <= 300
+
+fn Pattern.list(self) -> List<Int> { List<Int>.filled(Int(@count), 1) + [@gaps.0, @gaps.1] }
+
+// A swing that grows slowly is ended late, so this limits how long one lasts, whenever it comes.
+test "no trusted model that goes wrong is left swinging, however its measurements are spaced" (
+  lag: u8,
+  gain: GainPercent,
+  delay: Delay,
+  pattern: Pattern,
+) {
+  for percent in [gain, 300] {
+    var rig = steady_rig(Int(lag))
+    rig.plant = Plant { ..rig.plant, gain: 0.005 * F64(percent), delay }
+    rig.steer_between_measurements(35.0, 10_000, pattern.list())
+
+    var unsettled = 0
+    for _ in 0..6 {
+      rows = rig.steer_between_measurements(35.0, 5000, pattern.list())
+      if worst_miss(rows, 35.0) > 0.5 { unsettled += 1 }
+    }
+
+    expect unsettled <= 4
+  }
+}
+
+test "one disturbance costs a good model no lasting trust, whatever its size, pace and length" (
+  lag: u8,
+  load: i16,
+  ramp: u8,
+  length: u8?,
+  pattern: Pattern,
+) {
+  var rig = steady_rig(Int(lag))
+  for _ in 0..=ramp {
+    rig.plant.load += F64(load) / F64(Int(ramp) + 1)
+    rig.steer(35.0, 10)
+  }
+
+  if length is some(tens) {
+    rig.steer_between_measurements(35.0, 10 * Int(tens), pattern.list())
+    rig.plant.load = 0.0
+  }
+
+  rig.steer_between_measurements(35.0, 3000, pattern.list())
+  rig.steer(35.0, 6000)
+  expect rig.controller.caution() < 0.01
+}
+
+test "slight noise costs a good model no lasting trust, even with a disturbance" {
+  var rig = steady_rig(20, seed: each(1..=3))
+  gap = each(1, 3, 10, 20)
+  rig.plant = Plant { noise: 0.08, load: -20.0 }
+  rig.steer_between_measurements(35.0, 30_000, [gap])
+  expect rig.controller.caution() < 0.2
+}
