@@ -4,10 +4,8 @@
 - Should a bad `actuator_allowance` and a bad `asked` have cases of their own? They're refused as
   `BadSetting.output_range` and `BadInput.applied`, whose messages name them. New cases would be
   clearer, but an existing program that matches on every case would no longer compile.
-- Should a misfit that keeps coming back leave lasting caution? Only a clear response does now. So if
-  the process changes a lot at a steady target, or its delay leaves the range, trust returns whenever
-  the loop calms, and it can keep swinging by about 1% of its span. The alternative would let
-  repeated disturbances slow a good model until its target next moves.
+- Is the line between a swing and noise in the right place? README.md gives it. A lower one would end
+  the small swings that can remain, but would leave more noisy sensors at full caution.
 
 ## Rules that must always hold
 1. The model follows the output that I really applied, and never the one that was asked for.
@@ -18,6 +16,9 @@
 6. A correction that's still on its way isn't made again, and a poor fit makes the response softer.
 7. A reading that's refused changes nothing.
 8. What's added for my actuator never exceeds what I declared, and asking for an output changes nothing.
+9. A loop that would settle at full caution isn't left swinging because its model was once trusted,
+   within the limits that README.md gives.
+10. One disturbance or one outage costs a good model no lasting trust.
 
 ## Other rules
 - The model is a first-order lag, whose gain and time constant are never adjusted.
@@ -43,10 +44,11 @@
 - If measurements are more than a tick apart, caution allows for the longer wait, and softens more.
 - A long gap is remembered for as long as it lasted, and another within that time counts as recurring.
 - A recurring gap between measurements sets the least caution: none at half a horizon, and all of it
-  at a whole one. One outage alone costs a good model no trust.
+  at a whole one.
 - After a long gap between readings, the push is sized for another. That wears off in the length of
   the gap, or in two time constants if that's sooner.
-- Caution that a clear response called for stays until another clear response fits better.
+- Caution that a clear response or a swing called for stays until another clear response fits better.
+  One that calls for no caution also clears the count toward a swing.
 - A large disturbance that overlaps a response can mislead the estimate, until the next clean step.
 - One wild measurement is believed: it moves the output, and keeps the controller cautious until it
   has faded from the evidence.

@@ -67,11 +67,18 @@ Learning is paced by the *horizon*, which is `(max_delay + 1) * tick + time_cons
 - **A large disturbance that overlaps a response can mislead it,** since that can look like another gain with another delay. That happens in about one in seven of the tests' overlaps. The next clean step puts it right.
 - **It learns best with a measurement at least every fifth of a horizon.** At half a horizon it needs a step of several times `revealing_change`, and can overlook a poor fit. If the gaps keep being longer it turns cautious, and fully so at a whole horizon. The estimate can be off by about the gap between measurements.
 - **It can't foresee the first long gap.** An output that's held much longer than usual can overshoot, so set `tick` to how often you really take a reading.
-- **A process that changes a lot while the target stays put can keep swinging a little.** The next change of target puts that right, if the delay is still within your range.
 - **An actuator that rounds keeps switching between steps,** if the target lies between them. With even readings the mean is on target, and with uneven ones it's within a step.
 - **A wrong time constant shifts the estimate** toward the delay that best makes up for it.
 
 Each tick of `max_delay` costs about 50 bytes, and 10 ns a reading (bench/main.stet).
+
+### When a trusted model goes wrong
+**If the model's error keeps going back and forth, caution becomes full, and stays so until a clear response fits better.** The error is the measurement less the model's version of it. It has to both rise and fall in each of four stretches of six horizons, and these are only forgotten after sixteen calm ones in a row. One disturbance or one outage doesn't do that, however large it is. The rule has these limits, with figures for the heater above:
+- **It takes 24 horizons** (two hours) from when the swing is large enough to count, and a gap between measurements counts as one horizon at most. A swing that grows slowly can take a day or more to reach that size.
+- **A small swing can remain.** Take the effect that a `revealing_change` has in a horizon (2.5 degrees). An error counts from 7.5% of that, lowest to highest (0.2), if some twenty measurements trace each cycle. With fewer, or with noise, it needs up to 25% (0.6). The process itself can swing by about twice its error.
+- **A very quick swing is partly taken for noise,** and can stay several times larger. That takes a `response_time` far below the default.
+- **Other things can leave it cautious:** repeated disturbances, a sensor whose noise or resolution spans that 25%, or frequent changes of target with a real gain over one and a half times yours. For such a sensor, raise `revealing_change`.
+- **Trust only returns with a clear response,** such as to a change of target. Measurements over half a horizon apart may never show one.
 
 ## What's proved
 These hold for every call that returns. Times are taken to differ by under 36,000 years, where a Duration ends.
@@ -80,7 +87,7 @@ These hold for every call that returns. Times are taken to differ by under 36,00
 - **The delay** is a whole number of ticks within your range.
 - **The delay changes only within three horizons of a revealing change.** That's when an applied output took effect that differs by `revealing_change` from one in force at most three horizons earlier. If no two outputs differ that much, the delay never changes, whatever is measured (proved.stet).
 - **An adopted delay fades in.** Its share is 0 at the reading of the adoption, and grows by at most a tenth with each reading. At every point, `predicted` and `output` blend the old delay and the new one in those shares.
-- **Caution follows the same fade.** It moves only toward what the two delays' misfits call for in those shares, or toward a higher level that was called for earlier, or up to what the gaps between measurements call for. It loses at most a tenth of its level with each measurement. The delay has no other way to reach the output.
+- **Caution follows the same fade.** It moves only toward what the two delays' misfits call for in those shares, or toward a higher lasting level, or up to what the gaps between measurements call for. A swing makes the lasting level full, and only a clear response lowers it. The error that shows a swing follows the fade too. It loses at most a tenth of its level with each measurement. The delay has no other way to reach the output.
 - **The output** is a number within your limits. If what's on its way will just reach the target, the output is the model's level, within those limits, with no further push but what's made up.
 - **What's made up** is the latest reading's `asked` less its `applied`, cut to your allowance. The output lies from the plain one less the allowance to the plain one plus it. It's the plain one if there's no allowance, no `asked`, or no difference.
 - **A reading is refused** exactly when its time isn't later or a number is unusable, and then it changes nothing.
@@ -88,9 +95,11 @@ These hold for every call that returns. Times are taken to differ by under 36,00
 The output's limits rely on the controller's own gain being finite, which is checked on every call. So are the ranges of its shares and indexes. It isn't proved that those checks never panic.
 
 ## What's only tested
-The proofs say what can't happen. They would still hold if the controller never learned anything, and they take the misfit, the gaps to expect and the strength of the push as the code works them out. These are tested, mostly against a simulated process:
+The proofs say what can't happen. They would still hold if the controller never learned anything, and they take the misfit, what counts as a swing or a clear response, the gaps to expect and the strength of the push as the code works them out. These are tested, mostly against a simulated process:
 - The right delay is found, on the evidence that NOTES.md asks for, and its fade ends on time.
 - Over a whole fade, the output itself moves only a little with each reading.
+- A misfit is measured against the larger of the measured and predicted movements.
+- A trusted model that goes wrong isn't left swinging, with up to three times the gain, any delay in the range and generated gaps between measurements. One disturbance, or slight noise, leaves no lasting caution.
 - A poor fit raises caution, and more caution gives a softer push.
 - With the right gain, the loop settles without windup or much overshoot. Settling after a change of target is tested with a real gain from half to three times the model's, and a time constant from half to twice.
 - The target is reached with an actuator that rounds, scales or adds, within the allowance.

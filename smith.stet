@@ -181,6 +181,8 @@ pub fn Controller.observe(edit self, reading: Reading) fails BadInput {
     @estimator.caution.follows(
       old @estimator.caution,
       @estimator.faded_misfit(),
+      @estimator.is_confirmed(),
+      @estimator.swing.is_under_way(),
       @estimator.spacing(),
     )
   } else {

@@ -14,24 +14,36 @@ const poor_misfit = 0.55
 
 pub type Caution {
   pub readonly level: Share = 1.0,
-  // What the last clear response called for. Any model fits a process that's at rest, so without
-  // this a bad one would be trusted again each time that softening had calmed the loop.
-  at_last_test: Share = 1.0,
+  // What the last clear response or swing called for. Any model fits a process that's at rest, so
+  // without this a bad one would be trusted again each time that softening had calmed the loop.
+  lasting: Share = 1.0,
 }
 
 // Starts at full caution, since nothing has tested the model yet.
 pub fn Caution.new() -> Caution { Caution {} }
 
+pub fn fits_well(misfit: F64) -> Bool { misfit <= good_misfit }
+
 // Takes in the fit after some time, in horizons. `is_test` says that the process has responded
 // clearly to the output, so that a misfit is the model's fault and not a disturbance's. `spacing`
 // is how many horizons apart the measurements keep coming.
-pub fn Caution.update(edit self, horizons: F64, misfit: Share, is_test: Bool, spacing: F64) {
-  claim @follows(old self, misfit, spacing)
+pub fn Caution.update(
+  edit self,
+  horizons: F64,
+  misfit: Share,
+  is_test: Bool,
+  is_swinging: Bool,
+  spacing: F64,
+) {
+  claim @follows(old self, misfit, is_test, is_swinging, spacing)
 
   called_for = ((misfit - good_misfit) / (poor_misfit - good_misfit)).clamp(0.0, 1.0)
-  if is_test { @at_last_test = called_for }
+  if is_test { @lasting = called_for }
 
-  goal = max(called_for, @at_last_test)
+  // A swing's own misfit calls for just the caution that keeps it going, so it gets all there is.
+  if is_swinging { @lasting = 1.0 }
+
+  goal = max(called_for, @lasting)
   step = if goal > @level {
     closed_in(horizons, rise_time)
   } else {
@@ -46,13 +58,21 @@ pub fn Caution.update(edit self, horizons: F64, misfit: Share, is_test: Bool, sp
 }
 
 // Says that this has moved from an earlier state toward what a misfit calls for, or what the last
-// test did if that's more, and has lost at most a tenth of its level. But it's never less than
-// the spacing of the measurements calls for.
-pub spec fn Caution.follows(self, earlier: Caution, misfit: F64, spacing: F64) -> Bool {
+// test or swing did if that's more, and has lost at most a tenth of its level. But it's never less
+// than the spacing of the measurements calls for.
+pub spec fn Caution.follows(
+  self,
+  earlier: Caution,
+  misfit: F64,
+  is_test: Bool,
+  is_swinging: Bool,
+  spacing: F64,
+) -> Bool {
   called_for = ((misfit - good_misfit) / (poor_misfit - good_misfit)).clamp(0.0, 1.0)
-  goal = max(called_for, @at_last_test)
+  goal = max(called_for, @lasting)
   least = (2.0 * spacing - 1.0).clamp(0.0, 1.0)
-  (@at_last_test == earlier.at_last_test or @at_last_test == called_for)
+  lasting = if is_swinging { 1.0 } else if is_test { called_for } else { earlier.lasting }
+  @lasting == lasting
     and max(least, min(earlier.level, goal)) <= @level <= max(least, max(earlier.level, goal))
     and @level >= 0.9 * earlier.level - 1e-12
 }
@@ -65,9 +85,17 @@ proof fn keeps_most(level: F64, goal: F64, step: F64) {
 }
 
 // Two floats can be equal without being the same, as 0.0 and -0.0 are.
-pub proof fn same_misfit(later: Caution, earlier: Caution, one: F64, other: F64, spacing: F64) {
-  require one == other, later.follows(earlier, one, spacing)
-  claim later.follows(earlier, other, spacing)
+pub proof fn same_misfit(
+  later: Caution,
+  earlier: Caution,
+  one: F64,
+  other: F64,
+  is_test: Bool,
+  is_swinging: Bool,
+  spacing: F64,
+) {
+  require one == other, later.follows(earlier, one, is_test, is_swinging, spacing)
+  claim later.follows(earlier, other, is_test, is_swinging, spacing)
 
   prove identical(one - good_misfit, other - good_misfit)
 }

@@ -1,11 +1,12 @@
 // Decides which delay to use, and how far to trust the model.
-import ./caution { Caution, same_misfit }
+import ./caution { Caution, fits_well, same_misfit }
 import ./evidence { Evidence, Scales }
 import ./handover { Handover }
 import ./model { Model }
 import ./numbers { Value, part_way, starts_at_from }
 import ./settings as setup { ValidSettings }
 import ./spacing { Spacing }
+import ./swing { Swing }
 import ./variation { Variation }
 
 // A finding is confirmed once it has stood for this many horizons and this many measurements. A
@@ -28,6 +29,7 @@ pub type Estimator {
   pub readonly variation: Variation,
   pub readonly handover: Handover,
   pub readonly caution: Caution,
+  pub readonly swing: Swing,
   streak: Streak? = none,
   pub readonly measured_at: Duration,
   pub readonly measurements: Spacing,
@@ -54,6 +56,7 @@ pub fn Estimator.new(
     ),
     handover: Handover(setup.starting_delay(settings)),
     caution: Caution(),
+    swing: Swing(scales.faint_power.sqrt(), measured, settings.gain * applied),
     measured_at: now,
     measurements: Spacing(settings.tick),
   }
@@ -85,9 +88,26 @@ pub fn Estimator.observe(
   proved require now >= @variation.latest
   claim @handover.follows(old @handover)
   claim if measurement is none {
-    identical(@handover, old @handover) and identical(@caution, old @caution)
+    identical(@handover, old @handover)
+      and identical(@caution, old @caution)
+      and identical(@swing, old @swing)
   } else {
-    @caution.follows(old @caution, @faded_misfit(), @spacing())
+    @caution.follows(
+      old @caution,
+      @faded_misfit(),
+      @is_confirmed(),
+      @swing.is_under_way(),
+      @spacing(),
+    )
+  }
+
+  // A swing is judged by the same fade, as it stood before this reading.
+  claim if measurement is some(measured) {
+    fade = old @handover
+    level = part_way(model.level_before(fade.from), model.level_before(fade.to), fade.share)
+    gap = @measurements.latest.float_seconds() / @scales.horizon
+    has_passed = @is_confirmed() and fits_well(@faded_misfit())
+    identical(@swing, (old @swing).after(gap, measured, @scales.gain * level, has_passed))
   }
 
   @variation.add(now, applied)
@@ -95,6 +115,8 @@ pub fn Estimator.observe(
   @measurements = @measurements.after(now - @measured_at)
   @measured_at = now
   seconds = @measurements.latest.float_seconds()
+  horizons = seconds / @scales.horizon
+  modeled = @scales.gain * @handover.blend(delay => model.delayed(delay))
 
   @evidence.add(seconds, measured, model)
   @handover.advance(min(1.0, seconds / (fade_time * @scales.horizon)))
@@ -104,7 +126,8 @@ pub fn Estimator.observe(
 
   // The misfit fades along with the delay, or adopting one would jolt the output by way of caution.
   misfit = @handover.blend(delay => @evidence.misfit(delay))
-  @caution.update(seconds / @scales.horizon, misfit, @is_confirmed(), @spacing())
+  @swing = @swing.after(horizons, measured, modeled, @is_confirmed() and fits_well(misfit))
+  @caution.update(horizons, misfit, @is_confirmed(), @swing.is_under_way(), @spacing())
 
   if found is some(delay) and @is_confirmed() and @evidence.rules_out(@handover.to, delay) {
     spec before = @handover
@@ -115,7 +138,15 @@ pub fn Estimator.observe(
       starts_at_from(misfit, @evidence.misfit(delay))
     }
 
-    proof same_misfit(@caution, old @caution, misfit, @faded_misfit(), @spacing())
+    proof same_misfit(
+      @caution,
+      old @caution,
+      misfit,
+      @faded_misfit(),
+      @is_confirmed(),
+      @swing.is_under_way(),
+      @spacing(),
+    )
   }
 }
 
@@ -141,7 +172,7 @@ fn Estimator.streak_with(self, found: Size, seconds: F64) -> Streak {
 }
 
 // Returns true if the measurements have singled out one delay for long enough to be believed.
-fn Estimator.is_confirmed(self) -> Bool {
+pub fn Estimator.is_confirmed(self) -> Bool {
   @streak is some(streak)
     and streak.count >= confirm_count
     and streak.seconds >= confirm_time * @scales.horizon

@@ -20,26 +20,40 @@ type Gap = Int where 1 <= it <= 300
 
 fn Pattern.list(self) -> List<Int> { List<Int>.filled(Int(@count), 1) + [@gaps.0, @gaps.1] }
 
-// A swing that grows slowly is ended late, so this limits how long one lasts, whenever it comes.
+// Returns true if the process stays near 35 for two of six long spells. A swing that grows
+// slowly is ended late, so this limits how long one lasts, whenever it comes.
+fn settles(edit rig: Rig, gaps: [Int]) -> Bool {
+  rig.steer_between_measurements(35.0, 10_000, gaps)
+  var calm = 0
+  for _ in 0..6 {
+    rows = rig.steer_between_measurements(35.0, 5000, gaps)
+    if worst_miss(rows, 35.0) <= 0.5 { calm += 1 }
+    if calm == 2 { return true }
+  }
+
+  false
+}
+
 test "no trusted model that goes wrong is left swinging, however its measurements are spaced" (
   lag: u8,
   gain: GainPercent,
   delay: Delay,
   pattern: Pattern,
 ) {
+  set_time_limit(120s)
   for percent in [gain, 300] {
     var rig = steady_rig(Int(lag))
     rig.plant = Plant { ..rig.plant, gain: 0.005 * F64(percent), delay }
-    rig.steer_between_measurements(35.0, 10_000, pattern.list())
-
-    var unsettled = 0
-    for _ in 0..6 {
-      rows = rig.steer_between_measurements(35.0, 5000, pattern.list())
-      if worst_miss(rows, 35.0) > 0.5 { unsettled += 1 }
-    }
-
-    expect unsettled <= 4
+    expect settles(edit rig, pattern.list())
   }
+}
+
+// The second of these dies away by itself, and keeps coming back.
+test "a quick swing is ended though a gap keeps interrupting its measurements" {
+  (delay, count, gaps) = each((4, 12, (1, 12)), (17, 3, (40, 19)))
+  var rig = steady_rig(0)
+  rig.plant = Plant { ..rig.plant, gain: 1.5, delay }
+  expect settles(edit rig, List<Int>.filled(count, 1) + [gaps.0, gaps.1])
 }
 
 test "one disturbance costs a good model no lasting trust, whatever its size, pace and length" (

@@ -1,0 +1,71 @@
+import math { tau }
+
+// Runs one stretch, in which the error makes a whole wave of some height, and so does the model.
+fn with_wave(swing: Swing, height: F64, modeled_height: F64 = 0.0, steps: Int = 96) -> Swing {
+  var later = swing
+  for step in 1..=steps {
+    wave = (1.0 - (tau * F64(step) / F64(steps)).cos()) / 2.0
+    modeled = modeled_height * wave
+    later = later.after(6.0 / F64(steps), modeled + height * wave, modeled, is_cleared: false)
+  }
+
+  later
+}
+
+// Runs a restless stretch for each `~`, and a calm one for each `_`.
+fn after_stretches(stretches: Str) -> Swing {
+  var swing = Swing(1.0, 0.0, 0.0)
+  for stretch in stretches.chars {
+    swing = with_wave(swing, if stretch == '~' { 10.0 } else { 0.0 })
+  }
+
+  swing
+}
+
+expect after_stretches(each("~~~~", "~___~___~___~", "~~~~___~")).is_under_way()
+expect not after_stretches(each("~~~", "~~~~_")).is_under_way()
+expect after_stretches("~~~" + "_".repeat(15) + "~").is_under_way()
+expect not after_stretches("~~~" + "_".repeat(16) + "~~~").is_under_way()
+
+test "a test that's passed clears the count" {
+  cleared = after_stretches("~~~~").after(0.1, 0.0, 0.0, is_cleared: true)
+  expect not cleared.is_under_way() and not with_wave(cleared, 10.0).is_under_way()
+}
+
+fn counts(height: F64, modeled_height: F64 = 0.0, steps: Int = 96) -> Bool {
+  with_wave(Swing(1.0, 0.0, 0.0), height, modeled_height, steps).restless == 1
+}
+
+expect counts(1.6) and not counts(1.4)
+expect counts(5.1, steps: 6) and not counts(4.9, steps: 6)
+expect counts(10.0, modeled_height: 19.0) and not counts(10.0, modeled_height: 21.0)
+
+test "a sensor whose last digit keeps changing isn't a swing" {
+  var swing = Swing(1.0, 0.0, 0.0)
+  for step in 0..1000 {
+    swing = swing.after(0.02, F64(step / 50 % 2 * 4), 0.0, is_cleared: false)
+  }
+
+  expect swing.restless == 0
+}
+
+test "a swing shows though each outage is longer than a stretch" {
+  var swing = Swing(1.0, 0.0, 0.0)
+  for step in 0..24 {
+    swing = swing.after(10.0, F64(step % 2 * 10), 0.0, is_cleared: false)
+  }
+
+  expect swing.is_under_way()
+}
+
+// The error's change, and the 64ths of a horizon that it took.
+data Move { size: u8, time: u8 }
+
+test "an error that goes out and comes back is never a swing" (out: List<Move>, back: List<Move>) {
+  var swing = Swing(1.0, 0.0, 0.0), error = 0.0
+  for index, move in out + back {
+    error += if index < out.size { F64(move.size) } else { -F64(move.size) }
+    swing = swing.after(F64(move.time) / 64.0, error, 0.0, is_cleared: false)
+    expect swing.restless <= 1
+  }
+}
