@@ -20,6 +20,10 @@ type Gap = Int where 1 <= it <= 300
 
 fn Pattern.list(self) -> List<Int> { List<Int>.filled(Int(@count), 1) + [@gaps.0, @gaps.1] }
 
+// README.md lets an error of 25% of a revealing change's effect remain, and the process can miss by
+// that much each way.
+const small_swing = 0.25 * 5.0 * usual.gain
+
 // Returns true if the process stays near 35 for two of six long spells. A swing that grows
 // slowly is ended late, so this limits how long one lasts, whenever it comes.
 fn settles(edit rig: Rig, gaps: [Int]) -> Bool {
@@ -27,7 +31,7 @@ fn settles(edit rig: Rig, gaps: [Int]) -> Bool {
   var calm = 0
   for _ in 0..6 {
     rows = rig.steer_between_measurements(35.0, 5000, gaps)
-    if worst_miss(rows, 35.0) <= 0.5 { calm += 1 }
+    if worst_miss(rows, 35.0) <= small_swing { calm += 1 }
     if calm == 2 { return true }
   }
 
@@ -54,6 +58,15 @@ test "a quick swing is ended though a gap keeps interrupting its measurements" {
   var rig = steady_rig(0)
   rig.plant = Plant { ..rig.plant, gain: 1.5, delay }
   expect settles(edit rig, List<Int>.filled(count, 1) + [gaps.0, gaps.1])
+}
+
+test "a swing that's barely large enough to count stays small, and is ended at last" {
+  var rig = steady_rig(2)
+  rig.plant = Plant { ..rig.plant, gain: 1.5, delay: 4 }
+  gaps = [1, 1, 8, 19]
+  rig.steer_between_measurements(35.0, 2000, gaps)
+  expect worst_miss(rig.steer_between_measurements(35.0, 40_000, gaps), 35.0) <= small_swing
+  expect rig.value.is_near(35.0, 0.01)
 }
 
 test "one disturbance costs a good model no lasting trust, whatever its size, pace and length" (
