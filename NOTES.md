@@ -3,7 +3,8 @@
 ## Open questions
 - Should a bad `actuator_allowance` and a bad `asked` have cases of their own? They're refused as
   `BadSetting.output_range` and `BadInput.applied`, whose messages name them. New cases would be
-  clearer, but an existing program that matches on every case would no longer compile.
+  clearer, but an existing program that matches on every case would no longer compile. (One that
+  takes a whole `Reading` or `Settings` apart in a pattern does need a `..`, for the new fields.)
 - Is the line between a swing and noise in the right place? README.md gives it. A lower one would end
   the small swings that can remain, but would leave more noisy sensors at full caution.
 
