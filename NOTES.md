@@ -1,12 +1,7 @@
 # Notes
 
 ## Open questions
-- Should a bad `actuator_allowance` and a bad `asked` have cases of their own? They're refused as
-  `BadSetting.output_range` and `BadInput.applied`, whose messages name them. New cases would be
-  clearer, but an existing program that matches on every case would no longer compile. (One that
-  takes a whole `Reading` or `Settings` apart in a pattern does need a `..`, for the new fields.)
-- Is the line between a swing and noise in the right place? README.md gives it. A lower one would end
-  the small swings that can remain, but would leave more noisy sensors at full caution.
+None.
 
 ## Rules that must always hold
 1. The model follows the output that I really applied, and never the one that was asked for.
@@ -20,9 +15,15 @@
 9. A loop that would settle at full caution isn't left swinging because its model was once trusted,
    within the limits that README.md gives.
 10. One disturbance or one outage costs a good model no lasting trust.
+11. A test asks only for its base or base plus step, apart from what's made up. Its step never
+    outlasts a reading past my time limit or outside my band.
+12. The gain and time constant change only when I accept findings, which come only from a revealing
+    change that was really applied.
+13. Accepting findings never jolts my output.
+14. Until I accept findings, a test leaves the controller as if I'd applied its outputs by hand.
 
 ## Other rules
-- The model is a first-order lag, whose gain and time constant are never adjusted.
+- A bad `asked` is refused as `BadInput.asked`.
 - A revealing change is 5% of the output's range, unless the user gives it.
 - The model keeps one level for each tick. With readings between ticks and a lag of a few ticks or
   less, the estimate can be off by about the gap between measurements.
@@ -55,3 +56,21 @@
   has faded from the evidence.
 - The size of `gain` is from 1e-18 to 1e18, so that no arithmetic overflows.
 - `max_delay` has no limit but memory, and one that doesn't fit ends the program.
+
+### The step test
+- A test starts, and is canceled, at the time of the latest reading. A silence that began before the
+  start counts toward giving up.
+- A measurement on the band's edge is inside it.
+- If one reading gives several reasons to give up, the band comes first, then the time limit, then
+  the silence. Any of them outranks a rest at that reading.
+- A test gives up only once, so neither a cancel nor a reading cuts its last horizon short or changes
+  its reason. A cancel with no test running does nothing.
+- An unusable target is still refused during a test.
+- Findings need a revealing change to have been applied both ways, out and back. It may fall short by
+  a billionth, so that rounding doesn't spoil a step of just that size.
+- Findings can still be seen once they're accepted. A start that's refused doesn't withdraw them.
+- Accepted findings take the place of the declared gain and time constant, in later tests too.
+- They fade into the output and the prediction over half of the new horizon, and at least ten
+  measurements. `delay()` gives their delay at once. No hold of a new test ends during that fade.
+- Accepting starts the learning afresh: only a revealing change after it can move the delay again.
+  Caution falls from where it was, at its usual pace.
