@@ -56,7 +56,7 @@ Four settings are optional:
 | `initial_delay` | The first guess at the delay | The middle of the range |
 | `response_time` | The time constant of the approach to the target, when the model fits | A quarter of `time_constant + (max_delay + 1) * tick` |
 | `revealing_change` | How far the applied output has to vary before the delay may change. Its effect should stand well clear of the noise | 5% of the output's range |
-| `actuator_allowance` | How far the actuator can be from what's asked, in the output's units. A negative or unusable one is refused as `BadSetting.output_range` | 0, which makes up for nothing |
+| `actuator_allowance` | How far the actuator can be from what's asked, in the output's units. A negative or unusable one is refused as `BadSetting.actuator_allowance` | 0, which makes up for nothing |
 
 ## What to expect
 The model is a first-order lag, so it suits a process that settles when its input is held. It doesn't suit one that keeps rising, like a tank with no drain. You give the gain and the time constant, which one step by hand will show you.

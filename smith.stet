@@ -33,8 +33,9 @@ pub data Reading {
 pub table BadInput | rule: Str {
   at               | "a reading must be later than the one before it"
   measured         | "the measurement must be a number of at most 1e18 in size"
-  applied          | "the applied output, and the one asked for, must be numbers of at most 1e18 in size"
+  applied          | "the applied output must be a number of at most 1e18 in size"
   target           | "the target must be a number of at most 1e18 in size"
+  asked            | "the output that was asked for must be a number of at most 1e18 in size"
 }
 
 pub BadInput is Shown {
@@ -100,7 +101,7 @@ pub fn Controller.new(settings: Settings, first: Reading) -> Controller
   if setup.first_bad(settings) is some(bad) { fail bad }
   measured = checked_measurement(first) else fail BadInput.measured
   applied = Value.of(first.applied) else fail BadInput.applied
-  asked = Value.of(first.asked else applied) else fail BadInput.applied
+  asked = Value.of(first.asked else applied) else fail BadInput.asked
 
   model = Model.new(settings.tick, settings.time_constant, settings.max_delay, applied)
   controller = Controller {
@@ -201,7 +202,7 @@ pub fn Controller.observe(edit self, reading: Reading) fails BadInput {
   if reading.at <= @now { fail :at }
   measurement = checked_measurement(reading)
   applied = Value.of(reading.applied) else fail :applied
-  asked = Value.of(reading.asked else applied) else fail :applied
+  asked = Value.of(reading.asked else applied) else fail :asked
 
   interval = reading.at - @now
   @readings = @readings.after(interval)

@@ -37,9 +37,10 @@ pub table BadSetting | rule: Str {
   time_constant      | "time_constant can't be negative"
   delay_range        | "min_delay must be from 0 to max_delay"
   initial_delay      | "initial_delay must be from min_delay to max_delay"
-  output_range       | "min_output must be below max_output, actuator_allowance can't be negative, and none can be over 1e18 in size"
+  output_range       | "min_output must be below max_output, and neither can be over 1e18 in size"
   response_time      | "response_time can't be negative"
   revealing_change   | "revealing_change must be above 0 and at most 1e18"
+  actuator_allowance | "actuator_allowance must be from 0 to 1e18"
 }
 
 pub BadSetting is Shown {
@@ -61,7 +62,7 @@ pub fn first_bad(settings: Settings) -> BadSetting? {
     return :output_range
   }
 
-  if not (0.0 <= settings.actuator_allowance <= largest_value) { return :output_range }
+  if not (0.0 <= settings.actuator_allowance <= largest_value) { return :actuator_allowance }
   if settings.response_time is some(time) and time < 0s { return :response_time }
   if settings.revealing_change is some(change) and not (0.0 < change <= largest_value) {
     return :revealing_change

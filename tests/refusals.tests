@@ -17,13 +17,13 @@ expect start(Settings { ..usual, initial_delay: 41 }) fails BadSetting.initial_d
 expect start(Settings { ..usual, min_output: 100.0 }) fails BadSetting.output_range
 expect start(Settings { ..usual, response_time: -1s }) fails BadSetting.response_time
 expect start(Settings { ..usual, revealing_change: 0.0 }) fails BadSetting.revealing_change
-expect start(Settings { ..usual, actuator_allowance: -1.0 }) fails BadSetting.output_range
+expect start(Settings { ..usual, actuator_allowance: -1.0 }) fails BadSetting.actuator_allowance
 expect Controller.new(usual, Reading { ..first, measured: none }) fails BadInput.measured
 expect "{BadSetting.tick}" == "tick must be longer than 0s"
 expect "{BadInput.at}" == "a reading must be later than the one before it"
 
 // A user's `match` may list every case, and wouldn't compile with one more.
-expect BadSetting.all.size == 8 and BadInput.all.size == 4
+expect BadSetting.all.size == 9 and BadInput.all.size == 5
 
 test "a number that can't be used is refused wherever it's given" {
   bad = each(unusable)
@@ -31,10 +31,10 @@ test "a number that can't be used is refused wherever it's given" {
   expect start(Settings { ..usual, min_output: bad }) fails BadSetting.output_range
   expect start(Settings { ..usual, max_output: bad }) fails BadSetting.output_range
   expect start(Settings { ..usual, revealing_change: bad }) fails BadSetting.revealing_change
-  expect start(Settings { ..usual, actuator_allowance: bad }) fails BadSetting.output_range
+  expect start(Settings { ..usual, actuator_allowance: bad }) fails BadSetting.actuator_allowance
   expect Controller.new(usual, Reading { ..first, measured: bad }) fails BadInput.measured
   expect Controller.new(usual, Reading { ..first, applied: bad }) fails BadInput.applied
-  expect Controller.new(usual, Reading { ..first, asked: bad }) fails BadInput.applied
+  expect Controller.new(usual, Reading { ..first, asked: bad }) fails BadInput.asked
   expect start(usual).output(bad) fails BadInput.target
 }
 
@@ -45,7 +45,7 @@ test "a refused reading changes nothing" {
   expect controller.observe(Reading { ..next, at: each(9s, 10s) }) fails :at
   expect controller.observe(Reading { ..next, measured: bad }) fails :measured
   expect controller.observe(Reading { ..next, applied: bad }) fails :applied
-  expect controller.observe(Reading { ..next, asked: bad }) fails :applied
+  expect controller.observe(Reading { ..next, asked: bad }) fails :asked
 
   var untroubled = start(usual)
   controller.observe(next)
