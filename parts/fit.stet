@@ -18,6 +18,11 @@ pub data Point { at: F64, value: F64 }
 // What a process did. Its input is 0 until the first change, and then what the latest one says.
 pub data Trace { changes: List<Point>, measurements: List<Point> } where measurements.size >= 3
 
+pub fn Trace.mean_gap(self) -> F64 {
+  last = @measurements.size - 1
+  (@measurements[last].at - @measurements[0].at) / F64(last)
+}
+
 pub data Fit {
   gain: F64,
   time_constant: F64,
@@ -37,10 +42,9 @@ pub fn Trace.best_fit(self, shortest: F64, longest: F64) -> Fit {
   exact = 1e-14 * dot(moves, moves)
 
   // The time constant runs from 0 to the trace's length, in steps that grow with it.
-  count = F64(@measurements.size)
-  gap = (@measurements[@measurements.size - 1].at - @measurements[0].at) / (count - 1.0)
+  largest = F64(@measurements.size).ln()
   search(shortest, longest, delay_precision, exact, delay => {
-    search(0.0, count.ln(), lag_precision, exact, size => @fit(gap * size.expm1(), delay))
+    search(0.0, largest, lag_precision, exact, size => @fit(@mean_gap() * size.expm1(), delay))
   })
 }
 

@@ -1,0 +1,160 @@
+// Decides what a finished step test has shown.
+import ./fit { Fit, Point, Trace }
+import ./samples { mean, noise_in }
+import ./settings as setup { Settings, ValidSettings }
+import ./variation { Applied }
+
+// Rounding can leave a step that's just a revealing change a little short of one.
+const least_applied = 1.0 - 1e-9
+
+// A response is faint up to this share of a revealing change's declared effect, or up to this many
+// deviations of the noise.
+const faint_share = 0.05
+const faint_deviations = 10.0
+
+// A run of measurements may miss the lag by this share of the response on average, plus this many
+// standard errors.
+const max_miss = 0.04
+const noise_margin = 4.0
+
+// The measurements are cut into at least this many runs.
+const least_runs = 16
+
+// What a step test measured. Each can be used as a setting.
+pub data Findings {
+  gain: F64,
+  time_constant: Duration,
+  // This is in ticks.
+  delay: Int,
+}
+
+// Says why a step test has no findings. With the first four, it gave up.
+pub table NoFindings | reason: Str {
+  canceled           | "the test was canceled"
+  left_band          | "the measurement left the band"
+  out_of_time        | "the time limit was reached"
+  no_measurement     | "there was no measurement for over a horizon"
+  not_applied        | "the applied output didn't make a revealing change, out and back"
+  too_faint          | "the response was too faint"
+  wrong_sign         | "the response went against the sign of the declared gain"
+  poor_fit           | "the response doesn't fit a lag with a delay in the range"
+  differs_back       | "the response was different on the way back"
+}
+
+pub NoFindings is Shown {
+  fn text(self) -> Text { @reason }
+}
+
+pub data Measurement { at: Duration, value: F64 }
+
+pub data Recording {
+  // What was applied, from the reading at which the test started.
+  outputs: List<Applied>,
+  // Which of those was the last before the step.
+  before_step: Size = 0,
+  // What was measured from the first rest on, and how much of that came before the step's end.
+  measurements: List<Measurement> = [],
+  before_return: Size = 0,
+}
+
+pub fn Recording.findings(self, settings: ValidSettings) -> Findings fails NoFindings {
+  if not @is_revealing(setup.revealing_change(settings)) { fail :not_applied }
+
+  // Delays beyond the range are tried too, or one near its end would pass for them.
+  trace = @trace(settings.tick)
+  longest = 2.0 * F64(settings.max_delay + 1)
+  best = trace.best_fit(0.0, longest)
+  if not fits(best, trace, settings) {
+    way_out = Trace { ..trace, measurements: copy trace.measurements[..@before_return] }
+    if fits(way_out.best_fit(0.0, longest), way_out, settings) { fail :differs_back }
+    fail :poor_fit
+  }
+
+  if best.response <= faint_response(best, settings) { fail :too_faint }
+  if (best.gain > 0.0) != (settings.gain > 0.0) { fail :wrong_sign }
+
+  fit = within_range(best, trace, settings) else fail :poor_fit
+  seconds = fit.time_constant * settings.tick.float_seconds()
+  findings = Findings {
+    gain: fit.gain,
+    time_constant: Duration.from_float_seconds(seconds) else fail :poor_fit,
+    delay: fit.delay.round().to_int(settings.min_delay, settings.max_delay)
+      else panic("the fit's delay is out of range"),
+  }
+
+  // A gain can be too large or too small to be a setting.
+  if setup.first_bad(findings.applied_to(settings)) is not none { fail :poor_fit }
+  findings
+}
+
+pub fn Findings.applied_to(self, settings: Settings) -> Settings {
+  Settings { ..settings, gain: @gain, time_constant: @time_constant }
+}
+
+fn Recording.is_revealing(self, revealing_change: F64) -> Bool {
+  before = @outputs[@before_step].output
+  after = @outputs[@outputs.size - 1].output
+  enough = least_applied * revealing_change
+  @outputs[@before_step..].any(applied => {
+    (applied.output - before).abs() >= enough and (applied.output - after).abs() >= enough
+  })
+}
+
+// Returns the recording in ticks since the start, with outputs that are relative to the base.
+fn Recording.trace(self, tick: Duration) -> Trace {
+  base = @outputs[0]
+  var changes = List<Point>()
+  for index in 1..@outputs.size {
+    (previous, next) = (@outputs[index - 1], @outputs[index])
+    if next.output == previous.output { continue }
+    at = in_ticks(previous.until - base.until, tick)
+    changes.push(Point { at, value: next.output - base.output })
+  }
+
+  measurements = @measurements.map(taken => Point {
+    at: in_ticks(taken.at - base.until, tick),
+    value: taken.value,
+  })
+
+  Trace { changes, measurements }
+}
+
+fn in_ticks(time: Duration, tick: Duration) -> F64 { F64(time.micros()) / F64(tick.micros()) }
+
+// Returns true if a lag stays near the measurements over runs of a time constant, of two, of four
+// and so on. Shorter runs aren't judged, since a real response rounds off the corner where it
+// begins.
+fn fits(fit: Fit, trace: Trace, settings: ValidSettings) -> Bool {
+  allowed = max_miss * max(fit.response, faint_response(fit, settings))
+  noise = noise_in(fit.misses)
+
+  // The time constant of a poor fit may be as long as the whole trace, and one run would show
+  // nothing.
+  most = fit.misses.size.ceil_div(least_runs)
+  var length = (fit.time_constant / trace.mean_gap()).round().to_int_clamped(1, most)
+  while length < fit.misses.size {
+    for run in fit.misses.chunks(length) {
+      if mean(run).abs() > allowed + noise_margin * noise / F64(run.size).sqrt() { return false }
+    }
+
+    length *= 2
+  }
+
+  true
+}
+
+fn faint_response(fit: Fit, settings: ValidSettings) -> F64 {
+  declared = settings.gain.abs() * setup.revealing_change(settings)
+  max(faint_share * declared, faint_deviations * noise_in(fit.misses))
+}
+
+// Returns the best fit whose delay is in the range, if only noise could have made another better.
+fn within_range(best: Fit, trace: Trace, settings: ValidSettings) -> Fit? {
+  (shortest, longest) = (F64(settings.min_delay), F64(settings.max_delay))
+  if shortest <= best.delay.round() <= longest { return best }
+
+  // Without noise, there's still the search's own imprecision.
+  noise = max(noise_in(best.misses), 0.001 * best.response)
+  inside = trace.best_fit(shortest, longest)
+  if inside.error() - best.error() <= (noise_margin * noise).powi(2) { inside } else { none }
+}
