@@ -6,14 +6,21 @@
 pub module
 
 import ./parts/estimator { Estimator }
+import ./parts/findings as results
 import ./parts/model { Model, Span }
 import ./parts/numbers { Share, Value, closed_in, keeps_order, part_way }
 import ./parts/settings as setup { ValidSettings }
 import ./parts/spacing { Spacing, longest_after }
+import ./parts/step_test { StepTest }
 import ./parts/variation { Applied, changes_at }
 
 pub type Settings = setup.Settings
 pub type BadSetting = setup.BadSetting
+pub type TestPlan = step_test.TestPlan
+pub type BadTest = step_test.BadTest
+pub type TestStatus = step_test.TestStatus
+pub type Findings = results.Findings
+pub type NoFindings = results.NoFindings
 
 // What was true of the process at one time.
 pub data Reading {
@@ -46,8 +53,9 @@ pub type Controller {
   settings: ValidSettings,
   model: Model,
   estimator: Estimator,
-  // The latest reading's time, and how far apart the readings have been.
+  // The latest reading's time and applied output, and how far apart the readings have been.
   now: Duration,
+  applied: Value,
   readings: Spacing,
   // The longest that an output is likely to be held, as far as that matters to the lag.
   longest_hold: Span,
@@ -58,6 +66,8 @@ pub type Controller {
   model_measured: ProofOnly<Model>,
   // What the next output adds, for what the actuator fell short by in the latest reading.
   make_up: Value,
+  // The step test that's running, or else the last one.
+  step_test: StepTest? = none,
 }
   claim -@settings.actuator_allowance <= @make_up <= @settings.actuator_allowance
   claim @level_measured == @faded_level()
@@ -110,6 +120,7 @@ pub fn Controller.new(settings: Settings, first: Reading) -> Controller
     model,
     estimator: Estimator(settings, first.at, measured, applied),
     now: first.at,
+    applied,
     readings: Spacing(settings.tick),
     longest_hold: settings.tick,
     measured,
@@ -204,10 +215,16 @@ pub fn Controller.observe(edit self, reading: Reading) fails BadInput {
   applied = Value.of(reading.applied) else fail :applied
   asked = Value.of(reading.asked else applied) else fail :asked
 
+  if edit @step_test is some(running) {
+    silence = reading.at - @estimator.measured_at
+    running.observe(@settings, Applied { output: applied, until: reading.at }, measurement, silence)
+  }
+
   interval = reading.at - @now
   @readings = @readings.after(interval)
   @longest_hold = longest_hold_after(interval, @longest_hold, @settings)
   @now = reading.at
+  @applied = applied
   @make_up = make_up_for(asked, applied, @settings)
   @model.advance(interval, applied)
   @estimator.observe(@now, measurement, applied, @model)
@@ -248,7 +265,8 @@ pub fn Controller.output(self, target: F64) -> F64 fails BadInput {
   claim if succeeds and @make_up == 0.0 { result == @plain_output(target) }
 
   // If what's on its way will just reach the target, it isn't sent again.
-  spec is_on_its_way = (target - @measured) / @settings.gain == @model.level - @level_measured
+  spec is_on_its_way = @test_status() is not :running
+    and (target - @measured) / @settings.gain == @model.level - @level_measured
   claim if succeeds and is_on_its_way { result == made_up(@model.level, @make_up, @settings) }
 
   goal = Value.of(target) else fail :target
@@ -266,6 +284,13 @@ pub fn Controller.output(self, target: F64) -> F64 fails BadInput {
 
 // Returns the output that an exact actuator should be asked for.
 fn Controller.plain_output(self, target: Value) -> F64 {
+  claim @settings.min_output <= result <= @settings.max_output
+
+  @step_test?.output() else @steered_output(target)
+}
+
+// Returns the output that the model calls for.
+fn Controller.steered_output(self, target: Value) -> F64 {
   claim @settings.min_output <= result <= @settings.max_output
 
   // The delays reach the output only through the fade, and through caution.
@@ -305,6 +330,20 @@ pub fn Controller.delay(self) -> Int {
 // Returns how much the response is being softened, from 0 when the model fits to 1 when it fits
 // poorly, hasn't been tested yet, or is measured too seldom to tell.
 pub fn Controller.caution(self) -> F64 { @estimator.caution.level }
+
+// Starts a step test, which measures the gain, the time constant and the delay. Carry on with
+// `observe` and `output`, which ignores the target until the test has ended.
+pub fn Controller.start_test(edit self, plan: TestPlan) fails BadTest {
+  if @test_status() is :running { fail :running }
+  @step_test = StepTest(plan, @settings, @now, @measured, @applied)
+}
+
+// Makes a running test give up. If its step is on, it still holds the base for one last horizon.
+pub fn Controller.cancel_test(edit self) {
+  if edit @step_test is some(running) { running.give_up(:canceled, @now) }
+}
+
+pub fn Controller.test_status(self) -> TestStatus { @step_test?.status() else :never_run }
 
 // Returns how far the model has moved beyond what the latest measurement could show.
 fn Controller.on_its_way(self) -> F64 { @model.level - @level_measured }

@@ -1,0 +1,156 @@
+// Runs a step test: holds the base, then base plus step, then the base, each until the process
+// rests.
+import ./findings { Findings, Measurement, NoFindings, Recording }
+import ./numbers { Value, largest_value }
+import ./rest { Rest }
+import ./settings as setup { ValidSettings }
+import ./variation { Applied }
+
+// The step test that the user asks for.
+pub data TestPlan {
+  // How far to move the output from the latest applied one, up or down.
+  step: F64,
+  // How far the measurement may go on each side of the latest one, before the test gives up.
+  band: F64,
+  // How long after the latest reading the test gives up.
+  time_limit: Duration,
+}
+
+// Says why a step test wasn't started.
+pub table BadTest | rule: Str {
+  running         | "a test is already running"
+  step            | "the step must be a number of at most 1e18 in size"
+  band            | "the band must be above 0 and at most 1e18"
+  time_limit      | "the time limit must be longer than 0s"
+  small_step      | "the step must be at least a revealing change"
+  output_range    | "the latest applied output must be within the limits, with and without the step"
+}
+
+pub BadTest is Shown {
+  fn text(self) -> Text { @rule }
+}
+
+// Says whether a step test is running, or else how the last one ended.
+pub type TestStatus = never_run | running | found(Findings) | no_findings(NoFindings)
+
+pub type Stage =
+  | before_step
+  | step_on
+  | after_step
+  | giving_up(NoFindings, Duration)
+  | found(Findings)
+  | no_findings(NoFindings)
+
+pub type StepTest {
+  pub readonly plan: TestPlan,
+  // The latest reading's time and applied output at the start, and the middle of the band.
+  pub readonly started: Duration,
+  pub readonly base: Value,
+  pub readonly center: Value,
+  pub readonly stage: Stage = :before_step,
+  rest: Rest,
+  recording: Recording,
+}
+
+pub fn StepTest.new(
+  plan: TestPlan,
+  settings: ValidSettings,
+  now: Duration,
+  measured: Value,
+  base: Value,
+) -> StepTest fails BadTest {
+  // Each test is written so that NaN fails it.
+  if not (plan.step.abs() <= largest_value) { fail :step }
+  if not (0.0 < plan.band <= largest_value) { fail :band }
+  if plan.time_limit <= 0s { fail :time_limit }
+  if plan.step.abs() < setup.revealing_change(settings) { fail :small_step }
+  if not (settings.min_output <= base <= settings.max_output) { fail :output_range }
+  if not (settings.min_output <= base + plan.step <= settings.max_output) { fail :output_range }
+
+  StepTest {
+    plan,
+    started: now,
+    base,
+    center: measured,
+    rest: Rest(settings, plan.step, now, measured),
+    recording: Recording { outputs: [Applied { output: base, until: now }] },
+  }
+}
+
+pub fn StepTest.status(self) -> TestStatus {
+  match @stage {
+    :before_step | :step_on | :after_step | :giving_up(_, _) => :running
+    :found(findings) => :found(findings)
+    :no_findings(reason) => :no_findings(reason)
+  }
+}
+
+// Returns the output that the test holds, or none once it has ended.
+pub fn StepTest.output(self) -> F64? {
+  match @stage {
+    :step_on => @base + @plan.step
+    :before_step | :after_step | :giving_up(_, _) => @base
+    :found(_) | :no_findings(_) => none
+  }
+}
+
+// Takes in a reading, which came some time after the previous measurement.
+pub fn StepTest.observe(
+  edit self,
+  settings: ValidSettings,
+  applied: Applied,
+  measurement: Value?,
+  silence: Duration,
+) {
+  now = applied.until
+  if @status() is not :running { return }
+  if @stage is :giving_up(reason, since) {
+    if now - since >= setup.horizon(settings) { @end(:no_findings(reason)) }
+    return
+  }
+
+  if measurement is some(value) and (value - @center).abs() > @plan.band {
+    @give_up(:left_band, now)
+  } else if now - @started >= @plan.time_limit {
+    @give_up(:out_of_time, now)
+  } else if silence > setup.horizon(settings) {
+    @give_up(:no_measurement, now)
+  } else {
+    @recording.outputs.push(applied)
+    if measurement is some(value) { @measure(settings, Measurement { at: now, value }) }
+  }
+}
+
+// A test that has already given up, or ended, stays as it is.
+pub fn StepTest.give_up(edit self, reason: NoFindings, now: Duration) {
+  match @stage {
+    :step_on => @stage = :giving_up(reason, now)
+    :before_step | :after_step => @end(:no_findings(reason))
+    :giving_up(_, _) | :found(_) | :no_findings(_) => {}
+  }
+}
+
+// Records a measurement, and ends the hold if it shows a rest.
+fn StepTest.measure(edit self, settings: ValidSettings, taken: Measurement) {
+  @recording.measurements.push(taken)
+  resting = @rest.add(taken.at, taken.value) else return
+  @rest = Rest(settings, @plan.step, taken.at, taken.value)
+
+  count = @recording.measurements.size
+  if @stage is :before_step {
+    // Before it rested, the process may have been answering outputs from before the test.
+    @recording.measurements.remove_range(0, count - resting)
+    @recording.before_step = @recording.outputs.size - 1
+    @stage = :step_on
+  } else if @stage is :step_on {
+    @recording.before_return = count
+    @stage = :after_step
+  } else {
+    @end(Stage.found(@recording.findings(settings)) catch reason { Stage.no_findings(reason) })
+  }
+}
+
+fn StepTest.end(edit self, stage: Stage) {
+  @stage = stage
+  @recording = Recording { outputs: [] }  // This frees its memory.
+}

@@ -1,0 +1,65 @@
+// The heater that the step test is tried on, and ways to run it.
+import smith { Findings, Settings, TestPlan }
+import ./rig { Plant, Rig, Row }
+
+pub const heater = Plant { ambient: 15.0, gain: 0.6, lag: 60.0, delay: 48 * 5, running_at: 50.0 }
+
+pub const right = Settings {
+  tick: 5s,
+  gain: 0.6,
+  time_constant: 1m,
+  min_delay: 12,
+  max_delay: 60,
+  min_output: 0.0,
+  max_output: 100.0,
+}
+
+// Its horizon is 62 ticks.
+pub const guessed = Settings { ..right, gain: 1.5, time_constant: 20s }
+
+pub const usual_test = TestPlan { step: 10.0, band: 8.0, time_limit: 3h }
+
+// Returns a heater with another gain, which still rests at 45.
+pub fn with_gain(gain: F64) -> Plant { Plant { ..heater, gain, ambient: 45.0 - 50.0 * gain } }
+
+// Runs the test that's under way to its end, with a measurement each `gap` ticks.
+pub fn finish(edit rig: Rig, gap: Int = 1) -> ignorable List<Row> {
+  var rows = List<Row>()
+  while rig.controller.test_status() is :running {
+    rows.push(rig.apply(rig.controller.output(45.0), 5, is_measured: (rows.size + 1) % gap == 0))
+  }
+
+  rows
+}
+
+// Returns a rig whose usual test has ended.
+pub fn tested(settings: Settings, plant: Plant, gap: Int = 1, seed: Int = 1) -> Rig {
+  var rig = Rig.new(settings, plant, seed)
+  rig.controller.start_test(usual_test)
+  finish(edit rig, gap)
+  rig
+}
+
+// Runs the test that's under way until it asks for another output.
+pub fn finish_hold(edit rig: Rig) {
+  held = rig.controller.output(45.0)
+  while rig.controller.output(45.0) == held {
+    expect rig.controller.test_status() is :running
+    _ = rig.apply(held, 5)
+  }
+}
+
+pub fn findings(rig: Rig) -> Findings {
+  :found(found) = rig.controller.test_status() else panic("{rig.controller.test_status()}")
+  found
+}
+
+pub fn are_close(found: Findings, plant: Plant) -> Bool { are_within(found, plant, 0.02, 0.1, 1) }
+
+pub fn are_fair(found: Findings, plant: Plant) -> Bool { are_within(found, plant, 0.05, 0.25, 3) }
+
+fn are_within(found: Findings, plant: Plant, gain: F64, lag: F64, ticks: Int) -> Bool {
+  found.gain.is_near(plant.gain, gain * plant.gain.abs())
+    and found.time_constant.float_seconds().is_near(plant.lag, lag * plant.lag)
+    and (5 * found.delay - plant.delay).abs() <= 5 * ticks
+}
