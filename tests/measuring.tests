@@ -1,0 +1,93 @@
+// What a step test finds.
+import smith { NoFindings, Settings, TestPlan }
+import ./rig { Plant, Rig }
+import ./stepping {
+  are_close, are_fair, findings, finish, finish_hold, guessed, heater, right, tested, usual_test,
+  with_gain,
+}
+
+test "the findings are close with a step down" {
+  var rig = Rig.new(guessed, heater)
+  rig.controller.start_test(TestPlan { ..usual_test, step: -10.0 })
+  finish(edit rig)
+  expect are_close(findings(rig), heater)
+}
+
+test "the findings are close though the declared gain and time constant are five times off" {
+  settings = Settings { ..right, gain: each(0.12, 0.2, 3.0), time_constant: each(12s, 5m) }
+  expect are_close(findings(tested(settings, heater)), heater)
+}
+
+test "the findings are fair with noise" {
+  expect are_fair(
+    findings(tested(guessed, Plant { ..heater, noise: 0.2 }, seed: each(1..=20))),
+    heater,
+  )
+}
+
+test "the findings are fair with a measurement only every 12 ticks" {
+  expect are_fair(findings(tested(guessed, heater, gap: 12)), heater)
+}
+
+test "the findings go by what a clamping or rounding actuator really gave" {
+  plant = each(Plant { ..heater, ceiling: 56.0 }, Plant { ..heater, actuator: :rounds_to(7.0) })
+  settings = Settings { ..guessed, actuator_allowance: each(0.0, 4.0) }
+  expect are_close(findings(tested(settings, plant)), heater)
+}
+
+const unmeasurable: List<(Plant, NoFindings)> = [
+  (Plant { ..heater, ceiling: 53.0 }, :not_applied),
+  (with_gain(0.0), :too_faint),
+  (with_gain(-0.6), :wrong_sign),
+  (Plant { ..heater, delay: 90 * 5 }, :poor_fit),
+]
+
+test "a test with no findings says why" {
+  (plant, reason) = each(unmeasurable)
+  expect tested(guessed, plant).controller.test_status() == :no_findings(reason)
+}
+
+test "a load that comes during a test leaves fair findings or none" {
+  // The rig's load has no delay, so it first shows this many ticks after the step.
+  ticks = each(20, 50, 150, 312)
+  var rig = Rig.new(guessed, heater)
+  rig.controller.start_test(usual_test)
+  finish_hold(edit rig)
+  rig.steer(45.0, 5 * (ticks - 1), period: 5)
+  rig.plant.load = each(-5.0, -1.0, -0.5, 0.75)
+  finish(edit rig)
+  expect rig.controller.test_status() is :no_findings(_) or are_fair(findings(rig), heater)
+}
+
+test "a test waits out a movement that was on its way when it started" {
+  var rig = Rig.new(guessed, heater)
+  rig.steer(48.0, each(5, 200, 600), period: 5)
+  rig.controller.start_test(TestPlan { ..usual_test, band: 20.0 })
+  finish(edit rig)
+  expect are_close(findings(rig), heater)
+}
+
+type Lag = Int where 5 <= it <= 200
+type Delay = Int where 12 <= it <= 60
+
+// A guess is off by five to the power of a tenth of this.
+type Error = Int where -10 <= it <= 10
+
+fn off_by(error: Error) -> F64 { 5.0.pow(F64(error) / 10.0) }
+
+test "any lag with a delay in the range is measured closely, from any guess within five times" (
+  lag: Lag,
+  delay: Delay,
+  gain_error: Error,
+  lag_error: Error,
+  is_cooler: Bool,
+) {
+  set_time_limit(120s)
+  plant = Plant { ..with_gain(if is_cooler { -0.6 } else { 0.6 }), lag: F64(lag), delay: 5 * delay }
+  time_constant = Duration.from_float_seconds(plant.lag * off_by(lag_error)) else panic("too long")
+  var rig =
+    Rig.new(Settings { ..right, gain: plant.gain * off_by(gain_error), time_constant }, plant)
+  rig.controller.start_test(TestPlan { ..usual_test, time_limit: 6h })
+  finish(edit rig, gap: lag.ceil_div(10))
+  expect are_close(findings(rig), plant)
+}
