@@ -8,7 +8,8 @@ pub module
 import ./parts/estimator { Estimator }
 import ./parts/findings as results
 import ./parts/model { Model, Span }
-import ./parts/numbers { Share, Value, closed_in, keeps_order, part_way }
+import ./parts/numbers { Share, Value, between, closed_in, keeps_order, part_way }
+import ./parts/retuning { Outgoing, Standby }
 import ./parts/settings as setup { ValidSettings }
 import ./parts/spacing { Spacing, longest_after }
 import ./parts/step_test { StepTest }
@@ -49,6 +50,16 @@ pub BadInput is Shown {
   fn text(self) -> Text { @rule }
 }
 
+// Says why findings couldn't be accepted.
+pub table BadAcceptance | rule: Str {
+  no_findings           | "the latest test has no findings, or there hasn't been one"
+  already_accepted      | "findings can only be accepted once"
+}
+
+pub BadAcceptance is Shown {
+  fn text(self) -> Text { @rule }
+}
+
 pub type Controller {
   settings: ValidSettings,
   model: Model,
@@ -68,6 +79,9 @@ pub type Controller {
   make_up: Value,
   // The step test that's running, or else the last one.
   step_test: StepTest? = none,
+  // The model that it found, until that's accepted, and then the old one until it has faded out.
+  standby: Standby? = none,
+  outgoing: Outgoing? = none,
 }
   claim -@settings.actuator_allowance <= @make_up <= @settings.actuator_allowance
   claim @level_measured == @faded_level()
@@ -215,10 +229,7 @@ pub fn Controller.observe(edit self, reading: Reading) fails BadInput {
   applied = Value.of(reading.applied) else fail :applied
   asked = Value.of(reading.asked else applied) else fail :asked
 
-  if edit @step_test is some(running) {
-    silence = reading.at - @estimator.measured_at
-    running.observe(@settings, Applied { output: applied, until: reading.at }, measurement, silence)
-  }
+  @observe_for_test(Applied { output: applied, until: reading.at }, measurement)
 
   interval = reading.at - @now
   @readings = @readings.after(interval)
@@ -233,6 +244,29 @@ pub fn Controller.observe(edit self, reading: Reading) fails BadInput {
     @model_measured = proof_only(@model)
     @level_measured = @estimator.handover.blend(delay => @model.delayed(delay))
   }
+}
+
+// Passes a reading to the step test, and to the models that aren't in charge.
+fn Controller.observe_for_test(edit self, applied: Applied, measurement: Value?) {
+  interval = applied.until - @now
+  silence = applied.until - @estimator.measured_at
+  if edit @standby is some(standby) {
+    standby.observe(interval, applied.output, measurement is not none)
+  }
+
+  if edit @outgoing is some(outgoing) {
+    outgoing.model.advance(interval, applied.output)
+    if measurement is not none {
+      outgoing.fade(silence.float_seconds(), setup.horizon(@settings).float_seconds())
+    }
+
+    if outgoing.replaced == 1.0 { @outgoing = none }
+  }
+
+  // A test waits for a fade to end, since accepting its findings would otherwise cut that short.
+  edit running = @step_test else return
+  found = running.observe(@settings, applied, measurement, silence, may_proceed: @outgoing is none)
+  if found is not none { @standby = found }
 }
 
 fn checked_measurement(reading: Reading) -> Value? fails BadInput {
@@ -266,6 +300,7 @@ pub fn Controller.output(self, target: F64) -> F64 fails BadInput {
 
   // If what's on its way will just reach the target, it isn't sent again.
   spec is_on_its_way = @test_status() is not :running
+    and @outgoing is none
     and (target - @measured) / @settings.gain == @model.level - @level_measured
   claim if succeeds and is_on_its_way { result == made_up(@model.level, @make_up, @settings) }
 
@@ -286,10 +321,16 @@ pub fn Controller.output(self, target: F64) -> F64 fails BadInput {
 fn Controller.plain_output(self, target: Value) -> F64 {
   claim @settings.min_output <= result <= @settings.max_output
 
-  @step_test?.output() else @steered_output(target)
+  if @step_test?.output() is some(held) { return held }
+  steered = @steered_output(target)
+  outgoing = @outgoing else return steered
+  earlier = @steer(
+    target, outgoing.settings, outgoing.caution, outgoing.model.level, outgoing.level_measured,
+  )
+  between(earlier, steered, outgoing.replaced)
 }
 
-// Returns the output that the model calls for.
+// Returns the output that the model in charge calls for.
 fn Controller.steered_output(self, target: Value) -> F64 {
   claim @settings.min_output <= result <= @settings.max_output
 
@@ -303,21 +344,42 @@ fn Controller.steered_output(self, target: Value) -> F64 {
     result == @model.level.clamp(@settings.min_output, @settings.max_output)
   }
 
+  @steer(target, @settings, @estimator.caution.level, @model.level, @level_measured)
+}
+
+// Returns the output that a model calls for, given its level now and at the latest measurement.
+fn Controller.steer(
+  self,
+  target: Value,
+  settings: ValidSettings,
+  caution: Share,
+  level: Value,
+  level_measured: Value,
+) -> F64 {
   timing = Timing(@readings, @longest_hold, @estimator.measurements, @now - @estimator.measured_at)
 
   // This is a PI controller whose integral term is the model's level. That only follows what was
   // applied, so it can't wind up.
-  shortfall = (target - @measured) / @settings.gain - @on_its_way()
-  correction = push(@settings, @estimator.caution.level, timing) * shortfall
-  (@model.level + correction).clamp(@settings.min_output, @settings.max_output)
+  shortfall = (target - @measured) / settings.gain - (level - level_measured)
+  correction = push(settings, caution, timing) * shortfall
+  (level + correction).clamp(settings.min_output, settings.max_output)
 }
 
 // Returns the measurement that's expected once the delay has passed: the latest one, plus the
 // corrections that are still on their way.
 pub fn Controller.predicted(self) -> F64 {
-  claim result == @measured + @settings.gain * (@model.level - @faded_level())
+  spec own = @measured + @settings.gain * (@model.level - @faded_level())
+  claim if @outgoing is some(fading) {
+    other = @measured + fading.settings.gain * (fading.model.level - fading.level_measured)
+    result == other + (own - other) * fading.replaced
+  } else {
+    result == own
+  }
 
-  @measured + @settings.gain * @on_its_way()
+  expected = @measured + @settings.gain * (@model.level - @level_measured)
+  outgoing = @outgoing else return expected
+  earlier = @measured + outgoing.settings.gain * (outgoing.model.level - outgoing.level_measured)
+  earlier + (expected - earlier) * outgoing.replaced
 }
 
 // Returns the estimated delay in ticks.
@@ -336,6 +398,7 @@ pub fn Controller.caution(self) -> F64 { @estimator.caution.level }
 pub fn Controller.start_test(edit self, plan: TestPlan) fails BadTest {
   if @test_status() is :running { fail :running }
   @step_test = StepTest(plan, @settings, @now, @measured, @applied)
+  @standby = none
 }
 
 // Makes a running test give up. If its step is on, it still holds the base for one last horizon.
@@ -345,8 +408,26 @@ pub fn Controller.cancel_test(edit self) {
 
 pub fn Controller.test_status(self) -> TestStatus { @step_test?.status() else :never_run }
 
-// Returns how far the model has moved beyond what the latest measurement could show.
-fn Controller.on_its_way(self) -> F64 { @model.level - @level_measured }
+// Steers by the latest test's findings from now on. They fade in, so this doesn't move the output.
+pub fn Controller.accept_findings(edit self) fails BadAcceptance {
+  if @test_status() is not :found(_) { fail :no_findings }
+  standby = @standby.take() else fail :already_accepted
+
+  @outgoing = Outgoing {
+    settings: @settings,
+    model: @model,
+    delays: @estimator.handover,
+    caution: @estimator.caution.level,
+    level_measured: @level_measured,
+  }
+
+  delay = standby.findings.delay
+  @settings = standby.findings.applied_to(@settings)
+  @estimator.restart(@settings, delay, @measured, @applied, standby.model_measured)
+  @model_measured = proof_only(standby.model_measured)
+  @level_measured = standby.model_measured.delayed(delay)
+  @model = standby.model
+}
 
 // How long the next output is likely to be held, and how much longer it's likely to go unmeasured.
 data Timing { shortest_hold: Span, longest_hold: Span, silence: Span }

@@ -22,6 +22,9 @@ pub type Caution {
 // Starts at full caution, since nothing has tested the model yet.
 pub fn Caution.new() -> Caution { Caution {} }
 
+// The level is left to fall at its own pace, so that the output isn't jolted.
+pub fn Caution.clear_lasting(edit self) { @lasting = 0.0 }
+
 pub fn fits_well(misfit: F64) -> Bool { misfit <= good_misfit }
 
 // Takes in the fit after some time, in horizons. `is_test` says that the process has responded

@@ -1,7 +1,7 @@
 // Decides which delay to use, and how far to trust the model.
 import ./caution { Caution, fits_well, same_misfit }
 import ./evidence { Evidence, Scales }
-import ./handover { Handover }
+import ./handover { Handover, fade_step }
 import ./model { Model }
 import ./numbers { Value, part_way, starts_at_from }
 import ./settings as setup { ValidSettings }
@@ -16,9 +16,6 @@ const confirm_count = 3
 
 // A finding still stands if its delay has wandered by up to a tick plus this many horizons.
 const max_wander = 0.05
-
-// How many horizons a fade to another delay takes.
-const fade_time = 0.5
 
 // A run of findings that agree, the first of which had this delay.
 type Streak { delay: Size, seconds: F64 = 0.0, count: Int = 1 }
@@ -47,13 +44,7 @@ pub fn Estimator.new(
   Estimator {
     scales,
     evidence: Evidence(scales, settings.min_delay, settings.max_delay, measured, applied),
-    // A change takes up to a horizon to show, and then stays in the evidence for about two more.
-    variation: Variation(
-      setup.revealing_change(settings),
-      setup.horizon(settings) * 3,
-      now,
-      applied,
-    ),
+    variation: Variation(setup.revealing_change(settings), revealing_time(settings), now, applied),
     handover: Handover(setup.starting_delay(settings)),
     caution: Caution(),
     swing: Swing(scales.faint_power.sqrt(), measured, settings.gain * applied),
@@ -61,6 +52,31 @@ pub fn Estimator.new(
     measurements: Spacing(settings.tick),
   }
 }
+
+// Starts to learn afresh, with a model and a delay that a step test has borne out. The model is as
+// it was at the latest measurement.
+pub fn Estimator.restart(
+  edit self,
+  settings: ValidSettings,
+  delay: Size,
+  measured: Value,
+  applied: Value,
+  model: Model,
+) {
+  require settings.min_delay <= delay <= settings.max_delay
+
+  @scales = scales_for(settings)
+  @evidence = Evidence(@scales, settings.min_delay, settings.max_delay, measured, applied)
+  @evidence.start_from(model)
+  @variation.restart(revealing_time(settings), applied)
+  @handover = Handover(delay)
+  @caution.clear_lasting()
+  @swing = Swing(@scales.faint_power.sqrt(), measured, settings.gain * model.delayed(delay))
+  @streak = none
+}
+
+// A change takes up to a horizon to show, and then stays in the evidence for about two more.
+fn revealing_time(settings: ValidSettings) -> Duration { setup.horizon(settings) * 3 }
 
 fn scales_for(settings: ValidSettings) -> Scales {
   horizon = setup.horizon(settings).float_seconds()
@@ -119,7 +135,7 @@ pub fn Estimator.observe(
   modeled = @scales.gain * @handover.blend(delay => model.delayed(delay))
 
   @evidence.add(seconds, measured, model)
-  @handover.advance(min(1.0, seconds / (fade_time * @scales.horizon)))
+  @handover.advance(fade_step(seconds, @scales.horizon))
 
   found = if @variation.is_recent(now) { @evidence.finding() } else { none }
   @streak = if found is some(delay) { @streak_with(delay, seconds) } else { none }

@@ -97,6 +97,13 @@ pub fn Evidence.new(
   Evidence { scales, min_delay, candidates, band: BandPass(measured) }
 }
 
+// Starts each candidate from its own level in a model that may be moving, so that none sees a jump.
+pub fn Evidence.start_from(edit self, model: Model) {
+  for index, edit candidate in @candidates {
+    candidate.band = BandPass(@scales.gain * model.delayed(@min_delay + index))
+  }
+}
+
 // Adds a measurement that was taken some seconds after the one before it.
 pub fn Evidence.add(edit self, seconds: F64, measured: Value, model: Model) {
   claim @min_delay == old @min_delay and @max_delay() == (old self).max_delay()

@@ -4,6 +4,9 @@
 // at once would jolt the output.
 import ./numbers { Share, Value, between }
 
+// How many horizons a fade takes.
+const fade_time = 0.5
+
 // However long it's been since the last measurement, a fade takes at least ten of them.
 const max_step = 0.1
 
@@ -22,8 +25,14 @@ pub fn Handover.advance(edit self, step: Share) {
   claim old @share <= @share <= old @share + 0.1
   claim @share == min(1.0, old @share + min(step, 0.1))
 
-  @share = min(1.0, @share + min(step, max_step))
+  @share = further(@share, step)
 }
+
+// Returns how much of a fade is due in some time. That and the horizon are in seconds.
+pub fn fade_step(seconds: F64, horizon: F64) -> Share { min(1.0, seconds / (fade_time * horizon)) }
+
+// Returns how far a fade has come after one more measurement.
+pub fn further(share: Share, step: Share) -> Share { min(1.0, share + min(step, max_step)) }
 
 // Blends what the two delays give for something.
 pub fn Handover.blend(self, value_for: fn(Size) -> Value) -> Value {

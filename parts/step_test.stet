@@ -3,6 +3,7 @@
 import ./findings { Findings, Measurement, NoFindings, Recording }
 import ./numbers { Value, largest_value }
 import ./rest { Rest }
+import ./retuning { Standby }
 import ./settings as setup { ValidSettings }
 import ./variation { Applied }
 
@@ -94,19 +95,21 @@ pub fn StepTest.output(self) -> F64? {
   }
 }
 
-// Takes in a reading, which came some time after the previous measurement.
+// Takes in a reading, which came some time after the previous measurement. No hold ends unless
+// `may_proceed`. If the reading ends the test with findings, this returns their model.
 pub fn StepTest.observe(
   edit self,
   settings: ValidSettings,
   applied: Applied,
   measurement: Value?,
   silence: Duration,
-) {
+  may_proceed: Bool,
+) -> Standby? {
   now = applied.until
-  if @status() is not :running { return }
+  if @status() is not :running { return none }
   if @stage is :giving_up(reason, since) {
     if now - since >= setup.horizon(settings) { @end(:no_findings(reason)) }
-    return
+    return none
   }
 
   if measurement is some(value) and (value - @center).abs() > @plan.band {
@@ -117,8 +120,12 @@ pub fn StepTest.observe(
     @give_up(:no_measurement, now)
   } else {
     @recording.outputs.push(applied)
-    if measurement is some(value) { @measure(settings, Measurement { at: now, value }) }
+    if may_proceed and measurement is some(value) {
+      return @measure(settings, Measurement { at: now, value })
+    }
   }
+
+  none
 }
 
 // A test that has already given up, or ended, stays as it is.
@@ -131,9 +138,9 @@ pub fn StepTest.give_up(edit self, reason: NoFindings, now: Duration) {
 }
 
 // Records a measurement, and ends the hold if it shows a rest.
-fn StepTest.measure(edit self, settings: ValidSettings, taken: Measurement) {
+fn StepTest.measure(edit self, settings: ValidSettings, taken: Measurement) -> Standby? {
   @recording.measurements.push(taken)
-  resting = @rest.add(taken.at, taken.value) else return
+  resting = try @rest.add(taken.at, taken.value)
   @rest = Rest(settings, @plan.step, taken.at, taken.value)
 
   count = @recording.measurements.size
@@ -146,8 +153,21 @@ fn StepTest.measure(edit self, settings: ValidSettings, taken: Measurement) {
     @recording.before_return = count
     @stage = :after_step
   } else {
-    @end(Stage.found(@recording.findings(settings)) catch reason { Stage.no_findings(reason) })
+    return @conclude(settings)
   }
+
+  none
+}
+
+fn StepTest.conclude(edit self, settings: ValidSettings) -> Standby? {
+  findings = @recording.findings(settings) catch reason {
+    @end(:no_findings(reason))
+    return none
+  }
+
+  standby = Standby(findings, settings, @recording.outputs)
+  @end(:found(findings))
+  standby
 }
 
 fn StepTest.end(edit self, stage: Stage) {

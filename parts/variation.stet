@@ -72,6 +72,14 @@ pub fn Variation.new(enough: F64, window: Span, now: Duration, applied: Value) -
   }
 }
 
+// Forgets every change so far, and goes on from the latest output with another window.
+pub fn Variation.restart(edit self, window: Span, applied: Value) {
+  @window = window
+  @older = Extent(@latest, applied)
+  @newer = @older
+  @varied_at = none
+}
+
 // Takes in the output that was applied from the latest reading until now.
 pub fn Variation.add(edit self, now: Duration, applied: Value) {
   proved require now >= @latest

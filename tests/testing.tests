@@ -54,6 +54,8 @@ test "a start that's refused changes nothing, not even the last findings" {
     expect rig.controller.test_status() == before.test_status()
     expect rig.controller.output(50.0) == before.output(50.0)
   }
+
+  if before.test_status() is :found(_) { rig.controller.accept_findings() }
 }
 
 test "a base outside the limits is refused, though the step would bring it inside" {
@@ -82,6 +84,7 @@ test "a test that leaves its band takes its step back, and holds the base for a 
   expect rows[55].value.is_near(53.76, 0.005)
   expect rows.map(row => row.applied) == List.filled(56, 60.0) + List.filled(62, 50.0)
   expect rig.controller.test_status() == :no_findings(:left_band)
+  expect rig.controller.accept_findings() fails :no_findings
 }
 
 test "a test whose step is off ends at once at its time limit" {
