@@ -6,7 +6,8 @@
 pub module
 
 import ./parts/estimator { Estimator }
-import ./parts/findings as results
+import ./parts/findings as results { are_a_step }
+import ./parts/handover { fade_step }
 import ./parts/model { Model, Span }
 import ./parts/numbers { Share, Value, between, closed_in, keeps_order, part_way }
 import ./parts/retuning { Outgoing, Standby }
@@ -92,6 +93,34 @@ pub type Controller {
   claim @estimator.variation.window == three_horizons(@settings)
   claim @estimator.variation.latest == @now
   claim @estimator.measured_at <= @now
+  claim identical(@applied, @estimator.variation.latest_output())
+  claim if @step_test is some(latest) {
+    @settings.min_output <= latest.base <= @settings.max_output
+      and @settings.min_output <= latest.base + latest.plan.step <= @settings.max_output
+  }
+  // A step never outlasts a reading that reaches the time limit, or is outside the band.
+  claim if @step_test is some(latest) and latest.is_measuring() {
+    @now - latest.started < latest.plan.time_limit and latest.has_in_band(@measured)
+  }
+  // A test records what was really applied, and has findings only if that made a step.
+  claim if @step_test is some(latest) and latest.is_measuring() {
+    latest.started <= @now and every recorded in latest.recording.outputs {
+      recorded.until >= latest.started and @outputs().any(applied => identical(applied, recorded))
+    }
+  }
+  claim if @step_test is some(latest) and latest.stage is :found(findings) {
+    findings.suit(@settings) and has_step_since(@settings, @outputs(), latest.started)
+  }
+  claim if @outgoing is some(fading) {
+    identical(fading.settings.min_output, @settings.min_output)
+      and identical(fading.settings.max_output, @settings.max_output)
+  }
+  claim if @standby is some(standby) {
+    standby.is_for(@settings)
+      and @outgoing is none
+      and @step_test is some(latest)
+      and latest.has_found(standby.findings)
+  }
 
 // Starts from a first reading, which needs a measurement. Its output is taken to have been applied
 // for long enough that the process is at rest.
@@ -121,6 +150,7 @@ pub fn Controller.new(settings: Settings, first: Reading) -> Controller
   }
 
   claim if succeeds { result.make_up == owed(first, settings) }
+  claim if succeeds { result.step_test is none and result.outgoing is none }
 
   if setup.first_bad(settings) is some(bad) { fail bad }
   measured = checked_measurement(first) else fail BadInput.measured
@@ -224,14 +254,41 @@ pub fn Controller.observe(edit self, reading: Reading) fails BadInput {
     @measured == old @measured and identical(@model_measured, old @model_measured)
   }
 
+  // A reading starts no test, and never brings back a step that was taken off.
+  claim if old @step_test is some(earlier) {
+    @step_test is some(later) and later.follows(earlier)
+  } else {
+    @step_test is none
+  }
+
+  // Findings stay on offer, with a model that follows the applied output too.
+  claim if succeeds and old @standby is some(earlier) {
+    @standby is some(later)
+      and identical(later.findings, earlier.findings)
+      and later.model.follows(earlier.model, reading.at - old @now, reading.applied)
+  }
+
+  claim if @test_status() is :found(_) and old @standby is none {
+    (@standby is none) == ((old self).test_status() is :found(_))
+  }
+
+  // Accepted findings fade in by at most a tenth with each measurement.
+  claim if old @outgoing is none { @outgoing is none }
+  claim if succeeds and old @outgoing is some(earlier) {
+    if @outgoing is some(later) {
+      later.follows(earlier, reading.at - old @now, reading.applied, reading.measured is not none)
+    } else {
+      earlier.replaced + 0.1 >= 1.0
+    }
+  }
+
   if reading.at <= @now { fail :at }
   measurement = checked_measurement(reading)
   applied = Value.of(reading.applied) else fail :applied
   asked = Value.of(reading.asked else applied) else fail :asked
 
-  @observe_for_test(Applied { output: applied, until: reading.at }, measurement)
-
   interval = reading.at - @now
+  silence = reading.at - @estimator.measured_at
   @readings = @readings.after(interval)
   @longest_hold = longest_hold_after(interval, @longest_hold, @settings)
   @now = reading.at
@@ -244,28 +301,18 @@ pub fn Controller.observe(edit self, reading: Reading) fails BadInput {
     @model_measured = proof_only(@model)
     @level_measured = @estimator.handover.blend(delay => @model.delayed(delay))
   }
-}
 
-// Passes a reading to the step test, and to the models that aren't in charge.
-fn Controller.observe_for_test(edit self, applied: Applied, measurement: Value?) {
-  interval = applied.until - @now
-  silence = applied.until - @estimator.measured_at
-  if edit @standby is some(standby) {
-    standby.observe(interval, applied.output, measurement is not none)
-  }
-
+  if edit @standby is some(standby) { standby.observe(interval, applied, measurement is not none) }
   if edit @outgoing is some(outgoing) {
-    outgoing.model.advance(interval, applied.output)
-    if measurement is not none {
-      outgoing.fade(silence.float_seconds(), setup.horizon(@settings).float_seconds())
-    }
-
+    due = fade_step(silence.float_seconds(), setup.horizon(@settings).float_seconds())
+    outgoing.observe(interval, applied, if measurement is none { none } else { due })
     if outgoing.replaced == 1.0 { @outgoing = none }
   }
 
-  // A test waits for a fade to end, since accepting its findings would otherwise cut that short.
+  // A test waits for that fade to end, since accepting its findings would otherwise cut it short.
   edit running = @step_test else return
-  found = running.observe(@settings, applied, measurement, silence, may_proceed: @outgoing is none)
+  latest = Applied { output: applied, until: @now }
+  found = running.observe(@settings, latest, measurement, silence, may_proceed: @outgoing is none)
   if found is not none { @standby = found }
 }
 
@@ -321,6 +368,17 @@ pub fn Controller.output(self, target: F64) -> F64 fails BadInput {
 fn Controller.plain_output(self, target: Value) -> F64 {
   claim @settings.min_output <= result <= @settings.max_output
 
+  // A test asks only for its base, or base plus step. Otherwise the models have their shares.
+  claim if @step_test is some(latest) and @test_status() is :running {
+    result == if latest.stage is :step_on { latest.base + latest.plan.step } else { latest.base }
+  } else if @outgoing is some(fading) {
+    other =
+      @steer(target, fading.settings, fading.caution, fading.model.level, fading.level_measured)
+    result == part_way(other, @steered_output(target), fading.replaced)
+  } else {
+    result == @steered_output(target)
+  }
+
   if @step_test?.output() is some(held) { return held }
   steered = @steered_output(target)
   outgoing = @outgoing else return steered
@@ -356,12 +414,10 @@ fn Controller.steer(
   level: Value,
   level_measured: Value,
 ) -> F64 {
-  timing = Timing(@readings, @longest_hold, @estimator.measurements, @now - @estimator.measured_at)
-
   // This is a PI controller whose integral term is the model's level. That only follows what was
   // applied, so it can't wind up.
   shortfall = (target - @measured) / settings.gain - (level - level_measured)
-  correction = push(settings, caution, timing) * shortfall
+  correction = push(settings, caution, @timing()) * shortfall
   (level + correction).clamp(settings.min_output, settings.max_output)
 }
 
@@ -396,6 +452,19 @@ pub fn Controller.caution(self) -> F64 { @estimator.caution.level }
 // Starts a step test, which measures the gain, the time constant and the delay. Carry on with
 // `observe` and `output`, which ignores the target until the test has ended.
 pub fn Controller.start_test(edit self, plan: TestPlan) fails BadTest {
+  claim succeeds
+    == ((old self).test_status() is not :running and can_test(plan, @applied, @settings))
+  claim if fails { identical(self, old self) }
+  claim @steers_as(old self)
+  claim if succeeds {
+    @step_test is some(latest)
+      and latest.stage is :before_step
+      and identical(
+        (latest.plan, latest.started, latest.base, latest.center),
+        (plan, @now, @applied, @measured),
+      )
+  }
+
   if @test_status() is :running { fail :running }
   @step_test = StepTest(plan, @settings, @now, @measured, @applied)
   @standby = none
@@ -403,6 +472,13 @@ pub fn Controller.start_test(edit self, plan: TestPlan) fails BadTest {
 
 // Makes a running test give up. If its step is on, it still holds the base for one last horizon.
 pub fn Controller.cancel_test(edit self) {
+  claim @steers_as(old self) and identical(@standby, old @standby)
+  claim if old @step_test is some(earlier) {
+    @step_test is some(later) and later.follows(earlier) and not later.is_measuring()
+  } else {
+    @step_test is none
+  }
+
   if edit @step_test is some(running) { running.give_up(:canceled, @now) }
 }
 
@@ -410,6 +486,32 @@ pub fn Controller.test_status(self) -> TestStatus { @step_test?.status() else :n
 
 // Steers by the latest test's findings from now on. They fade in, so this doesn't move the output.
 pub fn Controller.accept_findings(edit self) fails BadAcceptance {
+  claim succeeds == (old @standby is not none)
+  claim @standby is none and identical(@step_test, old @step_test)
+  claim if fails { identical(self, old self) }
+  claim if succeeds {
+    @test_status() is :found(findings)
+      and identical(@settings, Settings {
+        ..old @settings,
+        gain: findings.gain,
+        time_constant: findings.time_constant,
+      })
+      and @delay() == findings.delay
+  }
+
+  claim if old @standby is some(offered) { identical(@model, offered.model) }
+  claim identical(@outputs(), (old self).outputs())
+
+  // Nothing is jolted, whatever the target.
+  claim if succeeds { @outgoing is some(fading) and fading.replaced == 0.0 }
+  claim every target: Value {
+    if (old self).output(target) returns before and @output(target) returns after {
+      after == before
+    }
+  }
+
+  claim @caution() == (old self).caution()
+
   if @test_status() is not :found(_) { fail :no_findings }
   standby = @standby.take() else fail :already_accepted
 
@@ -427,6 +529,14 @@ pub fn Controller.accept_findings(edit self) fails BadAcceptance {
   @model_measured = proof_only(standby.model_measured)
   @level_measured = standby.model_measured.delayed(delay)
   @model = standby.model
+
+  prove every target: Value {
+    if (old self).output(target) returns before and @output(target) returns after {
+      after == before
+    }
+  } by {
+    starts_unmoved(old self, self, target)
+  }
 }
 
 // How long the next output is likely to be held, and how much longer it's likely to go unmeasured.
@@ -440,6 +550,10 @@ fn Timing.new(
 ) -> Timing {
   silence = max(0s, measurements.expected(since_measured) - readings.latest)
   Timing { shortest_hold: readings.recurring, longest_hold, silence }
+}
+
+fn Controller.timing(self) -> Timing {
+  Timing(@readings, @longest_hold, @estimator.measurements, @now - @estimator.measured_at)
 }
 
 // A lag has all but finished after two time constants, so an outage counts for no more than that.
@@ -486,6 +600,31 @@ spec fn are_usable(settings: Settings) -> Bool {
     and 0.0 <= settings.actuator_allowance <= 1e18
 }
 
+spec fn can_test(plan: TestPlan, base: F64, settings: Settings) -> Bool {
+  is_usable(plan.step)
+    and plan.step.abs() >= enough_to_reveal(settings)
+    and 0.0 < plan.band <= 1e18
+    and plan.time_limit > 0s
+    and settings.min_output <= base <= settings.max_output
+    and settings.min_output <= base + plan.step <= settings.max_output
+}
+
+// Says that two controllers differ in nothing but their tests and findings.
+spec fn Controller.steers_as(self, other: Controller) -> Bool {
+  identical(self, Controller { ..other, step_test: @step_test, standby: @standby })
+}
+
+// Says that two outputs that were reported from some time on differ by a revealing change.
+spec fn has_step_since(settings: Settings, outputs: [Applied], since: Duration) -> Bool {
+  any one in outputs {
+    any other in outputs {
+      one.until >= since
+        and other.until >= since
+        and are_a_step(one, other, enough_to_reveal(settings))
+    }
+  }
+}
+
 // What the actuator fell short by in a reading, as far as the user allowed for.
 spec fn owed(reading: Reading, settings: Settings) -> F64 {
   missing = (reading.asked else reading.applied) - reading.applied
@@ -506,6 +645,29 @@ proof fn same_made_up(one: Value, other: Value, make_up: Value, settings: ValidS
   spec plain = other.clamp(settings.min_output, settings.max_output)
   keeps_order(one, make_up, plain, make_up)
   keeps_order(plain, make_up, one, make_up)
+}
+
+// At the start of a fade, the output comes wholly from the outgoing model.
+proof fn starts_unmoved(earlier: Controller, later: Controller, target: Value) {
+  require earlier.test_status() is not :running, later.test_status() is not :running
+  require earlier.outgoing is none
+  require later.outgoing is some(fading)
+    and identical(fading.replaced, 0.0)
+    and identical(fading.settings, earlier.settings)
+    and identical(fading.caution, earlier.caution())
+    and identical(fading.model, earlier.model)
+    and identical(fading.level_measured, earlier.level_measured)
+  require identical(later.measured, earlier.measured), identical(later.make_up, earlier.make_up)
+  require later.timing() == earlier.timing()
+  claim if earlier.output(target) returns before and later.output(target) returns after {
+    after == before
+  }
+
+  if earlier.plain_output(target) returns one and later.plain_output(target) returns other {
+    prove other == one
+    keeps_order(one, later.make_up, other, later.make_up)
+    keeps_order(other, later.make_up, one, later.make_up)
+  }
 }
 
 // The part of the model's level that the latest measurement could show, going by the old delay and

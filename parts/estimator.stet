@@ -64,6 +64,7 @@ pub fn Estimator.restart(
   model: Model,
 ) {
   require settings.min_delay <= delay <= settings.max_delay
+  proved require identical(applied, @variation.latest_output())
 
   @scales = scales_for(settings)
   @evidence = Evidence(@scales, settings.min_delay, settings.max_delay, measured, applied)

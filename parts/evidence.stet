@@ -99,6 +99,8 @@ pub fn Evidence.new(
 
 // Starts each candidate from its own level in a model that may be moving, so that none sees a jump.
 pub fn Evidence.start_from(edit self, model: Model) {
+  claim @min_delay == old @min_delay and @max_delay() == (old self).max_delay()
+
   for index, edit candidate in @candidates {
     candidate.band = BandPass(@scales.gain * model.delayed(@min_delay + index))
   }

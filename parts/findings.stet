@@ -58,6 +58,9 @@ pub data Recording {
 }
 
 pub fn Recording.findings(self, settings: ValidSettings) -> Findings fails NoFindings {
+  claim if succeeds { has_step(@outputs, setup.revealing_change(settings)) }
+  claim if succeeds { result.suit(settings) }
+
   if not @is_revealing(setup.revealing_change(settings)) { fail :not_applied }
 
   // Delays beyond the range are tried too, or one near its end would pass for them.
@@ -71,9 +74,9 @@ pub fn Recording.findings(self, settings: ValidSettings) -> Findings fails NoFin
   }
 
   if best.response <= faint_response(best, settings) { fail :too_faint }
-  if (best.gain > 0.0) != (settings.gain > 0.0) { fail :wrong_sign }
-
   fit = within_range(best, trace, settings) else fail :poor_fit
+  if (fit.gain > 0.0) != (settings.gain > 0.0) { fail :wrong_sign }
+
   seconds = fit.time_constant * settings.tick.float_seconds()
   findings = Findings {
     gain: fit.gain,
@@ -85,6 +88,25 @@ pub fn Recording.findings(self, settings: ValidSettings) -> Findings fails NoFin
   // A gain can be too large or too small to be a setting.
   if setup.first_bad(findings.applied_to(settings)) is not none { fail :poor_fit }
   findings
+}
+
+// Says that two of these outputs differ by enough, but for rounding.
+pub spec fn has_step(outputs: [Applied], enough: F64) -> Bool {
+  any one in outputs {
+    any other in outputs { are_a_step(one, other, enough) }
+  }
+}
+
+pub spec fn are_a_step(one: Applied, other: Applied, enough: F64) -> Bool {
+  (one.output - other.output).abs() >= (1.0 - 1e-9) * enough
+}
+
+// Says that these could be settings, with a gain of the declared sign and a delay in the range.
+pub spec fn Findings.suit(self, settings: Settings) -> Bool {
+  1e-18 <= @gain.abs() <= 1e18
+    and (@gain > 0.0) == (settings.gain > 0.0)
+    and @time_constant >= 0s
+    and settings.min_delay <= @delay <= settings.max_delay
 }
 
 pub fn Findings.applied_to(self, settings: Settings) -> Settings {

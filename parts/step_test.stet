@@ -1,6 +1,6 @@
 // Runs a step test: holds the base, then base plus step, then the base, each until the process
 // rests.
-import ./findings { Findings, Measurement, NoFindings, Recording }
+import ./findings { Findings, Measurement, NoFindings, Recording, has_step }
 import ./numbers { Value, largest_value }
 import ./rest { Rest }
 import ./retuning { Standby }
@@ -50,8 +50,9 @@ pub type StepTest {
   pub readonly center: Value,
   pub readonly stage: Stage = :before_step,
   rest: Rest,
-  recording: Recording,
+  pub readonly recording: Recording,
 }
+  claim @plan.band > 0.0
 
 pub fn StepTest.new(
   plan: TestPlan,
@@ -105,6 +106,26 @@ pub fn StepTest.observe(
   silence: Duration,
   may_proceed: Bool,
 ) -> Standby? {
+  claim @follows(old self)
+  claim if @is_measuring() {
+    applied.until - @started < @plan.time_limit
+      and (if measurement is some(value) { @has_in_band(value) })
+      and silence <= setup.horizon(settings)
+      and identical(@recording.outputs, old @recording.outputs + [applied])
+  }
+
+  // Findings come only from a step among the outputs that were applied.
+  claim if result is some(standby) {
+    may_proceed
+      and (old self).is_measuring()
+      and @has_found(standby.findings)
+      and standby.findings.suit(settings)
+      and standby.is_for(settings)
+      and has_step(old @recording.outputs + [applied], setup.revealing_change(settings))
+  } else {
+    if @stage is :found(_) or old @stage is :found(_) { identical(@stage, old @stage) }
+  }
+
   now = applied.until
   if @status() is not :running { return none }
   if @stage is :giving_up(reason, since) {
@@ -173,4 +194,35 @@ fn StepTest.conclude(edit self, settings: ValidSettings) -> Standby? {
 fn StepTest.end(edit self, stage: Stage) {
   @stage = stage
   @recording = Recording { outputs: [] }  // This frees its memory.
+}
+
+// The claims are written in terms of these definitions.
+
+// Says that it has neither ended nor given up.
+pub spec fn StepTest.is_measuring(self) -> Bool { @stage is :before_step | :step_on | :after_step }
+
+pub spec fn StepTest.has_in_band(self, measured: F64) -> Bool {
+  (measured - @center).abs() <= @plan.band
+}
+
+pub spec fn StepTest.has_found(self, findings: Findings) -> Bool {
+  @stage is :found(found) and identical(found, findings)
+}
+
+// Says that this is the same test as an earlier one, and hasn't gone back to an earlier stage.
+pub spec fn StepTest.follows(self, earlier: StepTest) -> Bool {
+  identical(
+    (@plan, @started, @base, @center),
+    (earlier.plan, earlier.started, earlier.base, earlier.center),
+  ) and progress(@stage) >= progress(earlier.stage)
+}
+
+spec fn progress(stage: Stage) -> Int {
+  match stage {
+    :before_step => 0
+    :step_on => 1
+    :after_step => 2
+    :giving_up(_, _) => 3
+    :found(_) | :no_findings(_) => 4
+  }
 }

@@ -61,6 +61,8 @@ spec fn are_apart(one: F64, other: F64, enough: F64) -> Bool {
   one - other >= enough or other - one >= enough
 }
 
+pub spec fn Variation.latest_output(self) -> F64 { @outputs[@outputs.size - 1].output }
+
 pub fn Variation.new(enough: F64, window: Span, now: Duration, applied: Value) -> Variation {
   Variation {
     enough,
@@ -74,6 +76,9 @@ pub fn Variation.new(enough: F64, window: Span, now: Duration, applied: Value) -
 
 // Forgets every change so far, and goes on from the latest output with another window.
 pub fn Variation.restart(edit self, window: Span, applied: Value) {
+  proved require identical(applied, @latest_output())
+  claim @window == window
+
   @window = window
   @older = Extent(@latest, applied)
   @newer = @older
