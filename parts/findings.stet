@@ -7,6 +7,10 @@ import ./variation { Applied }
 // Rounding can leave a step that's just a revealing change a little short of one.
 const least_applied = 1.0 - 1e-9
 
+// Readings are averaged over slices of time, this many to a declared time constant. Finer detail
+// would only make a slow process slow to fit.
+const slices_per_lag = 100
+
 // A response is faint up to this share of a revealing change's declared effect, or up to this many
 // deviations of the noise.
 const faint_share = 0.05
@@ -64,11 +68,11 @@ pub fn Recording.findings(self, settings: ValidSettings) -> Findings fails NoFin
   if not @is_revealing(setup.revealing_change(settings)) { fail :not_applied }
 
   // Delays beyond the range are tried too, or one near its end would pass for them.
-  trace = @trace(settings.tick)
+  trace = @trace(@measurements.size, settings)
   longest = 2.0 * F64(settings.max_delay + 1)
   best = trace.best_fit(0.0, longest)
   if not fits(best, trace, settings) {
-    way_out = Trace { ..trace, measurements: copy trace.measurements[..@before_return] }
+    way_out = @trace(@before_return, settings)
     if fits(way_out.best_fit(0.0, longest), way_out, settings) { fail :differs_back }
     fail :poor_fit
   }
@@ -122,23 +126,35 @@ fn Recording.is_revealing(self, revealing_change: F64) -> Bool {
   })
 }
 
-// Returns the recording in ticks since the start, with outputs that are relative to the base.
-fn Recording.trace(self, tick: Duration) -> Trace {
-  base = @outputs[0]
-  var changes = List<Point>()
-  for index in 1..@outputs.size {
-    (previous, next) = (@outputs[index - 1], @outputs[index])
-    if next.output == previous.output { continue }
-    at = in_ticks(previous.until - base.until, tick)
-    changes.push(Point { at, value: next.output - base.output })
+// Returns the recording up to some measurement, in ticks since the start.
+fn Recording.trace(self, count: Size, settings: ValidSettings) -> Trace {
+  start = @outputs[0].until
+  width = max(1us, settings.time_constant / slices_per_lag)
+  var measurements = List<Point>()
+  for slice in @measurements[..count].chunks_by(taken => (taken.at - start) / width) {
+    times = slice.map(taken => in_ticks(taken.at - start, settings.tick))
+    measurements.push(Point { at: mean(times), value: mean(slice.map(taken => taken.value)) })
   }
 
-  measurements = @measurements.map(taken => Point {
-    at: in_ticks(taken.at - base.until, tick),
-    value: taken.value,
-  })
+  Trace { changes: @changes(width, settings.tick), measurements }
+}
 
-  Trace { changes, measurements }
+// Returns the mean output in each slice of time, relative to the base.
+fn Recording.changes(self, width: Duration, tick: Duration) -> List<Point> {
+  base = @outputs[0]
+  var changes = List<Point>(), opened = base.until, level = 0.0
+  for index in 1..@outputs.size {
+    (previous, next) = (@outputs[index - 1], @outputs[index])
+    share = (next.until - previous.until).float_seconds() / (next.until - opened).float_seconds()
+    level += (next.output - base.output - level) * share
+    if next.until - opened >= width or index == @outputs.size - 1 {
+      changes.push(Point { at: in_ticks(opened - base.until, tick), value: level })
+      opened = next.until
+    }
+  }
+
+  changes.dedup_by(change => change.value)
+  changes
 }
 
 fn in_ticks(time: Duration, tick: Duration) -> F64 { F64(time.micros()) / F64(tick.micros()) }

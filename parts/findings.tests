@@ -106,3 +106,19 @@ test "another gain, time constant or delay on the way back leaves no findings" {
 test "a gain that couldn't be a setting isn't offered as one" {
   expect record(Answer { gain: 1e19 }).findings(usual) fails :poor_fit
 }
+
+test "the readings of a slow process are averaged, and still show its delay" {
+  slow = Settings { ..usual, time_constant: 500s }
+  recording = record(Answer { lag: 100.0 })
+  expect recording.trace(671, slow).measurements.size == 135
+
+  found = recording.findings(slow)
+  expect found.delay == 48 and found.time_constant.float_seconds().is_near(100.0, 0.1)
+}
+
+test "a slice's outputs count for as long as each was applied" {
+  reports: List<(Int, F64)> = [(10, 50.0), (11, 58.0), (14, 54.0), (19, 55.0), (20, 50.0)]
+  outputs = reports.map(((second, output)) => Applied { output, until: 1s * second })
+  expect Recording { outputs }.changes(4s, 1s)
+    == [Point { at: 0.0, value: 5.0 }, Point { at: 9.0, value: 0.0 }]
+}

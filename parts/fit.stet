@@ -8,9 +8,10 @@ import ./samples { mean }
 // A search tries about this many places across its range, and then closes in on the best.
 const first_tries = 4.0
 
-// The delay is found to this part of a tick, and the time constant to about this part of itself.
-// They're powers of two, so that whole delays are tried exactly.
+// The delay is found to this part of a tick. It's a power of two, so that whole delays are tried.
 const delay_precision = 1.0 / 32.0
+
+// The time constant is found to about this part of itself, or better.
 const lag_precision = 1.0 / 1024.0
 
 pub data Point { at: F64, value: F64 }
@@ -41,10 +42,12 @@ pub fn Trace.best_fit(self, shortest: F64, longest: F64) -> Fit {
   moves = centered(@measurements.map(point => point.value))
   exact = 1e-14 * dot(moves, moves)
 
-  // The time constant runs from 0 to the trace's length, in steps that grow with it.
-  largest = F64(@measurements.size).ln()
+  // The time constant runs from 0 to the trace's length, in steps that grow with it. They
+  // end up under half a tick, since the delay would make up for any error that's left.
+  count = F64(@measurements.size)
+  precision = min(lag_precision, 0.25 / (count * @mean_gap()))
   search(shortest, longest, delay_precision, exact, delay => {
-    search(0.0, largest, lag_precision, exact, size => @fit(@mean_gap() * size.expm1(), delay))
+    search(0.0, count.ln(), precision, exact, size => @fit(@mean_gap() * size.expm1(), delay))
   })
 }
 
@@ -78,11 +81,11 @@ fn Trace.fit(self, time_constant: F64, delay: F64) -> Fit {
   start = @measurements[0].at
   settling = centered(@levels([Point { at: start, value: 1.0 }], time_constant, 0.0))
   levels = @levels(@changes, time_constant, delay)
+  travel = (levels.max() else panic("no levels")) - (levels.min() else panic("no levels"))
   expected = unexplained(centered(levels), settling)
   seen = unexplained(centered(@measurements.map(point => point.value)), settling)
 
   gain = best_scale(seen, expected)
-  travel = (levels.max() else panic("no levels")) - (levels.min() else panic("no levels"))
   misses = unexplained(seen, expected)
   Fit { gain, time_constant, delay, response: gain.abs() * travel, misses }
 }
@@ -112,9 +115,10 @@ fn level_at(at: F64, level: F64, input: Point, time_constant: F64) -> F64 {
   level + (input.value - level) * closed_in(at - input.at, time_constant)
 }
 
-fn centered(values: [F64]) -> List<F64> {
+fn centered(take values: List<F64>) -> List<F64> {
   middle = mean(values)
-  values.map(value => value - middle)
+  for edit value in values { value -= middle }
+  values
 }
 
 // Returns the multiple of a shape that comes closest to some values.
@@ -124,9 +128,10 @@ fn best_scale(values: [F64], shape: [F64]) -> F64 {
 }
 
 // Returns what that multiple leaves of them.
-fn unexplained(values: [F64], shape: [F64]) -> List<F64> {
+fn unexplained(take values: List<F64>, shape: [F64]) -> List<F64> {
   scale = best_scale(values, shape)
-  List.filled_by(values.size, index => values[index] - scale * shape[index])
+  for index, edit value in values { value -= scale * shape[index] }
+  values
 }
 
 fn dot(one: [F64], other: [F64]) -> F64 {
