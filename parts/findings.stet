@@ -121,8 +121,11 @@ fn Recording.is_revealing(self, revealing_change: F64) -> Bool {
   before = @outputs[@before_step].output
   after = @outputs[@outputs.size - 1].output
   enough = least_applied * revealing_change
+  step_ended = @measurements[@before_return - 1].at
   @outputs[@before_step..].any(applied => {
-    (applied.output - before).abs() >= enough and (applied.output - after).abs() >= enough
+    applied.until <= step_ended
+      and (applied.output - before).abs() >= enough
+      and (applied.output - after).abs() >= enough
   })
 }
 

@@ -71,6 +71,12 @@ test "a step counts if a revealing change was applied both ways, but for roundin
   expect record(Answer {}, outputs: outputs).findings(usual) fails :not_applied
 }
 
+test "an override after the step doesn't stand in for it" {
+  var recording = record(Answer {}, outputs: (50.0, 53.0, 50.0))
+  recording.outputs[660].output = 100.0
+  expect recording.findings(usual) fails :not_applied
+}
+
 test "a response is too faint up to a twentieth of a revealing change's, or ten times the noise" {
   expect record(Answer { gain: 0.0 }, noise: each(0.0, 0.2)).findings(usual) fails :too_faint
   expect record(Answer { gain: 0.037 }).findings(usual) fails :too_faint
