@@ -178,3 +178,34 @@ test "a test that starts during a fade leaves it alone, and has findings of its 
   expect are_close(findings(rig), heater)
   rig.controller.accept_findings()
 }
+
+test "a test's first hold waits for a fade to end" {
+  var waiting = tested(right, heater), prompt = copy waiting
+  waiting.controller.accept_findings()
+  waiting.controller.start_test(usual_test)
+  prompt.controller.start_test(usual_test)
+  expect finish(edit prompt, gap: 30).find_where(row => row.applied == 60.0) == 9 * 30
+
+  // Ten tenths round to just under 1, so the hold counts from the eleventh measurement.
+  expect finish(edit waiting, gap: 30).find_where(row => row.applied == 60.0) == 19 * 30
+}
+
+test "accepting clears a swing that's still being counted" {
+  var rig = retuned()
+  rig.plant.gain = 1.8
+  for _ in 0..12 {
+    rig.plant.load = if rig.plant.load == 0.0 { 5.0 } else { 0.0 }
+    rig.hold(20.0, 900)
+  }
+
+  rig.controller.start_test(TestPlan { step: 5.0, band: 20.0, time_limit: 3h })
+  finish(edit rig)
+  rig.controller.accept_findings()
+
+  // One more restless stretch would otherwise bring lasting caution straight back.
+  rig.plant.load = 5.0
+  heat(edit rig, 51.0, 5m)
+  rig.plant.load = 0.0
+  heat(edit rig, 51.0, 4h)
+  expect rig.controller.caution() < 0.05
+}

@@ -1,4 +1,4 @@
-import smith { Controller, Reading, Settings }
+import smith { Controller, Reading, Settings, TestPlan }
 
 const numbers: List<F64> = [0.0, 5e-324, 1e-160, -1e-18, 1.0, -1.0, 37.5, 100.0, 1e18, -1e18]
 const gains: List<F64> = [1e-18, -1e-18, 0.5, -3.0, 1e18, -1e18]
@@ -52,5 +52,36 @@ test "no accepted input makes it panic or leave its limits" (setup: Setup, steps
       expect settings.min_delay <= controller.delay() <= settings.max_delay
       expect controller.predicted().is_finite()
     }
+  }
+}
+
+// The process answers at once, with a gain that may be nothing like the declared one.
+test "no step test makes it panic or leave its limits, nor do its findings" (
+  setup: Setup,
+  gain: u8?,
+  glitch: (u8, u8, u8)?,
+) {
+  set_time_limit(120s)
+  declared = settings_for(setup)
+  settings = Settings { ..declared, time_constant: min(declared.time_constant, declared.tick * 2) }
+  real_gain = gain.map(choice => pick(gains, choice)) else settings.gain
+  var now = -forever
+  var controller = Controller.new(settings, Reading { at: now, measured: 0.0, applied: 0.0 })
+  controller.start_test(TestPlan { step: settings.max_output, band: 1e18, time_limit: forever })
+  for index in 0..150 {
+    if now == forever { return }
+    now += settings.tick
+    asked = controller.output(1.0)
+    expect 0.0 <= asked <= settings.max_output and controller.predicted().is_finite()
+
+    controller.observe(
+      if glitch is some((at, measured, applied)) and Int(at) == index {
+        Reading { at: now, measured: pick(numbers, measured), applied: pick(numbers, applied) }
+      } else {
+        Reading { at: now, measured: (real_gain * asked).clamp(-1e18, 1e18), applied: asked }
+      }
+    )
+
+    controller.accept_findings() catch _ {}
   }
 }

@@ -154,3 +154,15 @@ test "however a test ends, the controller is as if its outputs had been applied 
   status = rig.controller.test_status()
   expect if ending is some(reason) { status == :no_findings(reason) } else { status is :found(_) }
 }
+
+test "the band lies on each side of the latest measurement, and includes its edges" {
+  side = each(1.0, -1.0)
+  var controller = Controller.new(guessed, Reading { at: 0s, measured: 0.0, applied: 0.0 })
+  controller.observe(Reading { at: 5s, measured: 45.0, applied: 20.0 })
+  controller.observe(Reading { at: 10s, measured: none, applied: 50.0 })
+  controller.start_test(usual_test)
+  controller.observe(Reading { at: 15s, measured: 45.0 + side * 8.0, applied: 70.0 })
+  expect controller.test_status() is :running and controller.output(0.0) == 50.0
+  controller.observe(Reading { at: 4h, measured: 45.0 + side * 8.01, applied: 50.0 })
+  expect controller.test_status() == :no_findings(:left_band)
+}

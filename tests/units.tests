@@ -1,6 +1,6 @@
 // The other tests all use ticks of a second and numbers near 50. These show that nothing depends on
 // that, by giving a twin the same readings in other units.
-import smith { Controller, Reading, Settings }
+import smith { Controller, Reading, Settings, TestPlan }
 import ./rig { Plant, Rig, usual }
 
 // What one of the rig's seconds, outputs and measurements is worth, and where each starts from.
@@ -67,4 +67,27 @@ test "it steers, learns and softens the same way in any units, and from any orig
 
     expect twin.delay() == delay
   }
+}
+
+test "a step test finds the same in any units, and from any origin" {
+  units = each(other_units)
+  var rig = Rig.new(usual, Plant { delay: 10, gain: 0.6, lag: 30.0 })
+  var twin = Controller.new(units.settings(usual), units.reading(0, 20.0, 0.0))
+  rig.controller.start_test(TestPlan { step: 10.0, band: 8.0, time_limit: 1h })
+  twin.start_test(TestPlan {
+    step: 10.0 * units.output,
+    band: 8.0 * units.measure.abs(),
+    time_limit: units.second * 3600,
+  })
+
+  while rig.controller.test_status() is :running {
+    expect twin.test_status() is :running
+    row = rig.apply(rig.controller.output(20.0))
+    twin.observe(units.reading(rig.inputs.size, row.value, row.applied))
+  }
+
+  :found(found) = twin.test_status() else panic("no findings")
+  expect (found.gain * units.output / units.measure).is_near(0.6, 1e-4)
+  expect (found.time_constant.float_seconds() / units.second.float_seconds()).is_near(30.0, 0.03)
+  expect found.delay == 10
 }
