@@ -1,5 +1,5 @@
 # smith
-A Smith predictor: a controller for a process whose response arrives late, such as a heater at the far end of a pipe. It steers by where the process will be once the corrections that are on their way have arrived. It finds the delay as it runs, and softens its response while its model fits poorly.
+A Smith predictor: a controller for a process whose response arrives late, such as a heater at the far end of a pipe. It steers by where the process will be once the corrections that are on their way have arrived. It finds the delay as it runs, and softens its response while its model fits poorly. If you ask, it measures the process with a step test.
 
 Add it with `stet add PATH/TO/THIS/FOLDER control/smith`. It reads no clock and touches no device.
 
@@ -44,6 +44,10 @@ demo/main.stet steers a simulated pipe whose delay halves partway through, and d
 | `predicted()` | The measurement that's expected one delay from now. |
 | `delay()` | The estimated delay, in ticks. |
 | `caution()` | How much the response is softened, from 0 to 1. |
+| `start_test(plan)` | Starts a step test. It fails with `BadTest`, and then changes nothing. |
+| `cancel_test()` | Makes a running test give up. |
+| `test_status()` | `:never_run`, `:running`, `:found(findings)` or `:no_findings(reason)`. |
+| `accept_findings()` | Steers by the latest test's findings. It fails with `BadAcceptance` if there are none, or they were accepted already. |
 
 Readings needn't be evenly spaced. If the sensor gives nothing, pass `measured: none`, and the controller steers by its model. Keep calling `observe` under manual control, so that it can take over smoothly.
 
@@ -58,8 +62,64 @@ Four settings are optional:
 | `revealing_change` | How far the applied output has to vary before the delay may change. Its effect should stand well clear of the noise | 5% of the output's range |
 | `actuator_allowance` | How far the actuator can be from what's asked, in the output's units. A negative or unusable one is refused as `BadSetting.actuator_allowance` | 0, which makes up for nothing |
 
+## Measuring the process
+At a steady target the controller learns nothing. A step test measures the gain, the time constant and the delay, even if your guesses at the first two are each off by five times.
+
+```stet
+import control/smith { Controller, Reading, TestPlan }
+
+// `start` is the time that the controller's readings are counted from.
+fn measure(edit controller: Controller, start: MonotonicTime) {
+  // Add 10% of power, but give up if that moves the heater by over 8 degrees.
+  controller.start_test(TestPlan { step: 10.0, band: 8.0, time_limit: 3h })
+  while controller.test_status() is :running {
+    asked = controller.output(50.0)  // The test ignores the target.
+    applied = set_heater(asked)
+    _ = Timer.sleep(5s)
+    controller.observe(Reading { at: Clock.monotonic() - start, measured: read_thermometer(), applied, asked })
+  }
+
+  match controller.test_status() {
+    :found(found) => {
+      Console.print("gain {found.gain}, time constant {found.time_constant}, delay {found.delay} ticks")
+      controller.accept_findings()
+    }
+    :no_findings(reason) => Console.print("no findings: {reason}")
+    :never_run | :running => {}
+  }
+}
+```
+
+The *base* is the latest applied output. The test holds the base, then base plus step, then the base, each until the process rests. That takes about an hour for the heater. The step may be up or down. It has to be at least `revealing_change`, and both outputs have to be within your limits.
+
+**It gives up** if you cancel it, or at the first reading that's further than `band` from the measurement at the start, reaches the time limit, or comes over a horizon (see below) after the previous measurement. If its step is on, it takes that back at once, and holds the base for one last horizon. Otherwise it ends at once. **What's already on its way can carry the process past the band,** so leave room for the step's whole effect.
+
+After any test, steering resumes as if you'd applied those outputs by hand. You can accept findings once, at any time until another test starts. They fade in over half a horizon and at least ten measurements, and lasting caution goes. The horizon and the default response time follow them. To keep them across a restart, give them as `gain`, `time_constant` and `initial_delay`.
+
+**The rule for rest.** A hold is cut into stretches, each of a horizon plus the declared time constant, and at least three measurements. The first is ignored. The process rests once the means of two in a row differ by at most 2% of the hold's movement, plus two standard errors of the noise. That movement counts as at least a fifth of the step's declared effect.
+- A test takes at least nine stretches, so too long a declared time constant slows it. With 5 minutes, the heater's takes about two hours.
+- A lag that's five times slower than declared can have 6% of its move left, and more with noise. The fit allows for that.
+- A process that keeps drifting may never rest, and one that swings within a stretch can seem to.
+
+**The rule for fit.** One lag with a delay is fitted to the whole test, by least squares, from what was really applied. The measurements are then cut into runs of about one time constant, of two, of four and so on. In each run, the mean miss has to be within 4% of the response, plus four standard errors of the noise.
+- A small second lag passes, such as one of a quarter of the time constant. Marked ringing doesn't.
+- For the heater, the way back is refused if it has 10% less gain, half as much time constant again, or 4 more ticks of delay. Smaller differences can be averaged, so a small load can shift the gain by about 5%. One that comes and goes with the step can't be told from the response.
+- With measurements over a time constant apart, the delay and the time constant can each be off by about that gap. The response can be off by the sensor's resolution.
+
+| A test that ran to its end has no findings if | `NoFindings` |
+|-|-|
+| The applied output didn't make a revealing change, both out and back. A clamped step serves if it did | `not_applied` |
+| The response is at most ten times the noise's deviation, or a twentieth of a revealing change's declared effect | `too_faint` |
+| It goes against the declared gain's sign | `wrong_sign` |
+| The way out doesn't fit, a delay outside your range fits clearly better, or the gain couldn't be a setting | `poor_fit` |
+| The way out fits by itself, but the whole test doesn't | `differs_back` |
+
+A delay of over twice your longest can also show as `differs_back` or `too_faint`.
+
+A test keeps about 32 bytes for each reading, and does its fit in its last `observe`. That call takes under a tenth of a second for the heater, and up to about a millisecond for each tick of a large `max_delay`.
+
 ## What to expect
-The model is a first-order lag, so it suits a process that settles when its input is held. It doesn't suit one that keeps rising, like a tank with no drain. You give the gain and the time constant, which one step by hand will show you.
+The model is a first-order lag, so it suits a process that settles when its input is held. It doesn't suit one that keeps rising, like a tank with no drain. You give the gain and the time constant, and only accepting a test's findings changes them.
 
 Learning is paced by the *horizon*, which is `(max_delay + 1) * tick + time_constant / 4`, so a narrow range learns sooner.
 - **It starts at full caution,** which adds twice the longest delay to the response time. It speeds up once it has seen a clear response that fits.
@@ -78,19 +138,24 @@ Each tick of `max_delay` costs about 50 bytes, and 10 ns a reading (bench/main.s
 - **A small swing can remain.** Take the effect that a `revealing_change` has in a horizon (2.5 degrees). An error counts from 7.5% of that, lowest to highest (0.2), if some twenty measurements trace each cycle. With fewer, or with noise, it needs up to 25% (0.6). The process itself can swing by about twice its error.
 - **A very quick swing is partly taken for noise,** and can stay several times larger. That takes a `response_time` far below the default.
 - **Other things can leave it cautious:** repeated disturbances, a sensor whose noise or resolution spans that 25%, or frequent changes of target with a real gain over one and a half times yours. For such a sensor, raise `revealing_change`.
-- **Trust only returns with a clear response,** such as to a change of target. Measurements over half a horizon apart may never show one.
+- **Trust only returns with a clear response,** such as to a change of target, or by accepting a test's findings. Measurements over half a horizon apart may never show one.
 
 ## What's proved
 These hold for every call that returns. Times are taken to differ by under 36,000 years, where a Duration ends.
 - **The start.** It's accepted exactly when the settings and the first reading are usable. Whatever output the process was running at, the prediction starts at the first measurement, and holding that takes the same output, or the nearest limit, plus what's made up.
-- **The model** is a first-order lag with your time constant, driven by the applied output that you reported. Nothing else moves it, and it never passes that output. A delay reads its level from that many ticks ago, on a straight line between ticks.
+- **The model** is a first-order lag with your time constant, driven by the applied output that you reported. Nothing else moves it, until accepted findings replace it, and it never passes that output. A delay reads its level from that many ticks ago, on a straight line between ticks.
 - **The delay** is a whole number of ticks within your range.
-- **The delay changes only within three horizons of a revealing change.** That's when an applied output took effect that differs by `revealing_change` from one in force at most three horizons earlier. If no two outputs differ that much, the delay never changes, whatever is measured (proved.stet).
+- **Unless you accept findings, the delay changes only within three horizons of a revealing change.** That's when an applied output took effect that differs by `revealing_change` from one in force at most three horizons earlier. If no two outputs differ that much, no reading changes the delay, whatever is measured (proved.stet).
 - **An adopted delay fades in.** Its share is 0 at the reading of the adoption, and grows by at most a tenth with each reading. At every point, `predicted` and `output` blend the old delay and the new one in those shares.
-- **Caution follows the same fade.** It moves only toward what the two delays' misfits call for in those shares, or toward a higher lasting level, or up to what the gaps between measurements call for. It loses at most a tenth of its level with each measurement. A swing makes the lasting level full, and only a clear response lowers it. The error that shows a swing follows the fade too. The delay has no other way to reach the output.
-- **The output** is a number within your limits. If what's on its way will just reach the target, the output is the model's level, within those limits, with no further push but what's made up.
+- **Caution follows the same fade.** It moves only toward what the two delays' misfits call for in those shares, or toward a higher lasting level, or up to what the gaps between measurements call for. It loses at most a tenth of its level with each measurement. A swing makes the lasting level full, and only a clear response or accepted findings lower it. The error that shows a swing follows the fade too. The delay has no other way to reach the output.
+- **The output** is a number within your limits. Outside a test and the fade of its findings, if what's on its way will just reach the target, the output is the model's level, within those limits, with no further push but what's made up.
 - **What's made up** is the latest reading's `asked` less its `applied`, cut to your allowance. The output lies from the plain one less the allowance to the plain one plus it. It's the plain one if there's no allowance, no `asked`, or no difference.
 - **A reading is refused** exactly when its time isn't later or a number is unusable, and then it changes nothing.
+- **A test is refused** exactly when a number is unusable, the band or limit isn't positive, the step is under a revealing change, either output is outside your limits, or a test is running. Then nothing changes.
+- **A test asks only for its base, or base plus step,** apart from what's made up. Its step is off after a cancel, or any reading that's outside the band or reaches the time limit, and never comes back on. Starting or canceling a test leaves the model, the delay and caution as they were.
+- **The gain and time constant change only when you accept findings.** That takes over all three findings and no other setting, and can be done once for each test.
+- **Findings are usable settings,** with a gain of the declared sign and a delay in your range. There are none unless two applied outputs, from the base on, differed by `revealing_change`, less a billionth for rounding.
+- **Accepting doesn't move the output,** for any target, or caution. The new model's share of the output and the prediction starts at 0, and grows by at most a tenth with each measurement. Both models follow the applied output meanwhile.
 
 The output's limits rely on the controller's own gain being finite, which is checked on every call. So are the ranges of its shares and indexes. It isn't proved that those checks never panic.
 
@@ -105,5 +170,8 @@ The proofs say what can't happen. They would still hold if the controller never 
 - The target is reached with an actuator that rounds, scales or adds, within the allowance.
 - Under generated patterns of readings and measurements, a right model settles, and so does a wrong gain at full caution.
 - A change of output that's large and quick enough always counts as revealing.
+- A test gives up no sooner than it should, says the right reason, and holds the base for just one last horizon. Until its findings are accepted, the controller matches one that had the same readings and no test.
+- The rules for rest and fit, and so whether there are findings and how good they are. For the heater they're within 2% in gain, 10% in time constant and a tick in delay. With noise of 0.2 they're within 5%, 25% and 3 ticks.
+- An accepted model starts out knowing what's on its way, and lasting caution goes. The delay is still learned after that, and caution still returns.
 - It behaves the same in any units, from any origin of time, and on a process that's already running.
 - Extreme inputs don't make it panic.

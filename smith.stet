@@ -278,7 +278,7 @@ pub fn Controller.observe(edit self, reading: Reading) fails BadInput {
     if @outgoing is some(later) {
       later.follows(earlier, reading.at - old @now, reading.applied, reading.measured is not none)
     } else {
-      earlier.replaced + 0.1 >= 1.0
+      reading.measured is not none and earlier.replaced + 0.1 >= 1.0
     }
   }
 
