@@ -146,7 +146,7 @@ These hold for every call that returns. Times are taken to differ by under 36,00
 - **The model** is a first-order lag with your time constant, driven by the applied output that you reported. Nothing else moves it, until accepted findings replace it, and it never passes that output. A delay reads its level from that many ticks ago, on a straight line between ticks.
 - **The delay** is a whole number of ticks within your range.
 - **Unless you accept findings, the delay changes only within three horizons of a revealing change.** That's when an applied output took effect that differs by `revealing_change` from one in force at most three horizons earlier. If no two outputs differ that much, no reading changes the delay, whatever is measured (proved.stet).
-- **An adopted delay fades in.** Its share is 0 at the reading of the adoption, and grows by at most a tenth with each reading. At every point, `predicted` and `output` blend the old delay and the new one in those shares.
+- **An adopted delay fades in.** Its share is 0 at the reading of the adoption, and grows by at most a tenth with each reading. At every point, the model blends the old delay and the new one in those shares, in what it predicts and what it calls for.
 - **Caution follows the same fade.** It moves only toward what the two delays' misfits call for in those shares, or toward a higher lasting level, or up to what the gaps between measurements call for. It loses at most a tenth of its level with each measurement. A swing makes the lasting level full, and only a clear response or accepted findings lower it. The error that shows a swing follows the fade too. The delay has no other way to reach the output.
 - **The output** is a number within your limits. Outside a test and the fade of its findings, if what's on its way will just reach the target, the output is the model's level, within those limits, with no further push but what's made up.
 - **What's made up** is the latest reading's `asked` less its `applied`, cut to your allowance. The output lies from the plain one less the allowance to the plain one plus it. It's the plain one if there's no allowance, no `asked`, or no difference.

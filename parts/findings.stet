@@ -1,6 +1,6 @@
 // Decides what a finished step test has shown.
 import ./fit { Fit, Point, Trace }
-import ./samples { mean, noise_in }
+import ./samples { mean, noise_in, steady_noise_in }
 import ./settings as setup { Settings, ValidSettings }
 import ./variation { Applied }
 
@@ -167,7 +167,7 @@ fn in_ticks(time: Duration, tick: Duration) -> F64 { F64(time.micros()) / F64(ti
 // begins.
 fn fits(fit: Fit, trace: Trace, settings: ValidSettings) -> Bool {
   allowed = max_miss * max(fit.response, faint_response(fit, settings))
-  noise = noise_in(fit.misses)
+  noise = steady_noise_in(fit.misses)  // A misfit mustn't excuse itself by passing for noise.
 
   // The time constant of a poor fit may be as long as the whole trace, and one run would show
   // nothing.

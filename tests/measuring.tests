@@ -59,6 +59,15 @@ test "a load that comes during a test leaves fair findings or none" {
   expect rig.controller.test_status() is :no_findings(_) or are_fair(findings(rig), heater)
 }
 
+test "a load isn't taken for noise when measurements are few" {
+  var rig = Rig.new(right, heater)
+  rig.controller.start_test(usual_test)
+  rig.steer_between_measurements(45.0, 200 * each(9, 10, 11, 12), [40], period: 5)
+  rig.plant.load = each(-2.0, -1.5, 1.5, 2.0)
+  finish(edit rig, gap: 40)
+  expect rig.controller.test_status() is :no_findings(_)
+}
+
 test "a test waits out a movement that was on its way when it started" {
   var rig = Rig.new(guessed, heater)
   rig.steer(48.0, each(5, 200, 600), period: 5)
