@@ -112,7 +112,8 @@ pub type Controller {
     findings.suit(@settings) and has_step_since(@settings, @outputs(), latest.started)
   }
   claim if @outgoing is some(fading) {
-    identical(fading.settings.min_output, @settings.min_output)
+    fading.replaced < 1.0
+      and identical(fading.settings.min_output, @settings.min_output)
       and identical(fading.settings.max_output, @settings.max_output)
   }
   claim if @standby is some(standby) {
