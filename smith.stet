@@ -425,12 +425,12 @@ fn Controller.steer(
 // Returns the measurement that's expected once the delay has passed: the latest one, plus the
 // corrections that are still on their way.
 pub fn Controller.predicted(self) -> F64 {
-  spec own = @measured + @settings.gain * (@model.level - @faded_level())
   claim if @outgoing is some(fading) {
+    own = @measured + @settings.gain * (@model.level - @level_measured)
     other = @measured + fading.settings.gain * (fading.model.level - fading.level_measured)
     result == other + (own - other) * fading.replaced
   } else {
-    result == own
+    result == @measured + @settings.gain * (@model.level - @faded_level())
   }
 
   expected = @measured + @settings.gain * (@model.level - @level_measured)

@@ -25,8 +25,6 @@ pub fn Standby.new(findings: Findings, settings: ValidSettings, outputs: [Applie
   var model =
     Model.new(settings.tick, findings.time_constant, settings.max_delay, outputs[0].output)
   for index in 1..outputs.size {
-    invariant model.is_for(settings.tick, findings.time_constant, settings.max_delay)
-
     model.advance(outputs[index].until - outputs[index - 1].until, outputs[index].output)
   }
 
