@@ -1,7 +1,12 @@
 # Notes
 
 ## Open questions
-None.
+- Should a step test obey the largest move? It doesn't: rule 11 has it ask for only two outputs, and
+  take its step back at once, and the ticket doesn't name that rule. So **a step of 10 is one jump
+  of 10, even with a largest move of 2.** A ramp would need rule 11 changed. Refusing such a step
+  would leave no test at all wherever the largest move is under a revealing change.
+- Should the largest move outrank the output's limits? It doesn't, since rule 5 stands. After an
+  override at 140, with a limit of 100 and a largest move of 2, the next output is 100.
 
 ## Rules that must always hold
 1. The model follows the output that I really applied, and never the one that was asked for.
@@ -21,9 +26,15 @@ None.
     change that was really applied.
 13. Accepting findings never jolts my output.
 14. Until I accept findings, a test leaves the controller as if I'd applied its outputs by hand.
+15. Apart from what's made up, the output is never further than my largest move from the latest
+    applied output. It gives way only to rules 5 and 11: an output that was applied further than that
+    outside my limits is followed by the nearest limit, and a running test asks for its own outputs.
 
 ## Other rules
 - A bad `asked` is refused as `BadInput.asked`.
+- The largest move is added to the applied output, or taken from it, as floats. So a move can be
+  over by that sum's rounding, and a largest move that's lost in the rounding moves nothing.
+- Once a test has ended, the largest move applies again, from whatever was last applied.
 - A revealing change is 5% of the output's range, unless the user gives it.
 - The model keeps one level for each tick. With readings between ticks and a lag of a few ticks or
   less, the estimate can be off by about the gap between measurements.
