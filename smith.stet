@@ -346,20 +346,22 @@ pub fn Controller.output(self, target: F64) -> F64 fails BadInput {
 
   claim if succeeds and @make_up == 0.0 { result == @plain_output(target) }
 
-  // If what's on its way will just reach the target, it isn't sent again.
+  // If what's on its way will just reach the target, it isn't sent again. The output goes to the
+  // model's level, or as near as one move gets.
   spec is_on_its_way = @test_status() is not :running
     and @outgoing is none
     and (target - @measured) / @settings.gain == @model.level - @level_measured
-  claim if succeeds and is_on_its_way { result == made_up(@model.level, @make_up, @settings) }
+  spec holding = moved_toward(@model.level, @applied, @settings)
+  claim if succeeds and is_on_its_way { result == made_up(holding, @make_up, @settings) }
 
   goal = Value.of(target) else fail :target
   plain = @plain_output(goal)
   proof keeps_order(plain, -allowance, plain, @make_up)
   proof keeps_order(plain, @make_up, plain, allowance)
   prove if is_on_its_way {
-    made_up(plain, @make_up, @settings) == made_up(@model.level, @make_up, @settings)
+    made_up(plain, @make_up, @settings) == made_up(holding, @make_up, @settings)
   } by {
-    same_made_up(plain, @model.level, @make_up, @settings)
+    same_made_up(plain, holding, @make_up, @settings)
   }
 
   (plain + @make_up).clamp(@settings.min_output, @settings.max_output)
@@ -369,10 +371,26 @@ pub fn Controller.output(self, target: F64) -> F64 fails BadInput {
 fn Controller.plain_output(self, target: Value) -> F64 {
   claim @settings.min_output <= result <= @settings.max_output
 
-  // A test asks only for its base, or base plus step. Otherwise the models have their shares.
+  // A test asks only for its base, or base plus step, however far away that is. Otherwise the
+  // output goes as far toward what's wanted as it may.
   claim if @step_test is some(latest) and @test_status() is :running {
     result == if latest.stage is :step_on { latest.base + latest.plan.step } else { latest.base }
-  } else if @outgoing is some(fading) {
+  } else {
+    result == moved_toward(@wanted_output(target), @applied, @settings)
+  }
+
+  if @step_test?.output() is some(held) { return held }
+  wanted = @wanted_output(target)
+  move = @settings.largest_move else return wanted
+
+  // The limits come last, since an override can leave the applied output over a move outside them.
+  wanted.clamp(@applied - move, @applied + move).clamp(@settings.min_output, @settings.max_output)
+}
+
+// Returns the output that the models call for in their shares, however far away that is.
+fn Controller.wanted_output(self, target: Value) -> F64 {
+  claim @settings.min_output <= result <= @settings.max_output
+  claim if @outgoing is some(fading) {
     other =
       @steer(target, fading.settings, fading.caution, fading.model.level, fading.level_measured)
     result == part_way(other, @steered_output(target), fading.replaced)
@@ -380,7 +398,6 @@ fn Controller.plain_output(self, target: Value) -> F64 {
     result == @steered_output(target)
   }
 
-  if @step_test?.output() is some(held) { return held }
   steered = @steered_output(target)
   outgoing = @outgoing else return steered
   earlier = @steer(
@@ -599,6 +616,7 @@ spec fn are_usable(settings: Settings) -> Bool {
     and -1e18 <= settings.min_output < settings.max_output <= 1e18
     and 0.0 < (settings.revealing_change else 1.0) <= 1e18
     and 0.0 <= settings.actuator_allowance <= 1e18
+    and 0.0 < (settings.largest_move else 1.0) <= 1e18
 }
 
 spec fn can_test(plan: TestPlan, base: F64, settings: Settings) -> Bool {
@@ -632,6 +650,19 @@ spec fn owed(reading: Reading, settings: Settings) -> F64 {
   missing.clamp(-settings.actuator_allowance, settings.actuator_allowance)
 }
 
+// Where one move gets to from the applied output, on the way to the one that's wanted.
+spec fn moved_toward(wanted: F64, applied: F64, settings: Settings) -> F64 {
+  goal = wanted.clamp(settings.min_output, settings.max_output)
+  move = settings.largest_move else return goal
+  if goal > applied + move {
+    max(applied + move, settings.min_output)
+  } else if goal < applied - move {
+    min(applied - move, settings.max_output)
+  } else {
+    goal
+  }
+}
+
 // An output is within the limits both before and after it's made up.
 spec fn made_up(wanted: F64, make_up: F64, settings: Settings) -> F64 {
   plain = wanted.clamp(settings.min_output, settings.max_output)
@@ -659,7 +690,8 @@ proof fn starts_unmoved(earlier: Controller, later: Controller, target: Value) {
     and identical(fading.model, earlier.model)
     and identical(fading.level_measured, earlier.level_measured)
   require identical(later.measured, earlier.measured), identical(later.make_up, earlier.make_up)
-  require later.timing() == earlier.timing()
+  require identical(later.applied, earlier.applied), later.timing() == earlier.timing()
+  require identical(later.settings.largest_move, earlier.settings.largest_move)
   claim if earlier.output(target) returns before and later.output(target) returns after {
     after == before
   }

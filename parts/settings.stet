@@ -27,6 +27,9 @@ pub data Settings {
   // How far the actuator can be from what's asked of it, in the output's units. The output makes up
   // for that much, if each reading says what was `asked`.
   actuator_allowance: F64 = 0.0,
+  // How far each output may be from the latest applied one, before the actuator is made up for. The
+  // output's limits come first, and a step test isn't held back. The default is any distance.
+  largest_move: F64? = none,
 }
 
 // Names the setting that can't be used, and says what it has to be. Users may match on every case,
@@ -41,6 +44,7 @@ pub table BadSetting | rule: Str {
   response_time      | "response_time can't be negative"
   revealing_change   | "revealing_change must be above 0 and at most 1e18"
   actuator_allowance | "actuator_allowance must be from 0 to 1e18"
+  largest_move       | "largest_move must be above 0 and at most 1e18"
 }
 
 pub BadSetting is Shown {
@@ -66,6 +70,10 @@ pub fn first_bad(settings: Settings) -> BadSetting? {
   if settings.response_time is some(time) and time < 0s { return :response_time }
   if settings.revealing_change is some(change) and not (0.0 < change <= largest_value) {
     return :revealing_change
+  }
+
+  if settings.largest_move is some(move) and not (0.0 < move <= largest_value) {
+    return :largest_move
   }
 
   none

@@ -20,10 +20,11 @@ expect start(Settings { ..usual, revealing_change: 0.0 }) fails BadSetting.revea
 expect start(Settings { ..usual, actuator_allowance: -1.0 }) fails BadSetting.actuator_allowance
 expect Controller.new(usual, Reading { ..first, measured: none }) fails BadInput.measured
 expect "{BadSetting.tick}" == "tick must be longer than 0s"
+expect "{BadSetting.largest_move}" == "largest_move must be above 0 and at most 1e18"
 expect "{BadInput.at}" == "a reading must be later than the one before it"
 
 // A user's `match` may list every case, and wouldn't compile with one more.
-expect BadSetting.all.size == 9 and BadInput.all.size == 5
+expect BadSetting.all.size == 10 and BadInput.all.size == 5
 
 test "a number that can't be used is refused wherever it's given" {
   bad = each(unusable)
@@ -32,10 +33,17 @@ test "a number that can't be used is refused wherever it's given" {
   expect start(Settings { ..usual, max_output: bad }) fails BadSetting.output_range
   expect start(Settings { ..usual, revealing_change: bad }) fails BadSetting.revealing_change
   expect start(Settings { ..usual, actuator_allowance: bad }) fails BadSetting.actuator_allowance
+  expect start(Settings { ..usual, largest_move: bad }) fails BadSetting.largest_move
   expect Controller.new(usual, Reading { ..first, measured: bad }) fails BadInput.measured
   expect Controller.new(usual, Reading { ..first, applied: bad }) fails BadInput.applied
   expect Controller.new(usual, Reading { ..first, asked: bad }) fails BadInput.asked
   expect start(usual).output(bad) fails BadInput.target
+}
+
+test "a largest move has to be above 0 and at most 1e18" {
+  (bad, good) = each((0.0, 0.001), (-1.0, 2.0), (2e18, 1e18))
+  expect start(Settings { ..usual, largest_move: bad }) fails BadSetting.largest_move
+  expect start(Settings { ..usual, largest_move: good }).output(20.0) == 0.0
 }
 
 test "a refused reading changes nothing" {
