@@ -178,6 +178,7 @@ pub fn Controller.new(settings: Settings, first: Reading) -> Controller
   prove (measured - measured) / settings.gain == 0.0
   prove identical(controller.model.level, first.applied)
   prove identical(controller.make_up, owed(first, settings))
+  proof needs_no_move(applied, controller.make_up, settings)
   controller
 }
 
@@ -345,6 +346,14 @@ pub fn Controller.output(self, target: F64) -> F64 fails BadInput {
   }
 
   claim if succeeds and @make_up == 0.0 { result == @plain_output(target) }
+
+  // Outside a test, the plain output is never over a move from the latest applied one, unless that
+  // was so far outside the limits that it has to jump to the nearest.
+  claim if succeeds and @test_status() is not :running and @settings.largest_move is some(move) {
+    min(@applied - move, @settings.max_output)
+      <= @plain_output(target)
+      <= max(@applied + move, @settings.min_output)
+  }
 
   // If what's on its way will just reach the target, it isn't sent again. The output goes to the
   // model's level, or as near as one move gets.
@@ -677,6 +686,15 @@ proof fn same_made_up(one: Value, other: Value, make_up: Value, settings: ValidS
   spec plain = other.clamp(settings.min_output, settings.max_output)
   keeps_order(one, make_up, plain, make_up)
   keeps_order(plain, make_up, one, make_up)
+}
+
+// The largest move doesn't hold back an output that stays where it is, or goes to the nearest
+// limit.
+proof fn needs_no_move(applied: Value, make_up: Value, settings: ValidSettings) {
+  spec moved = moved_toward(applied, applied, settings)
+  claim made_up(moved, make_up, settings) == made_up(applied, make_up, settings)
+
+  same_made_up(moved, applied, make_up, settings)
 }
 
 // At the start of a fade, the output comes wholly from the outgoing model.
