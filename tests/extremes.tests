@@ -15,6 +15,7 @@ data Setup {
   response: u8?,
   limit: u8,
   allowance: u8,
+  move: u8?,
   delays: (u8, u8),
 }
 
@@ -32,6 +33,7 @@ fn settings_for(setup: Setup) -> Settings {
     min_output: 0.0,
     max_output: pick([5e-324, 1e-160, 1.0, 100.0, 1e18], setup.limit),
     actuator_allowance: pick(numbers, setup.allowance).abs(),
+    largest_move: setup.move.map(choice => pick([5e-324, 1e-160, 1.0, 100.0, 1e18], choice)),
   }
 }
 

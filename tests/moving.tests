@@ -1,7 +1,9 @@
 // How far the output moves at once.
 import smith { Controller, Reading, Settings, TestPlan }
-import ./rig { Plant, Rig, Row, peak, worst_miss }
-import ./stepping { are_close, findings, finish, finish_hold, heater, right, usual_test }
+import ./rig { Plant, Rig, Row, peak, usual, worst_miss }
+import ./stepping {
+  are_close, findings, finish, finish_hold, guessed, heater, right, tested, usual_test,
+}
 
 const gentle = Settings { ..right, largest_move: 2.0 }
 const allowing = Settings { ..right, largest_move: 0.5, actuator_allowance: 2.0 }
@@ -108,4 +110,95 @@ test "a test that gives up takes its whole step back at once, and then moves are
   expect finish(edit rig).map(row => row.applied) == List.filled(64, 50.0)
   expect rig.controller.test_status() == :no_findings(:left_band)
   expect rig.controller.output(1000.0) == 52.0
+}
+
+test "accepted findings fade in a move at a time, with no jolt" {
+  var rig = tested(Settings { ..guessed, largest_move: 2.0 }, heater)
+  heat(edit rig, 65.0, 10s)
+  before = rig.controller.output(65.0)
+  rig.controller.accept_findings()
+  expect rig.controller.output(65.0) == before
+
+  rows = heat(edit rig, 1000.0, 100s)
+  for index in 1..rows.size { expect rows[index].applied == rows[index - 1].applied + 2.0 }
+}
+
+type Halves = u8 where it > 0
+
+data Report { wait: Halves, measured: i8?, applied: i8, asked: i8?, target: i8 }
+
+test "whatever is reported, a largest move only holds the output back" (
+  halves: Halves,
+  allowance: u8,
+  reports: List<Report>,
+) {
+  move = F64(halves) / 2.0
+  var free = Controller.new(right, first), now = 0s
+  var limited = Controller.new(
+    Settings { ..right, largest_move: move, actuator_allowance: F64(allowance) },
+    first,
+  )
+  for report in reports {
+    now += 500ms * Int(report.wait)
+    (applied, asked) = (F64(report.applied), report.asked.map(output => F64(output)))
+    reading = Reading {
+      at: now,
+      measured: report.measured.map(value => F64(value)),
+      applied,
+      asked,
+    }
+
+    free.observe(reading)
+    limited.observe(reading)
+
+    wanted = free.output(F64(report.target))
+    is_near = (wanted - applied).abs() <= move
+    moved = if is_near {
+      wanted
+    } else if wanted > applied {
+      applied + move
+    } else {
+      applied - move
+    }
+
+    make_up = ((asked else applied) - applied).clamp(-F64(allowance), F64(allowance))
+    expected = (moved.clamp(0.0, 100.0) + make_up).clamp(0.0, 100.0)
+    expect limited.output(F64(report.target)).is_near(expected, 1e-12)
+    expect limited.predicted() == free.predicted() and limited.caution() == free.caution()
+  }
+}
+
+type Tenths = Int where 1 <= it <= 100
+type Target = Int where 25 <= it <= 65
+
+test "with the right model, it settles whatever the largest move" (
+  tenths: Tenths,
+  lag: u8,
+  target: Target,
+) {
+  settings = Settings { ..usual, time_constant: 1s * Int(lag), largest_move: F64(tenths) / 10.0 }
+  var rig = Rig.new(settings, Plant { lag: F64(lag) })
+  rig.steer(F64(target), 4000)
+  expect worst_miss(rig.steer(F64(target), 500), F64(target)) <= 0.01
+}
+
+test "too small a move reaches the target, but never reveals the delay" {
+  var rig = Rig.new(Settings { ..right, largest_move: 0.02 }, heater)
+  expect heat(edit rig, 55.0, 6h).all(row => row.delay == 36)
+  expect rig.value.is_near(55.0, 0.01)
+}
+
+test "with no allowance, an actuator that falls short by more than a move drifts away" {
+  settings = Settings { ..allowing, actuator_allowance: 0.0 }
+  var rig = Rig.new(settings, Plant { ..heater, actuator: :scales_by(0.98) })
+  heat(edit rig, 55.0, 3h)
+  expect rig.value.is_near(29.7, 0.01)
+}
+
+test "an actuator that rounds reaches its target with a largest move of its step" {
+  (step, target) = (each(1.0, 5.0), each(31.0, 50.0))
+  settings = Settings { ..right, largest_move: step, actuator_allowance: step / 2.0 }
+  var rig = Rig.new(settings, Plant { ..heater, actuator: :rounds_to(step) })
+  heat(edit rig, target, 5h)
+  expect worst_miss(heat(edit rig, target, 1h), target) <= 0.3
 }

@@ -3,8 +3,9 @@ import smith { Settings }
 import ./rig { Plant, Rig, usual, worst_miss }
 
 // Returns a rig that holds 35, with a model that it trusts.
-fn steady_rig(lag: Int, seed: Int = 1) -> Rig {
-  var rig = Rig.new(Settings { ..usual, time_constant: 1s * lag }, Plant { lag: F64(lag) }, seed)
+fn steady_rig(lag: Int, seed: Int = 1, largest_move: F64? = none) -> Rig {
+  settings = Settings { ..usual, time_constant: 1s * lag, largest_move }
+  var rig = Rig.new(settings, Plant { lag: F64(lag) }, seed)
   rig.hold(30.0, 3000)
   expect rig.controller.caution() < 1e-6
   rig
@@ -50,6 +51,12 @@ test "no trusted model that goes wrong is left swinging, however its measurement
     rig.plant = Plant { ..rig.plant, gain: 0.005 * F64(percent), delay }
     expect settles(edit rig, pattern.list())
   }
+}
+
+test "a largest move leaves no trusted model swinging either" {
+  var rig = steady_rig(each(0, 20, 250), largest_move: each(0.02, 0.2, 2.0))
+  rig.plant = Plant { ..rig.plant, gain: 1.5, delay: each(4, 25, 40) }
+  expect settles(edit rig, [each(1, 8)])
 }
 
 // The second of these dies away by itself, and keeps coming back.
