@@ -53,7 +53,7 @@ Readings needn't be evenly spaced. If the sensor gives nothing, pass `measured: 
 
 No real actuator is exact, and one that rounds or is biased can keep the process far from its target. So declare an `actuator_allowance`, **and** say with each reading what you `asked` for. The next output then adds what was missing, up to the allowance. Only the latest reading counts, so a clamp or an override builds nothing up. Leave `asked` out under manual control.
 
-Four settings are optional:
+Five settings are optional:
 
 | Setting | What it is | Default |
 |-|-|-|
@@ -61,6 +61,19 @@ Four settings are optional:
 | `response_time` | The time constant of the approach to the target, when the model fits | A quarter of `time_constant + (max_delay + 1) * tick` |
 | `revealing_change` | How far the applied output has to vary before the delay may change. Its effect should stand well clear of the noise | 5% of the output's range |
 | `actuator_allowance` | How far the actuator can be from what's asked, in the output's units. A negative or unusable one is refused as `BadSetting.actuator_allowance` | 0, which makes up for nothing |
+| `largest_move` | How far each output may be from the latest applied one, in the output's units. Unless it's above 0 and at most 1e18, it's refused as `BadSetting.largest_move` | None, so any distance |
+
+## Limiting each move
+If large jumps are hard on your process, give a `largest_move`. When the controller wants more than that, up or down, it goes that far. It counts from what was really applied, including by hand and in the first reading. It doesn't grow with the time between readings, or with how often you ask. What's made up for your actuator is added afterwards, so that a weak one can still climb.
+
+Two things come before it:
+- **A step test isn't held back.** Its step goes on and comes off in one jump, and it returns to its own output at once after an override. So choose a step that your process can take.
+- **The output's limits.** If what was applied is over a move outside them, the output jumps to the nearest.
+
+It has limits of its own:
+- **Too small a move slows the response, and may never reveal the delay.** The heater above, once trained, goes from 45 to 65 in about 10 minutes with a move of 2, and about 30 with 0.1. With 0.02 it never learns its delay. The output also comes back no faster than it went, so a hard push on a slow process can overshoot.
+- **An inexact actuator needs its allowance,** and `asked` with each reading, or it can drift away from the target. Each move starts from what it really gave, so one that falls short by more than a move loses ground with every reading.
+- **One that rounds needs a largest move of at least its step,** or it can settle beside the target.
 
 ## Measuring the process
 At a steady target the controller learns nothing. A step test measures the gain, the time constant and the delay, even if your guesses at the first two are each off by five times.
@@ -135,7 +148,7 @@ Each tick of `max_delay` costs about 50 bytes, and 10 ns a reading (bench/main.s
 ### When a trusted model goes wrong
 **If the model's error keeps going back and forth, caution becomes full, and stays so until a clear response fits better.** The error is the measurement less the model's version of it. It has to both rise and fall in each of four stretches of six horizons, and these are only forgotten after sixteen calm ones in a row. One disturbance or one outage doesn't do that, however large it is. The rule has these limits, with figures for the heater above:
 - **It takes 24 horizons** (two hours) from when the swing is large enough to count, and a gap between measurements counts as one horizon at most. A swing that grows slowly can take a day or more to reach that size.
-- **A small swing can remain.** Take the effect that a `revealing_change` has in a horizon (2.5 degrees). An error counts from 7.5% of that, lowest to highest (0.2), if some twenty measurements trace each cycle. With fewer, or with noise, it needs up to 25% (0.6). The process itself can swing by about twice its error.
+- **A small swing can remain.** Take the effect that a `revealing_change` has in a horizon (2.5 degrees). An error counts from 7.5% of that, lowest to highest (0.2), if some twenty measurements trace each cycle. With fewer, or with noise, it needs up to 25% (0.6). The process itself can swing by about twice its error. A small `largest_move` can hold a swing below that size, so that it's never ended.
 - **A very quick swing is partly taken for noise,** and can stay several times larger. That takes a `response_time` far below the default.
 - **Other things can leave it cautious:** repeated disturbances, a sensor whose noise or resolution spans that 25%, or frequent changes of target with a real gain over one and a half times yours. For such a sensor, raise `revealing_change`.
 - **Trust only returns with a clear response,** such as to a change of target, or by accepting a test's findings. Measurements over half a horizon apart may never show one.
@@ -148,7 +161,8 @@ These hold for every call that returns. Times are taken to differ by under 36,00
 - **Unless you accept findings, the delay changes only within three horizons of a revealing change.** That's when an applied output took effect that differs by `revealing_change` from one in force at most three horizons earlier. If no two outputs differ that much, no reading changes the delay, whatever is measured (proved.stet).
 - **An adopted delay fades in.** Its share is 0 at the reading of the adoption, and grows by at most a tenth with each reading. At every point, the model blends the old delay and the new one in those shares, in what it predicts and what it calls for.
 - **Caution follows the same fade.** It moves only toward what the two delays' misfits call for in those shares, or toward a higher lasting level, or up to what the gaps between measurements call for. It loses at most a tenth of its level with each measurement. A swing makes the lasting level full, and only a clear response or accepted findings lower it. The error that shows a swing follows the fade too. The delay has no other way to reach the output.
-- **The output** is a number within your limits. Outside a test and the fade of its findings, if what's on its way will just reach the target, the output is the model's level, within those limits, with no further push but what's made up.
+- **The output** is a number within your limits. Outside a test and the fade of its findings, if what's on its way will just reach the target, the output is the model's level, within those limits and as far as any largest move allows, with no further push but what's made up.
+- **The largest move.** Outside a test, and apart from what's made up, the output is from the latest applied one less the move to that one plus it, as floats round those sums. If none of that is within your limits, it's the nearest limit. Otherwise it's the nearest there to what the controller wants, which is just what it wants if that's in reach or there's no such setting.
 - **What's made up** is the latest reading's `asked` less its `applied`, cut to your allowance. The output lies from the plain one less the allowance to the plain one plus it. It's the plain one if there's no allowance, no `asked`, or no difference.
 - **A reading is refused** exactly when its time isn't later or a number is unusable, and then it changes nothing.
 - **A test is refused** exactly when a number is unusable, the band or limit isn't positive, the step is under a revealing change, either output is outside your limits, or a test is running. Then nothing changes.
@@ -167,6 +181,7 @@ The proofs say what can't happen. They would still hold if the controller never 
 - A trusted model that goes wrong isn't left swinging, with up to three times the gain, any delay in the range and generated gaps between measurements. One disturbance, or slight noise, leaves no lasting caution.
 - A poor fit raises caution, and more caution gives a softer push.
 - With the right gain, the loop settles without windup or much overshoot. Settling after a change of target is tested with a real gain from half to three times the model's, and a time constant from half to twice.
+- With a largest move, a right model still settles, and one that goes wrong isn't left swinging. The setting changes neither the prediction nor caution, for the same readings.
 - The target is reached with an actuator that rounds, scales or adds, within the allowance.
 - Under generated patterns of readings and measurements, a right model settles, and so does a wrong gain at full caution.
 - A change of output that's large and quick enough always counts as revealing.
