@@ -154,19 +154,21 @@ Each tick of `max_delay` costs about 50 bytes, and 10 ns a reading (bench/main.s
 - **Trust only returns with a clear response,** such as to a change of target, or by accepting a test's findings. Measurements over half a horizon apart may never show one.
 
 ## What's proved
-These hold for every call that returns. Times are taken to differ by under 36,000 years, where a Duration ends.
-- **The start.** It's accepted exactly when the settings and the first reading are usable. Whatever output the process was running at, the prediction starts at the first measurement, and holding that takes the same output, or the nearest limit, plus what's made up.
+These hold for every call that returns. Times are taken to differ by under 36,000 years, where a Duration ends. The *plain output* is the output before anything is made up for your actuator. **It isn't proved that the process settles,** or that it stays within any bounds.
+- **The start** is accepted exactly when the settings and the first reading are usable. The prediction starts at the first measurement. With that as the target, the plain output is the one that was already applied, or the nearest limit.
 - **The model** is a first-order lag with your time constant, driven by the applied output that you reported. Nothing else moves it, until accepted findings replace it, and it never passes that output. A delay reads its level from that many ticks ago, on a straight line between ticks.
 - **The delay** is a whole number of ticks within your range.
 - **Unless you accept findings, the delay changes only within three horizons of a revealing change.** That's when an applied output took effect that differs by `revealing_change` from one in force at most three horizons earlier. If no two outputs differ that much, no reading changes the delay, whatever is measured (proved.stet).
 - **An adopted delay fades in.** Its share is 0 at the reading of the adoption, and grows by at most a tenth with each reading. At every point, the model blends the old delay and the new one in those shares, in what it predicts and what it calls for.
-- **Caution follows the same fade.** It moves only toward what the two delays' misfits call for in those shares, or toward a higher lasting level, or up to what the gaps between measurements call for. It loses at most a tenth of its level with each measurement. A swing makes the lasting level full, and only a clear response or accepted findings lower it. The error that shows a swing follows the fade too. The delay has no other way to reach the output.
-- **The output** is a number within your limits. Outside a test and the fade of its findings, if what's on its way will just reach the target, the output is the model's level, within those limits and as far as any largest move allows, with no further push but what's made up.
-- **The largest move.** Outside a test, and apart from what's made up, the output is from the latest applied one less the move to that one plus it, as floats round those sums. If none of that is within your limits, it's the nearest limit. Otherwise it's the nearest there to what the controller wants, which is just what it wants if that's in reach or there's no such setting.
-- **What's made up** is the latest reading's `asked` less its `applied`, cut to your allowance. The output lies from the plain one less the allowance to the plain one plus it. It's the plain one if there's no allowance, no `asked`, or no difference.
+- **Caution follows the same fade,** both in the misfit that it goes by and in the error that shows a swing. The delay reaches the output only through that fade and through caution.
+- **Caution falls by at most a tenth** of its level with each measurement. It moves only toward what the misfit calls for, or toward its lasting level if that's higher, or up to what the gaps between measurements call for. A swing makes the lasting level full, and only a clear response or accepted findings lower it. That a swing gets noticed isn't proved.
+- **The output** is a number within your limits.
+- **A correction isn't made twice.** If what's on its way will just reach the target, the plain output is the model's level, as far as your limits and any largest move allow. This leaves out a running test, and the fade of its findings.
+- **The largest move.** Outside a test, the plain output is within one move of the latest applied output, but for rounding. It's what the controller wants if that's in reach, and otherwise a whole move toward it. If the applied output is over a move outside your limits, it's the nearest limit. With no largest move, it's always what the controller wants.
+- **What's made up** is the latest reading's `asked` less its `applied`, cut to your allowance. The output is the plain output plus that, within your limits. Nothing is made up if there's no allowance, no `asked`, or no difference.
 - **A reading is refused** exactly when its time isn't later or a number is unusable, and then it changes nothing.
 - **A test is refused** exactly when a number is unusable, the band or limit isn't positive, the step is under a revealing change, either output is outside your limits, or a test is running. Then nothing changes.
-- **A test asks only for its base, or base plus step,** apart from what's made up. Its step is off after a cancel, or any reading that's outside the band or reaches the time limit, and never comes back on. Starting or canceling a test leaves the model, the delay and caution as they were.
+- **A test asks only for its base, or base plus step,** apart from what's made up. It stops asking for its step after a cancel, or any reading that's outside the band or reaches the time limit, and never asks for it again. Starting or canceling a test leaves the model, the delay and caution as they were.
 - **The gain and time constant change only when you accept findings.** That takes over all three findings and no other setting, and can be done once for each test.
 - **Findings are usable settings,** with a gain of the declared sign and a delay in your range. There are none unless two applied outputs, from the base on, differed by `revealing_change`, less a billionth for rounding.
 - **Accepting doesn't move the output,** for any target, or caution. The new model's share of the output and the prediction starts at 0, and grows by at most a tenth with each measurement. Both models follow the applied output meanwhile.
@@ -178,10 +180,10 @@ The proofs say what can't happen. They would still hold if the controller never 
 - The right delay is found, on the evidence that NOTES.md asks for, and its fade ends on time.
 - Over a whole fade, the output itself moves only a little with each reading.
 - A misfit is measured against the larger of the measured and predicted movements.
-- A trusted model that goes wrong isn't left swinging, with up to three times the gain, any delay in the range and generated gaps between measurements. One disturbance, or slight noise, leaves no lasting caution.
+- At the default response time, a trusted model that goes wrong isn't left swinging, with up to three times the gain, any delay in the range and generated gaps between measurements. One disturbance, or slight noise, leaves no lasting caution.
 - A poor fit raises caution, and more caution gives a softer push.
 - With the right gain, the loop settles without windup or much overshoot. Settling after a change of target is tested with a real gain from half to three times the model's, and a time constant from half to twice.
-- With a largest move, a right model still settles, and one that goes wrong isn't left swinging. The setting changes neither the prediction nor caution, for the same readings.
+- With a largest move and the default response time, a right model still settles, and one that goes wrong isn't left swinging. **With a much shorter `response_time`, a slightly wrong model can swing widely for good** (REVIEWS.md, bug 1). A largest move changes neither the prediction nor caution, for the same readings.
 - The target is reached with an actuator that rounds, scales or adds, within the allowance.
 - Under generated patterns of readings and measurements, a right model settles, and so does a wrong gain at full caution.
 - A change of output that's large and quick enough always counts as revealing.
