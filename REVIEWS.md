@@ -67,3 +67,77 @@ README.md or NOTES.md names each of these, or the rules that lead to it. I tried
 
 A disturbance that overlapped a response misled the delay in 2 of 16 tries, as README.md says. The
 controller turned cautious and still settled.
+
+## 2027-01-08, at e3de01d
+I looked where the review above didn't, with a simulation of my own: coarse and on-off actuators at
+targets across their range, waves in the target, the output and the load, readings in pairs, sensors
+that freeze, repeat or filter, a wrong clock, a restart and stale findings. Bugs 4 and 5 show in
+tests/rig.tests's simulation too. The numbers go on from the review above, which I didn't retry.
+
+These held, with delay ranges up to 200, lags from 0 to two hours and both signs of gain:
+- In 19,000 single disturbances and outages, a right model never lost its delay or its trust for good.
+- In 3,000 steps by hand, with a quarter to four times the gain, the delay was always found.
+- Of 3,000 models that went wrong at a steady target, none stayed trusted with a swing over 0.9.
+
+Nothing panicked. The package installs as README.md says, and both of its examples compile.
+
+*The trained heater* is the heater after targets of 50 and 30 for an hour each, and 45 for two.
+
+### Bugs
+**4. An actuator that rounds misses the target for good in its lowest and highest step. An on-off
+heater misses by many degrees.**
+- *Input.* The heater with an actuator that rounds to 0 or 100, an `actuator_allowance` of 100, and
+  `asked` with each reading. Steer to 28 for 24 hours, with a reading each tick. For tests/rig.tests,
+  that's `actuator: :rounds_to(100.0)` and `period: 5`.
+- *Right answer.* A mean of 28, which takes the heater being on for 22% of the ticks. README.md says
+  of an actuator that rounds, "With even readings the mean is on target".
+- *What it did.* Over the last 12 hours the mean was 35.0, and the heater was never under 33.3.
+  `caution()` was 0, and the delay was right.
+- *Others like it.* A target of 60 gave 55. With a `response_time` of 10 minutes, 70 gave 55 too.
+  With steps of 25, 17 gave 18.75, and with steps of 10, 16 gave 16.5. Targets that need an output at
+  least a step from both limits were met exactly.
+
+**5. A steady wave makes it drop the right delay for one that's a period off, and trust that fully.**
+- *Input.* The trained heater with a real delay of 242 s, for which it has found 48. Then give it the
+  target `45 + 10 * sin(2π * t / 152 s)` for two hours, and then 60.
+- *Right answer.* The delay stays 48. NOTES.md says, "Delays that fit equally well, as under a ramp
+  or a steady wave, change nothing." It does stay with a period of 150 s, or a real delay of 240 s,
+  and the heater then peaks at 60.0.
+- *What it did.* After 63 minutes `delay()` became 18, and `caution()` stayed 0. The rise to 60 then
+  overshot to 64.4, before the delay was put right.
+- *Others like it.* With random real delays in the range, periods from one to four minutes and noise
+  of 0.05, the delay ended over 3 ticks off in 61 of 300 runs. It did in 62 of 300 with a sine applied
+  by hand, and in none of 600 with square waves.
+
+**6. Readings in close pairs make a quick process up to 17 times slower** (minor).
+- *Input.* The trained heater with a lag of 0.1 s, declared rightly. Steer to 55 with two readings
+  each tick, 1 ms apart, and a new output after each.
+- *Right answer.* Within 0.5 of 55 in about 8 minutes, as with one reading a tick, or with those
+  pairs and a lag of 0 s or 60 s. README.md says that readings needn't be evenly spaced, and that a
+  model that fits approaches the target at the response time.
+- *What it did.* It took 132 minutes, with `caution()` at 0. With a lag of 1 s and pairs 10 ms apart,
+  it took 22.
+
+### For the owner to decide
+README.md or NOTES.md gives the rules that lead to each of these. I tried them on the heater.
+
+9. **One reading with a time far ahead locks out the true ones, and freezes the output.** During a
+   rise to 65, one was dated a day ahead. Every reading of the next six hours was refused, and
+   `output` kept giving 96.6, so a caller that skips refusals held the heater at 73. Only a new
+   controller ends that early. Should README.md say so, or a huge gap be refused?
+10. **A frozen sensor drives the output to its limit, with little warning.** Stuck at 44 with a target
+    of 45, it took the heater to 75 within six hours. Caution was 0.28 on the way, and 0 from then
+    on. Should a response that never comes be reported?
+11. **One wild `applied` is believed.** A single 65535, as from a failed power meter, took the heater
+    from 45 to 75. Should one that's far outside the limits be refused?
+12. **Ordinary sensors can spoil a step test, and its reason blames the process.** These all ended in
+    `poor_fit` or `differs_back`. The findings that were given were close.
+    - A sensor that repeats its last value and updates each minute, even without noise. README.md
+      doesn't say to pass `measured: none` for a repeat.
+    - Noise of 0.2 that's smoothed over a minute, in 93 of 100 tests. White noise of 0.2 spoiled none.
+    - One measurement that's 3 degrees off, in 73 of 170.
+13. **A restart during a response can teach a wrong delay.** A new controller that was started two
+    minutes into a rise to 60, with the right `initial_delay` of 48, adopted 23. It stayed cautious,
+    and overshot by 1.9. README.md asks for a settled process, but a restart can't choose its time.
+14. **A test's last `observe` can hold up a fast loop.** With a lag of 1 s it took 0.6 s at 10 readings
+    a second, and 6 s at 100. README.md's figures don't mention the rate of readings.
