@@ -16,7 +16,7 @@ pub const usual = Settings {
 // What an actuator does to what it's asked for. One that adds never gives less than 0.
 pub type Actuator = exact | rounds_to(F64) | scales_by(F64) | adds(F64)
 
-fn Actuator.gives(self, asked: F64) -> F64 {
+pub fn Actuator.gives(self, asked: F64) -> F64 {
   match self {
     :exact => asked
     :rounds_to(step) => (asked / step).round() * step

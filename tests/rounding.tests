@@ -1,0 +1,37 @@
+// Where a heater ends up when its actuator only has a few steps.
+import smith { Settings }
+import ./fine_rig { FineRig, Heater, trained }
+import ./rig { mean, worst_miss }
+import ./stepping { right }
+
+// Returns the mean from 12 to 24 hours, with an allowance of one step.
+fn mean_at(target: F64, step: F64, response_time: Duration? = none) -> F64 {
+  settings = Settings { ..right, actuator_allowance: step, response_time }
+  var rig = FineRig(settings, Heater { actuator: :rounds_to(step) })
+  rig.steer(target, 12h)
+  mean(rig.steer(target, 12h))
+}
+
+test "an on-off heater's mean is on target" {
+  target = each(20.0, 28.0, 45.0, 60.0, 70.0)
+  expect mean_at(target, step: 100.0).is_near(target, 1.2)
+}
+
+test "an on-off heater's mean is on target with a long response time" {
+  expect mean_at(70.0, step: 100.0, response_time: 10m).is_near(70.0, 1.2)
+}
+
+test "the mean is on target in an actuator's lowest and highest step" {
+  (step, target) = each((25.0, 17.0), (25.0, 73.0), (10.0, 16.0), (10.0, 74.0))
+  expect mean_at(target, step).is_near(target, 0.02 * 0.6 * step)
+}
+
+test "a clamp and a target out of reach leave nothing to work off" {
+  var rig = trained(Settings { ..right, actuator_allowance: 5.0 }, Heater {})
+  rig.heater.ceiling = 80.0
+  rig.steer(1000.0, 2h)
+  rig.heater.ceiling = 100.0
+  rows = rig.steer(45.0, 2h)
+  expect rows.all(row => row.value >= 44.5)
+  expect worst_miss(rows[11m / 5s - 1..], 45.0) <= 0.5
+}
