@@ -35,3 +35,37 @@ test "a clamp and a target out of reach leave nothing to work off" {
   expect rows.all(row => row.value >= 44.5)
   expect worst_miss(rows[11m / 5s - 1..], 45.0) <= 0.5
 }
+
+type Step = Int where 2 <= it <= 100
+type Percent = Int where 0 <= it <= 100
+type GainPercent = Int where 75 <= it <= 130
+
+// A target whose output is `depth` percent of a step inside the lowest or the highest one.
+data Place { is_high: Bool, depth: Percent }
+
+test "whatever an actuator rounds to, the mean is on any target that it can reach" (
+  drawn_step: Step,
+  place: Place,
+  lag: u8,
+  response: u8?,
+  gain_percent: GainPercent,
+) {
+  set_time_limit(120s)
+  for step in [F64(drawn_step), 100.0] {
+    gain = 0.006 * F64(gain_percent)
+    heater = Heater { gain, lag: 1s * Int(lag), actuator: :rounds_to(step) }
+    highest = min(heater.actuator.gives(100.0), 100.0)
+    depth = min(step, highest) * F64(place.depth) / 100.0
+    target = 45.0 + gain * ((if place.is_high { highest - depth } else { depth }) - 50.0)
+    settings = Settings {
+      ..right,
+      time_constant: heater.lag,
+      response_time: response.map(count => 3s * Int(count)),
+      actuator_allowance: step / 2.0,
+    }
+
+    var rig = FineRig(settings, heater)
+    rig.steer(target, 4h)
+    expect mean(rig.steer(target, 4h)).is_near(target, 0.02 * gain * step)
+  }
+}
