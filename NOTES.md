@@ -43,6 +43,10 @@
 - A misfit is measured against the larger of the measured movement and the predicted one.
 - The applied output may lie outside the output's limits, as under an override. The model follows it.
 - The first reading's `asked` is made up for like any other's.
+- A reading is at a limit if its `asked` is at or beyond one, or else if its `applied` is. An
+  actuator whose last step falls short of the limit counts as still there while it holds that step.
+- What a remembered miss still calls for is worked out as if the target that's given had stood since
+  the limit was reached. During a step test, the output that it holds stands in for that.
 - A revealing change counts for three horizons from when it took effect, which is at the reading
   before the one that reports it. So readings over half a horizon apart may not reveal the delay.
 - A change that's made within a horizon and a half always counts. A slower one may not.

@@ -51,7 +51,9 @@ demo/main.stet steers a simulated pipe whose delay halves partway through, and d
 
 Readings needn't be evenly spaced. If the sensor gives nothing, pass `measured: none`, and the controller steers by its model. Keep calling `observe` under manual control, so that it can take over smoothly.
 
-No real actuator is exact, and one that rounds or is biased can keep the process far from its target. So declare an `actuator_allowance`, **and** say with each reading what you `asked` for. The next output then adds what was missing, up to the allowance. Only the latest reading counts, so a clamp or an override builds nothing up. Leave `asked` out under manual control.
+No real actuator is exact, and one that rounds or is biased can keep the process far from its target. So declare an `actuator_allowance`, **and** say with each reading what you `asked` for. The next output then adds what was missing, up to the allowance. One that rounds needs at least half its step, so give an on-off heater half its range or more. Leave `asked` out under manual control.
+
+Usually only the latest reading counts. But a limit of the output leaves no room to add a miss, so the one from just before it is remembered, until it's paid off. It's forgotten when a reading leaves that limit, misses by as much again or has no `asked`, and after 64 readings at most. So a clamp, an override or a target out of reach builds nothing up.
 
 Five settings are optional:
 
@@ -140,7 +142,9 @@ Learning is paced by the *horizon*, which is `(max_delay + 1) * tick + time_cons
 - **A large disturbance that overlaps a response can mislead it,** since that can look like another gain with another delay. That happens in about one in seven of the tests' overlaps. The next clean step puts it right.
 - **It learns best with a measurement at least every fifth of a horizon.** At half a horizon it needs a step of several times `revealing_change`, and can overlook a poor fit. If the gaps keep being longer it turns cautious, and fully so at a whole horizon. The estimate can be off by about the gap between measurements.
 - **It can't foresee the first long gap.** An output that's held much longer than usual can overshoot, so set `tick` to how often you really take a reading.
-- **An actuator that rounds keeps switching between steps,** if the target lies between them. With even readings the mean is on target, and with uneven ones it's within a step.
+- **An actuator that rounds keeps switching between steps,** if the target lies between them. With even readings the mean is within 2% of one step's effect, wherever the limits can reach, and with uneven ones it's within a step.
+  - With a lag of under a tick, it can take hours to leave a step that's only just off target. The model also can't follow such a process's switches within a tick, and the mean can then be off by a tenth of a step. So set `tick` to how often you switch.
+  - If its last step falls well short of your limit, a `response_time` of under a tick can leave a little over 2%.
 - **A wrong time constant shifts the estimate** toward the delay that best makes up for it.
 
 Each tick of `max_delay` costs about 50 bytes, and 10 ns a reading (bench/main.stet).
@@ -165,7 +169,7 @@ These hold for every call that returns. Times are taken to differ by under 36,00
 - **The output** is a number within your limits.
 - **A correction isn't made twice.** If what's on its way will just reach the target, the plain output is the model's level, as far as your limits and any largest move allow. This leaves out a running test, and the fade of its findings.
 - **The largest move.** Outside a test, the plain output is within one move of the latest applied output, but for rounding. It's what the controller wants if that's in reach, and otherwise a whole move toward it. If the applied output is over a move outside your limits, it's the nearest limit. With no largest move, it's always what the controller wants.
-- **What's made up** is the latest reading's `asked` less its `applied`, cut to your allowance. The output is the plain output plus that, within your limits. Nothing is made up if there's no allowance, no `asked`, or no difference.
+- **What's made up** is never more than your allowance. It's the latest reading's miss, which is `asked` less `applied`, cut to the allowance. From a reading that has either of those at or beyond a limit, until the applied output changes, it can also lie between that and one earlier miss. The output is the plain output plus what's made up, within your limits. Nothing is made up if there's no allowance, the latest reading has no `asked`, or the actuator has always been exact.
 - **A reading is refused** exactly when its time isn't later or a number is unusable, and then it changes nothing.
 - **A test is refused** exactly when a number is unusable, the band or limit isn't positive, the step is under a revealing change, either output is outside your limits, or a test is running. Then nothing changes.
 - **A test asks only for its base, or base plus step,** apart from what's made up. It stops asking for its step after a cancel, or any reading that's outside the band or reaches the time limit, and never asks for it again. Starting or canceling a test leaves the model, the delay and caution as they were.
@@ -184,7 +188,7 @@ The proofs say what can't happen. They would still hold if the controller never 
 - A poor fit raises caution, and more caution gives a softer push.
 - With the right gain, the loop settles without windup or much overshoot. Settling after a change of target is tested with a real gain from half to three times the model's, and a time constant from half to twice.
 - With a largest move and the default response time, a right model still settles, and one that goes wrong isn't left swinging. **With a much shorter `response_time`, a slightly wrong model can swing widely for good** (REVIEWS.md, bug 1). A largest move changes neither the prediction nor caution, for the same readings.
-- The target is reached with an actuator that rounds, scales or adds, within the allowance.
+- The target is reached with an actuator that rounds, scales or adds, within the allowance. That includes an on-off one, and so how much of a remembered miss is made up, and when it's forgotten.
 - Under generated patterns of readings and measurements, a right model settles, and so does a wrong gain at full caution.
 - A change of output that's large and quick enough always counts as revealing.
 - A test gives up no sooner than it should, says the right reason, and holds the base for just one last horizon. Until its findings are accepted, the controller matches one that had the same readings and no test.

@@ -8,6 +8,7 @@ pub module
 import ./parts/estimator { Estimator }
 import ./parts/findings as results { are_a_step }
 import ./parts/handover { fade_step }
+import ./parts/make_up as making_up { Aim, MakeUp, Steering }
 import ./parts/model { Model, Span }
 import ./parts/numbers { Share, Value, between, closed_in, keeps_order, part_way }
 import ./parts/retuning { Outgoing, Standby }
@@ -76,15 +77,16 @@ pub type Controller {
   level_measured: Value,
   // The whole model as it was then, for the claims to refer to. It isn't stored.
   model_measured: ProofOnly<Model>,
-  // What the next output adds, for what the actuator fell short by in the latest reading.
-  make_up: Value,
+  // What the next output adds, for what the actuator has missed.
+  make_up: MakeUp,
   // The step test that's running, or else the last one.
   step_test: StepTest? = none,
   // The model that it found, until that's accepted, and then the old one until it has faded out.
   standby: Standby? = none,
   outgoing: Outgoing? = none,
 }
-  claim -@settings.actuator_allowance <= @make_up <= @settings.actuator_allowance
+  claim -@settings.actuator_allowance <= @make_up.latest <= @settings.actuator_allowance
+  claim -@settings.actuator_allowance <= @make_up.earlier <= @settings.actuator_allowance
   claim @level_measured == @faded_level()
   claim @model.is_for(@settings.tick, @settings.time_constant, @settings.max_delay)
   claim @estimator.evidence.min_delay == @settings.min_delay
@@ -150,13 +152,16 @@ pub fn Controller.new(settings: Settings, first: Reading) -> Controller
     held == made_up(first.applied, owed(first, settings), settings)
   }
 
-  claim if succeeds { result.make_up == owed(first, settings) }
+  claim if succeeds {
+    result.make_up.latest == owed(first, settings) and result.make_up.earlier == 0.0
+  }
+
   claim if succeeds { result.step_test is none and result.outgoing is none }
 
   if setup.first_bad(settings) is some(bad) { fail bad }
   measured = checked_measurement(first) else fail BadInput.measured
   applied = Value.of(first.applied) else fail BadInput.applied
-  asked = Value.of(first.asked else applied) else fail BadInput.asked
+  asked = checked_asked(first)
 
   model = Model.new(settings.tick, settings.time_constant, settings.max_delay, applied)
   controller = Controller {
@@ -170,15 +175,15 @@ pub fn Controller.new(settings: Settings, first: Reading) -> Controller
     longest_hold: settings.tick,
     measured,
     level_measured: applied,
-    make_up: make_up_for(asked, applied, settings),
+    make_up: MakeUp(settings, asked, applied),
   }
 
   prove controller.model.level - applied == 0.0
   prove measured + settings.gain * (controller.model.level - controller.faded_level()) == measured
   prove (measured - measured) / settings.gain == 0.0
   prove identical(controller.model.level, first.applied)
-  prove identical(controller.make_up, owed(first, settings))
-  proof needs_no_move(applied, controller.make_up, settings)
+  prove identical(controller.make_up.latest, owed(first, settings))
+  proof needs_no_move(applied, controller.make_up.latest, settings)
   controller
 }
 
@@ -212,11 +217,19 @@ pub fn Controller.observe(edit self, reading: Reading) fails BadInput {
     @model.follows(old @model, reading.at - old @now, reading.applied)
   }
 
-  // Only the latest reading is made up for, so nothing can build up. Nothing is made up without an
-  // allowance, or for an exact actuator.
-  claim if succeeds { @make_up == owed(reading, @settings) }
-  spec is_exact = (reading.asked else reading.applied) == reading.applied
-  claim if succeeds and (is_exact or @settings.actuator_allowance == 0.0) { @make_up == 0.0 }
+  // Only the latest reading is made up for, and at a limit one earlier one, so nothing can build
+  // up. Nothing is made up without an allowance or `asked`, or for an actuator that has stayed
+  // exact.
+  claim if succeeds {
+    @make_up.latest == owed(reading, @settings)
+      and @make_up.follows(old @make_up, @settings, reading.asked, reading.applied)
+  }
+
+  spec stays_exact = (old self).owes_nothing() and reading.asked == reading.applied
+  claim if succeeds
+      and (stays_exact or reading.asked is none or @settings.actuator_allowance == 0.0) {
+    @owes_nothing()
+  }
 
   // The delay changes only within three horizons of a revealing change.
   spec reported = Applied { output: reading.applied, until: reading.at }
@@ -287,7 +300,10 @@ pub fn Controller.observe(edit self, reading: Reading) fails BadInput {
   if reading.at <= @now { fail :at }
   measurement = checked_measurement(reading)
   applied = Value.of(reading.applied) else fail :applied
-  asked = Value.of(reading.asked else applied) else fail :asked
+  asked = checked_asked(reading)
+
+  steering = @steering(@settings, @estimator.caution.level, @model.level, @level_measured)
+  @make_up.observe(@settings, asked, applied, steering)
 
   interval = reading.at - @now
   silence = reading.at - @estimator.measured_at
@@ -295,7 +311,6 @@ pub fn Controller.observe(edit self, reading: Reading) fails BadInput {
   @longest_hold = longest_hold_after(interval, @longest_hold, @settings)
   @now = reading.at
   @applied = applied
-  @make_up = make_up_for(asked, applied, @settings)
   @model.advance(interval, applied)
   @estimator.observe(@now, measurement, applied, @model)
   if measurement is some(measured) {
@@ -323,10 +338,9 @@ fn checked_measurement(reading: Reading) -> Value? fails BadInput {
   Value.of(measured) else fail :measured
 }
 
-// What was asked for included the last make-up. So a bias is canceled, and whatever is rounded off
-// is carried along until it adds up to a step.
-fn make_up_for(asked: Value, applied: Value, settings: ValidSettings) -> Value {
-  (asked - applied).clamp(-settings.actuator_allowance, settings.actuator_allowance)
+fn checked_asked(reading: Reading) -> Value? fails BadInput {
+  asked = try reading.asked
+  Value.of(asked) else fail :asked
 }
 
 // Returns the output to apply until the next reading. Asking changes nothing, so you're free to
@@ -338,14 +352,14 @@ pub fn Controller.output(self, target: F64) -> F64 fails BadInput {
   // It's the plain output but for what's made up, and that's never more than the allowance.
   spec allowance = @settings.actuator_allowance
   claim if succeeds {
-    result == made_up(@plain_output(target), @make_up, @settings)
+    result == made_up(@plain_output(target), @make_up.amount(@aim(target)), @settings)
   }
 
   claim if succeeds {
     @plain_output(target) + -allowance <= result <= @plain_output(target) + allowance
   }
 
-  claim if succeeds and @make_up == 0.0 { result == @plain_output(target) }
+  claim if succeeds and @owes_nothing() { result == @plain_output(target) }
 
   // Outside a test, the plain output is never over a move from the latest applied one, unless that
   // was so far outside the limits that it has to jump to the nearest.
@@ -361,19 +375,26 @@ pub fn Controller.output(self, target: F64) -> F64 fails BadInput {
     and @outgoing is none
     and (target - @measured) / @settings.gain == @model.level - @level_measured
   spec holding = moved_toward(@model.level, @applied, @settings)
-  claim if succeeds and is_on_its_way { result == made_up(holding, @make_up, @settings) }
+  claim if succeeds and is_on_its_way {
+    result == made_up(holding, @make_up.amount(@aim(target)), @settings)
+  }
 
   goal = Value.of(target) else fail :target
   plain = @plain_output(goal)
-  proof keeps_order(plain, -allowance, plain, @make_up)
-  proof keeps_order(plain, @make_up, plain, allowance)
+  make_up = @make_up.amount(@aim(goal))
+  proof keeps_order(plain, -allowance, plain, make_up)
+  proof keeps_order(plain, make_up, plain, allowance)
   prove if is_on_its_way {
-    made_up(plain, @make_up, @settings) == made_up(holding, @make_up, @settings)
+    made_up(plain, make_up, @settings) == made_up(holding, make_up, @settings)
   } by {
-    same_made_up(plain, holding, @make_up, @settings)
+    same_made_up(plain, holding, make_up, @settings)
   }
 
-  (plain + @make_up).clamp(@settings.min_output, @settings.max_output)
+  (plain + make_up).clamp(@settings.min_output, @settings.max_output)
+}
+
+fn Controller.aim(self, target: F64) -> Aim {
+  if @step_test?.output() is some(held) { :held(held) } else { :target(target) }
 }
 
 // Returns the output that an exact actuator should be asked for.
@@ -441,11 +462,24 @@ fn Controller.steer(
   level: Value,
   level_measured: Value,
 ) -> F64 {
-  // This is a PI controller whose integral term is the model's level. That only follows what was
-  // applied, so it can't wind up.
-  shortfall = (target - @measured) / settings.gain - (level - level_measured)
-  correction = push(settings, caution, @timing()) * shortfall
-  (level + correction).clamp(settings.min_output, settings.max_output)
+  wanted = @steering(settings, caution, level, level_measured).toward(target)
+  wanted.clamp(settings.min_output, settings.max_output)
+}
+
+fn Controller.steering(
+  self,
+  settings: ValidSettings,
+  caution: Share,
+  level: Value,
+  level_measured: Value,
+) -> Steering {
+  Steering {
+    level,
+    push: push(settings, caution, @timing()),
+    measured: @measured,
+    gain: settings.gain,
+    on_its_way: level - level_measured,
+  }
 }
 
 // Returns the measurement that's expected once the delay has passed: the latest one, plus the
@@ -659,6 +693,8 @@ spec fn owed(reading: Reading, settings: Settings) -> F64 {
   missing.clamp(-settings.actuator_allowance, settings.actuator_allowance)
 }
 
+spec fn Controller.owes_nothing(self) -> Bool { @make_up.latest == 0.0 and @make_up.earlier == 0.0 }
+
 // Where one move gets to from the applied output, on the way to the one that's wanted.
 spec fn moved_toward(wanted: F64, applied: F64, settings: Settings) -> F64 {
   goal = wanted.clamp(settings.min_output, settings.max_output)
@@ -716,8 +752,10 @@ proof fn starts_unmoved(earlier: Controller, later: Controller, target: Value) {
 
   if earlier.plain_output(target) returns one and later.plain_output(target) returns other {
     prove other == one
-    keeps_order(one, later.make_up, other, later.make_up)
-    keeps_order(other, later.make_up, one, later.make_up)
+    if later.make_up.amount(:target(target)) returns make_up {
+      keeps_order(one, make_up, other, make_up)
+      keeps_order(other, make_up, one, make_up)
+    }
   }
 }
 

@@ -75,6 +75,9 @@ pub fn FineRig.steer(
 ) -> ignorable List<Row> {
   var rows = List<Row>()
   end = @now + time
-  while @now < end { rows.push(@apply(@controller.output(target), gaps[rows.size % gaps.size])) }
+  while @now < end {
+    rows.push(@apply(@controller.output(target), gaps[rows.size % gaps.size]))
+  }
+
   rows
 }

@@ -134,6 +134,7 @@ test "whatever is reported, a largest move only holds the output back" (
 ) {
   move = F64(halves) / 2.0
   var free = Controller.new(right, first), now = 0s
+  var misses = List<F64>(), at_limit: F64? = none
   var limited = Controller.new(
     Settings { ..right, largest_move: move, actuator_allowance: F64(allowance) },
     first,
@@ -162,8 +163,16 @@ test "whatever is reported, a largest move only holds the output back" (
     }
 
     make_up = ((asked else applied) - applied).clamp(-F64(allowance), F64(allowance))
-    expected = (moved.clamp(0.0, 100.0) + make_up).clamp(0.0, 100.0)
-    expect limited.output(F64(report.target)).is_near(expected, 1e-12)
+    misses.push(make_up)
+
+    // Earlier misses can be made up too, from a reading at a limit until the actuator moves.
+    is_at_limit = asked is some(output)
+      and (at_limit == applied or [output, applied].any(it => not (0.0 < it < 100.0)))
+    at_limit = if is_at_limit { applied } else { none }
+    counted = misses.last_items(if is_at_limit { misses.size } else { 1 })
+    expected = counted.map(miss => (moved.clamp(0.0, 100.0) + miss).clamp(0.0, 100.0))
+    given = limited.output(F64(report.target))
+    expect expected.any(low => low - 1e-12 <= given) and expected.any(high => given <= high + 1e-12)
     expect limited.predicted() == free.predicted() and limited.caution() == free.caution()
   }
 }

@@ -1,5 +1,5 @@
 // Where a heater ends up when its actuator only has a few steps.
-import smith { Settings }
+import smith { Settings, TestPlan }
 import ./fine_rig { FineRig, Heater, trained }
 import ./rig { mean, worst_miss }
 import ./stepping { right }
@@ -43,29 +43,73 @@ type GainPercent = Int where 75 <= it <= 130
 // A target whose output is `depth` percent of a step inside the lowest or the highest one.
 data Place { is_high: Bool, depth: Percent }
 
+// The lag is in seconds, and the response time in threes of them.
+data Loop { lag: u8, response: u8?, gain_percent: GainPercent }
+
+// Returns how far the mean is from its target, as a share of one step's effect.
+fn share_missed(step: F64, place: Place, drawn: Loop) -> F64 {
+  gain = 0.006 * F64(drawn.gain_percent)
+  heater = Heater { gain, lag: 1s * Int(drawn.lag), actuator: :rounds_to(step) }
+  highest = min(heater.actuator.gives(100.0), 100.0)
+  depth = min(step, highest) * F64(place.depth) / 100.0
+  target = 45.0 + gain * ((if place.is_high { highest - depth } else { depth }) - 50.0)
+  settings = Settings {
+    ..right,
+    time_constant: heater.lag,
+    response_time: drawn.response.map(count => 3s * Int(count)),
+    actuator_allowance: step / 2.0,
+  }
+
+  var rig = FineRig(settings, heater)
+  rig.steer(target, 12h)
+  (mean(rig.steer(target, 4h)) - target).abs() / (gain * step)
+}
+
 test "whatever an actuator rounds to, the mean is on any target that it can reach" (
-  drawn_step: Step,
+  step: Step,
   place: Place,
-  lag: u8,
-  response: u8?,
-  gain_percent: GainPercent,
+  drawn: Loop,
 ) {
   set_time_limit(120s)
-  for step in [F64(drawn_step), 100.0] {
-    gain = 0.006 * F64(gain_percent)
-    heater = Heater { gain, lag: 1s * Int(lag), actuator: :rounds_to(step) }
-    highest = min(heater.actuator.gives(100.0), 100.0)
-    depth = min(step, highest) * F64(place.depth) / 100.0
-    target = 45.0 + gain * ((if place.is_high { highest - depth } else { depth }) - 50.0)
-    settings = Settings {
-      ..right,
-      time_constant: heater.lag,
-      response_time: response.map(count => 3s * Int(count)),
-      actuator_allowance: step / 2.0,
-    }
+  for size in [F64(step), 100.0] { expect share_missed(size, place, drawn) <= 0.02 }
+}
 
-    var rig = FineRig(settings, heater)
-    rig.steer(target, 4h)
-    expect mean(rig.steer(target, 4h)).is_near(target, 0.02 * gain * step)
-  }
+test "the mean is on target though the highest step falls short of the limit" {
+  brisk = Loop { lag: 11, response: 0, gain_percent: 75 }
+  expect share_missed(12.0, Place { is_high: true, depth: 4 }, brisk) <= 0.02
+}
+
+test "once a clamp has ended, nothing more is made up for it" {
+  heater = Heater { lag: each(0s, 1m), ceiling: 80.0 }
+  settings = Settings { ..right, time_constant: heater.lag, actuator_allowance: 100.0 }
+  var rig = trained(settings, heater)
+  rig.steer(70.0, each(4m, 2h))
+  expect rig.controller.output(70.0) == 100.0
+
+  rig.heater.ceiling = 100.0
+  rig.steer(70.0, 5s)
+  expect rig.controller.output(70.0) < 100.0
+}
+
+test "a target that was out of reach doesn't keep an on-off heater on" {
+  settings = Settings { ..right, actuator_allowance: 100.0 }
+  var rig = trained(settings, Heater { actuator: :rounds_to(100.0) })
+  rig.steer(45.0, each(0s, 5s))
+  rig.steer(1000.0, each(4m, 2h))
+  expect rig.steer(45.0, 10s).any(row => row.applied == 0.0)
+
+  // One tick on or off moves the heater by 2.5 degrees.
+  expect worst_miss(rig.steer(45.0, 2h)[12m / 5s..], 45.0) <= 2.5 + 0.5
+}
+
+test "an on-off heater gives a step test's outputs on average, and is measured closely" {
+  settings = Settings { ..right, actuator_allowance: 100.0 }
+  var rig = FineRig(settings, Heater { actuator: :rounds_to(100.0) })
+  rig.apply(0.0, 1h)
+  rig.controller.start_test(TestPlan { step: 20.0, band: 20.0, time_limit: 3h })
+  while rig.controller.output(45.0) == 0.0 { rig.apply(0.0) }
+  expect rig.steer(each(-1000.0, 1000.0), 500s).count(row => row.applied == 100.0) == 20
+
+  rig.steer(45.0, 3h)
+  expect rig.controller.test_status() is :found(found) and found.gain.is_near(0.6, 0.012)
 }
