@@ -35,3 +35,36 @@ test "without a largest move, it settles and stays trusted" {
   expect worst_miss(rig.steer(55.0, 24h), 55.0) <= 0.1
   expect rig.controller.caution() < 0.05
 }
+
+type GainPercent = Int where 100 <= it <= 150
+type LagPercent = Int where 80 <= it <= 100
+type Minutes = Int where 10 <= it <= 60
+type Seconds = Int where 5 <= it <= 30
+type Twentieths = Int where 1 <= it <= 20
+
+test "no slightly wrong model is left swinging, whatever its largest move and response time" (
+  gain: GainPercent,
+  lag: LagPercent,
+  declared_lag: Minutes,
+  response: Seconds,
+  move: Twentieths,
+  is_weak: Bool,
+) {
+  set_time_limit(120s)
+  settings = Settings {
+    ..right,
+    time_constant: 1m * declared_lag,
+    response_time: 1s * response,
+    largest_move: F64(move) / 20.0,
+    actuator_allowance: 2.0,
+  }
+
+  heater = Heater {
+    gain: 0.006 * F64(gain),
+    lag: settings.time_constant * lag / 100,
+    actuator: if is_weak { :scales_by(0.98) } else { :exact },
+  }
+
+  var rig = after_two_days(settings, heater)
+  expect worst_miss(rig.steer(55.0, 6h), 55.0) <= 0.1
+}
