@@ -17,7 +17,7 @@
 6. A correction that's still on its way isn't made again, and a poor fit makes the response softer.
 7. A reading that's refused changes nothing.
 8. What's added for my actuator never exceeds what I declared, and asking for an output changes nothing.
-9. A loop that would settle at full caution isn't left swinging because its model was once trusted,
+9. With or without a largest move, a loop that would settle at full caution isn't left swinging,
    within the limits that README.md gives.
 10. One disturbance or one outage costs a good model no lasting trust.
 11. A test asks only for its base or base plus step, apart from what's made up. Its step never
@@ -65,7 +65,10 @@
 - After a long gap between readings, the push is sized for another. That wears off in the length of
   the gap, or in two time constants if that's sooner.
 - Caution that a clear response or a swing called for stays until another clear response fits better.
-  One that calls for no caution also clears the count toward a swing.
+  One that calls for no caution also clears the count toward a swing, but not toward one that the
+  largest move holds back.
+- An output counts as a whole move if it's within a tenth of one. That goes by `asked`, or `applied`
+  if there's none, less the previous reading's miss.
 - A large disturbance that overlaps a response can mislead the estimate, until the next clean step.
 - One wild measurement is believed: it moves the output, and keeps the controller cautious until it
   has faded from the evidence.

@@ -152,10 +152,14 @@ Each tick of `max_delay` costs about 50 bytes, and 10 ns a reading (bench/main.s
 ### When a trusted model goes wrong
 **If the model's error keeps going back and forth, caution becomes full, and stays so until a clear response fits better.** The error is the measurement less the model's version of it. It has to both rise and fall in each of four stretches of six horizons, and these are only forgotten after sixteen calm ones in a row. One disturbance or one outage doesn't do that, however large it is. The rule has these limits, with figures for the heater above:
 - **It takes 24 horizons** (two hours) from when the swing is large enough to count, and a gap between measurements counts as one horizon at most. A swing that grows slowly can take a day or more to reach that size.
-- **A small swing can remain.** Take the effect that a `revealing_change` has in a horizon (2.5 degrees). An error counts from 7.5% of that, lowest to highest (0.2), if some twenty measurements trace each cycle. With fewer, or with noise, it needs up to 25% (0.6). The process itself can swing by about twice its error. A small `largest_move` can hold a swing below that size, so that it's never ended.
+- **A small swing can remain.** Take the effect that a `revealing_change` has in a horizon (2.5 degrees). An error counts from 7.5% of that, lowest to highest (0.2), if some twenty measurements trace each cycle. With fewer, or with noise, it needs up to 25% (0.6). The process itself can swing by about twice its error.
 - **A very quick swing is partly taken for noise,** and can stay several times larger. That takes a `response_time` far below the default.
 - **Other things can leave it cautious:** repeated disturbances, a sensor whose noise or resolution spans that 25%, or frequent changes of target with a real gain over one and a half times yours. For such a sensor, raise `revealing_change`.
 - **Trust only returns with a clear response,** such as to a change of target, or by accepting a test's findings. Measurements over half a horizon apart may never show one.
+
+A `largest_move` makes each correction late, so that even a slightly wrong model can swing. **So caution also becomes full if the output keeps being held back while the model goes back and forth.** That takes four stretches in a row, however well the model fits meanwhile. In each, the output makes whole moves for a fifth of the time, the model's version of the measurement both rises and falls by the size above, and the error does by over 2% of that. This rule has the same limits, and these:
+- **It can't tell such a swing from one that you ask for.** A target that keeps the output at its largest move, to and fro for 24 horizons, makes it cautious until a later response, unless the model is right to within 2%. So can noise, with a very short `response_time`.
+- **It only knows the move that you declared.** If your actuator can only change so fast by itself, give that as `largest_move`.
 
 ## What's proved
 These hold for every call that returns. Times are taken to differ by under 36,000 years, where a Duration ends. The *plain output* is the output before anything is made up for your actuator. **It isn't proved that the process settles,** or that it stays within any bounds.
@@ -187,7 +191,7 @@ The proofs say what can't happen. They would still hold if the controller never 
 - At the default response time, a trusted model that goes wrong isn't left swinging, with up to three times the gain, any delay in the range and generated gaps between measurements. One disturbance, or slight noise, leaves no lasting caution.
 - A poor fit raises caution, and more caution gives a softer push.
 - With the right gain, the loop settles without windup or much overshoot. Settling after a change of target is tested with a real gain from half to three times the model's, and a time constant from half to twice.
-- With a largest move and the default response time, a right model still settles, and one that goes wrong isn't left swinging. **With a much shorter `response_time`, a slightly wrong model can swing widely for good** (REVIEWS.md, bug 1). A largest move changes neither the prediction nor caution, for the same readings.
+- With a largest move and the default response time, a right model still settles, and one that goes wrong isn't left swinging. Nor is a slow process with a response time of one to six ticks, up to half as much gain again and a lag up to a fifth shorter. For the same readings, a largest move doesn't change the prediction, and changes caution only by its rule for swings.
 - The target is reached with an actuator that rounds, scales or adds, within the allowance. That includes an on-off one, and so how much of a remembered miss is made up, and when it's forgotten.
 - Under generated patterns of readings and measurements, a right model settles, and so does a wrong gain at full caution.
 - A change of output that's large and quick enough always counts as revealing.

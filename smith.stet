@@ -302,6 +302,7 @@ pub fn Controller.observe(edit self, reading: Reading) fails BadInput {
   applied = Value.of(reading.applied) else fail :applied
   asked = checked_asked(reading)
 
+  is_held = @is_whole_move(asked else applied)
   steering = @steering(@settings, @estimator.caution.level, @model.level, @level_measured)
   @make_up.observe(@settings, asked, applied, steering)
 
@@ -312,7 +313,7 @@ pub fn Controller.observe(edit self, reading: Reading) fails BadInput {
   @now = reading.at
   @applied = applied
   @model.advance(interval, applied)
-  @estimator.observe(@now, measurement, applied, @model)
+  @estimator.observe(@now, measurement, applied, @model, is_held)
   if measurement is some(measured) {
     @measured = measured
     @model_measured = proof_only(@model)
@@ -341,6 +342,13 @@ fn checked_measurement(reading: Reading) -> Value? fails BadInput {
 fn checked_asked(reading: Reading) -> Value? fails BadInput {
   asked = try reading.asked
   Value.of(asked) else fail :asked
+}
+
+// Returns true if the next output, apart from what's made up, went just as far as the largest move
+// allows. It may be a tenth off, since a reading needn't report it exactly.
+fn Controller.is_whole_move(self, output: Value) -> Bool {
+  move = @settings.largest_move else return false
+  0.9 * move <= (output - @make_up.latest - @applied).abs() <= 1.1 * move
 }
 
 // Returns the output to apply until the next reading. Asking changes nothing, so you're free to

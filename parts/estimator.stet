@@ -94,13 +94,15 @@ fn scales_for(settings: ValidSettings) -> Scales {
   }
 }
 
-// Takes in a reading, once the model has been run up to it.
+// Takes in a reading, once the model has been run up to it. `is_held` says that the largest move
+// held its output back.
 pub fn Estimator.observe(
   edit self,
   now: Duration,
   measurement: Value?,
   applied: Value,
   model: Model,
+  is_held: Bool = false,
 ) {
   proved require now >= @variation.latest
   claim @handover.follows(old @handover)
@@ -124,7 +126,7 @@ pub fn Estimator.observe(
     level = part_way(model.level_before(fade.from), model.level_before(fade.to), fade.share)
     gap = @measurements.latest.float_seconds() / @scales.horizon
     has_passed = @is_confirmed() and fits_well(@faded_misfit())
-    identical(@swing, (old @swing).after(gap, measured, @scales.gain * level, has_passed))
+    identical(@swing, (old @swing).after(gap, measured, @scales.gain * level, has_passed, is_held))
   }
 
   @variation.add(now, applied)
@@ -143,7 +145,7 @@ pub fn Estimator.observe(
 
   // The misfit fades along with the delay, or adopting one would jolt the output by way of caution.
   misfit = @handover.blend(delay => @evidence.misfit(delay))
-  @swing = @swing.after(horizons, measured, modeled, @is_confirmed() and fits_well(misfit))
+  @swing = @swing.after(horizons, measured, modeled, @is_confirmed() and fits_well(misfit), is_held)
   @caution.update(horizons, misfit, @is_confirmed(), @swing.is_under_way(), @spacing())
 
   if found is some(delay) and @is_confirmed() and @evidence.rules_out(@handover.to, delay) {

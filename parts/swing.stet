@@ -29,6 +29,12 @@ const highest_bar = 5.0
 // under this share of it is just a slightly wrong model following its target.
 const harmless_share = 0.5
 
+// But a largest move makes each correction late, and then even a slight error can feed a swing. So
+// if the output is held back for this share of a stretch, it's the model's own movement that has to
+// pass the bar. Only an error under this share of that is harmless.
+const held_share = 0.2
+const harmless_when_held = 0.02
+
 // A filtered value, and the furthest that it has gone each way.
 type Travel { value: F64, low: F64, high: F64, rise: F64 = 0.0, fall: F64 = 0.0 }
 
@@ -45,6 +51,8 @@ fn Travel.toward(self, latest: F64, share: Share) -> Travel {
   }
 }
 
+fn Travel.both_ways(self) -> F64 { min(@rise, @fall) }
+
 type Stretch {
   error: Travel,
   modeled: Travel,
@@ -52,10 +60,16 @@ type Stretch {
   measured: F64,
   distance: F64 = 0.0,
   steps: Int = 0,
+  // How long it has lasted, and for how much of that the largest move held the output back.
   horizons: F64 = 0.0,
+  horizons_held: F64 = 0.0,
 }
 
-fn Stretch.after(self, horizons: F64, measured: F64, modeled: F64) -> Stretch {
+fn Stretch.new(measured: F64, modeled: F64) -> Stretch {
+  Stretch { error: Travel(measured - modeled), modeled: Travel(modeled), measured }
+}
+
+fn Stretch.after(self, horizons: F64, measured: F64, modeled: F64, is_held: Bool) -> Stretch {
   share = closed_in(horizons, noise_cutoff)
   Stretch {
     error: @error.toward(measured - modeled, share),
@@ -64,6 +78,7 @@ fn Stretch.after(self, horizons: F64, measured: F64, modeled: F64) -> Stretch {
     distance: @distance + (measured - @measured).abs(),
     steps: if measured == @measured { @steps } else { @steps + 1 },
     horizons: @horizons + min(horizons, 1.0),
+    horizons_held: if is_held { @horizons_held + min(horizons, 1.0) } else { @horizons_held },
   }
 }
 
@@ -71,10 +86,29 @@ fn Stretch.next(self) -> Stretch {
   Stretch { error: Travel(@error.value), modeled: Travel(@modeled.value), measured: @measured }
 }
 
-fn Stretch.is_restless(self, faint: F64) -> Bool {
+fn Stretch.bar(self, faint: F64) -> F64 {
   mean_step = if @steps == 0 { 0.0 } else { @distance / F64(@steps) }
-  bar = (noise_margin * mean_step).clamp(lowest_bar * faint, highest_bar * faint)
-  min(@error.rise, @error.fall) > max(bar, harmless_share * (@modeled.high - @modeled.low))
+  (noise_margin * mean_step).clamp(lowest_bar * faint, highest_bar * faint)
+}
+
+fn Stretch.is_restless(self, faint: F64) -> Bool {
+  @error.both_ways() > max(@bar(faint), harmless_share * (@modeled.high - @modeled.low))
+}
+
+fn Stretch.is_chasing(self, faint: F64) -> Bool {
+  @horizons_held >= held_share * @horizons
+    and @modeled.both_ways() > @bar(faint)
+    and @error.both_ways() > harmless_when_held * @modeled.both_ways()
+}
+
+// The stretches in a row in which an output that was held back chased the process to and fro. Such
+// a swing can look like one clear response after another, so no good fit clears these.
+type Chase { stretch: Stretch, count: Int = 0 }
+
+// Takes in its stretch as a measurement has left it.
+fn Chase.after(self, stretch: Stretch, faint: F64) -> Chase {
+  if stretch.horizons < stretch_time { return Chase { ..self, stretch } }
+  Chase { stretch: stretch.next(), count: if stretch.is_chasing(faint) { @count + 1 } else { 0 } }
 }
 
 pub type Swing {
@@ -84,29 +118,42 @@ pub type Swing {
   // The restless stretches that aren't forgotten, and the calm ones since the last of them.
   restless: Int = 0,
   calm: Int = 0,
+  chase: Chase,
 }
 
 // Starts from a measurement, and the model's version of it.
 pub fn Swing.new(faint: F64, measured: F64, modeled: F64) -> Swing {
-  error = measured - modeled
-  stretch = Stretch { error: Travel(error), modeled: Travel(modeled), measured }
-  Swing { faint, stretch }
+  stretch = Stretch(measured, modeled)
+  Swing { faint, stretch, chase: Chase { stretch } }
 }
 
 // Takes in a measurement that came some horizons after the last one. `is_cleared` says that the
-// model has just passed a test, so that what came before is no longer held against it.
-pub fn Swing.after(self, horizons: F64, measured: F64, modeled: F64, is_cleared: Bool) -> Swing {
-  if is_cleared { return Swing(@faint, measured, modeled) }
+// model has just passed a test, so that what came before is no longer held against it. `is_held`
+// says that the latest output was a whole largest move from the one before.
+pub fn Swing.after(
+  self,
+  horizons: F64,
+  measured: F64,
+  modeled: F64,
+  is_cleared: Bool,
+  is_held: Bool = false,
+) -> Swing {
+  chase = @chase.after(@chase.stretch.after(horizons, measured, modeled, is_held), @faint)
+  if is_cleared {
+    return Swing { faint: @faint, stretch: Stretch(measured, modeled), chase }
+  }
 
-  stretch = @stretch.after(horizons, measured, modeled)
-  if stretch.horizons < stretch_time { return Swing { ..self, stretch } }
+  stretch = @stretch.after(horizons, measured, modeled, is_held)
+  if stretch.horizons < stretch_time { return Swing { ..self, stretch, chase } }
   if stretch.is_restless(@faint) {
-    return Swing { ..self, stretch: stretch.next(), restless: @restless + 1, calm: 0 }
+    return Swing { ..self, stretch: stretch.next(), restless: @restless + 1, calm: 0, chase }
   }
 
   calm = @calm + 1
   restless = if calm < calm_needed { @restless } else { 0 }
-  Swing { ..self, stretch: stretch.next(), restless, calm }
+  Swing { ..self, stretch: stretch.next(), restless, calm, chase }
 }
 
-pub fn Swing.is_under_way(self) -> Bool { @restless >= restless_needed and @calm == 0 }
+pub fn Swing.is_under_way(self) -> Bool {
+  (@restless >= restless_needed and @calm == 0) or @chase.count >= restless_needed
+}

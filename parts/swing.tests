@@ -69,3 +69,24 @@ test "an error that goes out and comes back is never a swing" (out: List<Move>, 
     expect swing.restless <= 1
   }
 }
+
+// Runs a stretch for each of these shares of time for which the output is held back. In each, the
+// model makes a wave of some height and keeps passing tests, with an error of a share of that.
+fn is_chased(held_shares: [F64], height: F64 = 10.0, error: F64 = 0.1) -> Bool {
+  var swing = Swing(1.0, 0.0, 0.0)
+  for share in held_shares {
+    for step in 1..=96 {
+      modeled = height * (1.0 - (tau * F64(step) / 96.0).cos()) / 2.0
+      is_held = F64(step) <= share * 96.0
+      swing = swing.after(6.0 / 96.0, modeled * (1.0 + error), modeled, is_cleared: true, is_held)
+    }
+  }
+
+  swing.is_under_way()
+}
+
+expect is_chased([1.0; 4]) and not is_chased([1.0; 3])
+expect not is_chased([1.0, 1.0, 1.0, 0.0, 1.0, 1.0, 1.0])
+expect is_chased([0.21; 4]) and not is_chased([0.19; 4])
+expect is_chased([1.0; 4], height: 1.6) and not is_chased([1.0; 4], height: 1.4)
+expect is_chased([1.0; 4], error: 0.021) and not is_chased([1.0; 4], error: 0.019)

@@ -1,6 +1,6 @@
 // Swings that a largest move keeps going, by making each correction late.
 import smith { Settings }
-import ./fine_rig { FineRig, Heater }
+import ./fine_rig { FineRig, Heater, trained }
 import ./rig { worst_miss }
 import ./stepping { right }
 
@@ -67,4 +67,37 @@ test "no slightly wrong model is left swinging, whatever its largest move and re
 
   var rig = after_two_days(settings, heater)
   expect worst_miss(rig.steer(55.0, 6h), 55.0) <= 0.1
+}
+
+// Moves the target back and forth for a day, holding each for some time. Returns the most caution.
+fn most_caution(edit rig: FineRig, time: Duration) -> F64 {
+  var most = 0.0
+  for count in 0..24h / time {
+    rig.steer(if count % 2 == 0 { 50.0 } else { 40.0 }, time)
+    most = max(most, rig.controller.caution())
+  }
+
+  most
+}
+
+const gentle = Settings { ..right, largest_move: 0.2 }
+
+test "changes of target aren't taken for a swing, if the model is right or they leave time to rest" {
+  (gain, time) = each((0.6, 10m), (0.66, 1h))
+  var rig = trained(gentle, Heater { gain })
+  expect most_caution(edit rig, time) < 0.01
+}
+
+test "changes that keep the output held back are, until a response after they've ended" {
+  var rig = trained(gentle, Heater { gain: 0.66 })
+  expect most_caution(edit rig, 10m) > 0.99
+  for target in [40.0, 50.0] { rig.steer(target, 2h) }
+  expect rig.controller.caution() < 0.01
+}
+
+test "an actuator that switches by a largest move isn't taken to be held back" {
+  settings = Settings { ..right, actuator_allowance: 100.0, largest_move: 100.0 }
+  var rig = FineRig(settings, Heater { gain: 0.66, actuator: :rounds_to(100.0) })
+  rig.steer(22.0, 24h)
+  expect rig.controller.caution() < 0.01
 }
