@@ -1,0 +1,42 @@
+// A steady wave can't tell apart delays that differ by whole periods.
+import math { tau }
+import ./fine_rig { FineRig, Heater, trained }
+import ./rig { Row, peak }
+import ./stepping { right }
+
+// A sine wave in the target, or else in an output that's applied by hand.
+data Wave { period: Duration, height: F64, is_by_hand: Bool = false }
+
+fn follow(edit rig: FineRig, wave: Wave, time: Duration = 2h) -> ignorable List<Row> {
+  var rows = List<Row>()
+  for tick in 0..time / 5s {
+    offset = wave.height * (tau * 5.0 * F64(tick) / wave.period.float_seconds()).sin()
+    asked = if wave.is_by_hand { 50.0 + offset } else { rig.controller.output(45.0 + offset) }
+    rows.push(rig.apply(asked))
+  }
+
+  rows
+}
+
+fn stays_near(rows: [Row], delay: Int) -> Bool { rows.all(row => (row.delay - delay).abs() <= 1) }
+
+test "a wave in the target leaves the delay, and the next rise doesn't overshoot" {
+  var rig = trained(right, Heater { delay: 242s })
+  expect rig.controller.delay() == 48
+  expect stays_near(follow(edit rig, Wave { period: 152s, height: 10.0 }), 48)
+  expect peak(rig.steer(60.0, 2h)) <= 60.3
+}
+
+test "a wave that's applied by hand leaves the delay" {
+  var rig = trained(right, Heater { delay: 142s })
+  expect stays_near(follow(edit rig, Wave { period: 98s, height: 20.0, is_by_hand: true }), 28)
+}
+
+test "after a wave, a step still reveals a delay that has changed by a period" {
+  var rig = trained(right, Heater { delay: 242s })
+  follow(edit rig, Wave { period: 152s, height: 10.0 })
+  rig.steer(45.0, 1h)
+  rig.heater.delay = 90s
+  rig.steer(60.0, 20m)
+  expect rig.controller.delay() == 18
+}
