@@ -1,5 +1,6 @@
 // A steady wave can't tell apart delays that differ by whole periods.
 import math { tau }
+import smith { Settings }
 import ./fine_rig { FineRig, Heater, trained }
 import ./rig { Row, peak }
 import ./stepping { right }
@@ -39,4 +40,26 @@ test "after a wave, a step still reveals a delay that has changed by a period" {
   rig.heater.delay = 90s
   rig.steer(60.0, 20m)
   expect rig.controller.delay() == 18
+}
+
+type DelayTenths = Int where 600 <= it <= 3000
+type PeriodTenths = Int where 150 <= it <= 2400
+
+test "no steady wave moves a right delay, wherever that and its period fall between ticks" (
+  delay: DelayTenths,
+  period: PeriodTenths,
+  lag: u8,
+  is_by_hand: Bool,
+  is_noisy: Bool,
+) {
+  set_time_limit(120s)
+  heater = Heater { delay: 100ms * delay, lag: 1s * Int(lag) }
+  var rig = trained(Settings { ..right, time_constant: heater.lag }, heater)
+  found = rig.controller.delay()
+  expect (5s * found - heater.delay).abs() < 5s
+
+  if is_noisy { rig.heater.noise = 0.05 }
+  wave = Wave { period: 100ms * period, height: 20.0, is_by_hand }
+  expect stays_near(follow(edit rig, wave), found)
+  expect stays_near(rig.steer(45.0, 30m), found)
 }
