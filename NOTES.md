@@ -29,6 +29,7 @@
 15. Apart from what's made up, the output is never further than my largest move from the latest
     applied output. It gives way only to rules 5 and 11: an output that was applied further than that
     outside my limits is followed by the nearest limit, and a running test asks for its own outputs.
+16. A steady wave never costs me a delay that's right.
 
 ## Other rules
 - A bad `asked` is refused as `BadInput.asked`.
@@ -53,7 +54,9 @@
 - A delay is adopted once there has been a clear best for a horizon and three measurements, and its
   error is under a quarter of the current one's. The best may wander meanwhile by a tick and a
   twentieth of a horizon. Delays that fit equally well, as under a ramp or a steady wave, change
-  nothing.
+  nothing. That goes for one between two ticks too.
+- A delay isn't dropped while the fit gets better again at the end of the range on its side of the
+  best, and explains nine tenths of the movement there.
 - A shorter delay isn't adopted until the current one has had its chance to show.
 - The delay is still found if the real gain is from a quarter to four times the given one.
 - A fade to a new delay takes half a horizon, and at least ten measurements. `delay()` gives the new

@@ -139,6 +139,7 @@ The model is a first-order lag, so it suits a process that settles when its inpu
 Learning is paced by the *horizon*, which is `(max_delay + 1) * tick + time_constant / 4`, so a narrow range learns sooner.
 - **It starts at full caution,** which adds twice the longest delay to the response time. It speeds up once it has seen a clear response that fits.
 - **It learns from changes of target, and from steps by hand,** a horizon or two after the response begins. Disturbances alone seldom teach it anything, and soften it for a few horizons.
+- **A steady wave teaches it nothing,** if delays in your range differ by a whole period of it. The delay stays until something else reveals it, such as a step.
 - **A large disturbance that overlaps a response can mislead it,** since that can look like another gain with another delay. That happens in about one in seven of the tests' overlaps. The next clean step puts it right.
 - **It learns best with a measurement at least every fifth of a horizon.** At half a horizon it needs a step of several times `revealing_change`, and can overlook a poor fit. If the gaps keep being longer it turns cautious, and fully so at a whole horizon. The estimate can be off by about the gap between measurements.
 - **It can't foresee the first long gap.** An output that's held much longer than usual can overshoot, so set `tick` to how often you really take a reading.
@@ -147,7 +148,7 @@ Learning is paced by the *horizon*, which is `(max_delay + 1) * tick + time_cons
   - If its last step falls well short of your limit, a `response_time` of under a tick can leave a little over 2%.
 - **A wrong time constant shifts the estimate** toward the delay that best makes up for it.
 
-Each tick of `max_delay` costs about 50 bytes, and 10 ns a reading (bench/main.stet).
+Each tick of `max_delay` costs about 60 bytes, and 10 ns a reading (bench/main.stet).
 
 ### When a trusted model goes wrong
 **If the model's error keeps going back and forth, caution becomes full, and stays so until a clear response fits better.** The error is the measurement less the model's version of it. It has to both rise and fall in each of four stretches of six horizons, and these are only forgotten after sixteen calm ones in a row. One disturbance or one outage doesn't do that, however large it is. The rule has these limits, with figures for the heater above:
@@ -185,7 +186,7 @@ The output's limits rely on the controller's own gain being finite, which is che
 
 ## What's only tested
 The proofs say what can't happen. They would still hold if the controller never learned anything, and they take the misfit, what counts as a swing or a clear response, the gaps to expect and the strength of the push as the code works them out. These are tested, mostly against a simulated process:
-- The right delay is found, on the evidence that NOTES.md asks for, and its fade ends on time.
+- The right delay is found, on the evidence that NOTES.md asks for, and its fade ends on time. A steady wave doesn't move it, wherever it falls between ticks.
 - Over a whole fade, the output itself moves only a little with each reading.
 - A misfit is measured against the larger of the measured and predicted movements.
 - At the default response time, a trusted model that goes wrong isn't left swinging, with up to three times the gain, any delay in the range and generated gaps between measurements. One disturbance, or slight noise, leaves no lasting caution.

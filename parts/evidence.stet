@@ -45,6 +45,8 @@ type Candidate {
   power: F64 = 0.0,
   // The mean product of that movement and the measured one.
   agreement: F64 = 0.0,
+  // The mean square of how far that movement is from the previous candidate's.
+  apart: F64 = 0.0,
 }
 
 // What the evidence needs to know about the process.
@@ -79,6 +81,7 @@ pub spec fn Evidence.rests_at(self, measured: F64, modeled: F64) -> Bool {
         and candidate.band.slow == modeled
         and candidate.power == 0.0
         and candidate.agreement == 0.0
+        and candidate.apart == 0.0
     }
 }
 
@@ -116,11 +119,14 @@ pub fn Evidence.add(edit self, seconds: F64, measured: Value, model: Model) {
 
   seen = @band.filter(measured, fast_share, slow_share)
   @power += (seen * seen - @power) * weight
+  var sooner = 0.0
   for index, edit candidate in @candidates {
     modeled = @scales.gain * model.delayed(@min_delay + index)
     expected = candidate.band.filter(modeled, fast_share, slow_share)
     candidate.power += (expected * expected - candidate.power) * weight
     candidate.agreement += (expected * seen - candidate.agreement) * weight
+    candidate.apart += ((expected - sooner) * (expected - sooner) - candidate.apart) * weight
+    sooner = expected
   }
 }
 
@@ -140,7 +146,48 @@ pub fn Evidence.finding(self) -> Size? {
   // A ramp fits every delay, and a repeating input fits several that are a period apart.
   if F64(last - first) > max_spread * @scales.horizon_ticks { return none }
   if errors[first..last].any(error => error > bar) { return none }
+
+  // One of those may lie beside a candidate, whose error then only dips. The best may just have had
+  // the luck to fall on a whole tick.
+  var is_falling = true
+  for index, error in errors {
+    was_falling = is_falling
+    is_falling = index + 1 < errors.size and errors[index + 1] < error
+    if was_falling
+        and not is_falling
+        and not (first <= index <= last)
+        and @hides_rival(index, bar) {
+      return none
+    }
+  }
+
   @min_delay + best
+}
+
+// Returns true if a delay within a tick of a candidate's has an error of at most `bar`.
+fn Evidence.hides_rival(self, index: Size, bar: F64) -> Bool {
+  (index > 0 and @error_after(index - 1) <= bar)
+    or (index + 1 < @candidates.size and @error_after(index) <= bar)
+}
+
+// Returns the least error of any delay from a candidate's to the next. Such a delay predicts a
+// blend of their movements.
+fn Evidence.error_after(self, index: Size) -> F64 {
+  (one, other) = (@candidates[index], @candidates[index + 1])
+
+  // These are the weights of the best blend, by least squares.
+  overlap = (one.power + other.power - other.apart) / 2.0
+  for_one = one.agreement * other.power - other.agreement * overlap
+  for_other = other.agreement * one.power - one.agreement * overlap
+  if for_one <= 0.0 or for_other <= 0.0 { return min(@least_error(one), @least_error(other)) }
+
+  share = for_other / (for_one + for_other)
+  rest = 1.0 - share
+  @least_error(Candidate {
+    ..one,
+    power: rest * one.power + share * other.power - rest * share * other.apart,
+    agreement: rest * one.agreement + share * other.agreement,
+  })
 }
 
 // Returns true if the delay that was found is so much better that another must be wrong.
@@ -151,7 +198,18 @@ pub fn Evidence.rules_out(self, delay: Size, found: Size) -> Bool {
   // An early movement may be a disturbance, with the real response still to come. So a longer delay
   // stands until it has predicted a movement of its own.
   if delay > found and candidate.power < 0.5 * best.power { return false }
+
+  // A wrong time constant can shift a delay's fit past an end of the range, where it isn't seen as
+  // a rival of one that's a period off.
+  if delay < found and @dips_at(0, 1) { return false }
+  if delay > found and @dips_at(@candidates.size - 1, @candidates.size - 2) { return false }
   @least_error(candidate) > ruled_out_ratio * @least_error(best) + @rounding()
+}
+
+// Returns true if a candidate explains the movement, and does so better than its neighbor.
+fn Evidence.dips_at(self, index: Size, neighbor: Size) -> Bool {
+  error = @least_error(@candidates[index])
+  error < max_unexplained * @power and error < @least_error(@candidates[neighbor])
 }
 
 // Returns the share of the recent movement that the model gets wrong with a delay, at the gain that

@@ -6,12 +6,12 @@ import ./rig { Row, peak }
 import ./stepping { right }
 
 // A sine wave in the target, or else in an output that's applied by hand.
-data Wave { period: Duration, height: F64, is_by_hand: Bool = false }
+data Wave { period: Duration, height: F64, middle: F64 = 0.0, is_by_hand: Bool = false }
 
 fn follow(edit rig: FineRig, wave: Wave, time: Duration = 2h) -> ignorable List<Row> {
   var rows = List<Row>()
   for tick in 0..time / 5s {
-    offset = wave.height * (tau * 5.0 * F64(tick) / wave.period.float_seconds()).sin()
+    offset = wave.middle + wave.height * (tau * 5.0 * F64(tick) / wave.period.float_seconds()).sin()
     asked = if wave.is_by_hand { 50.0 + offset } else { rig.controller.output(45.0 + offset) }
     rows.push(rig.apply(asked))
   }
@@ -62,4 +62,20 @@ test "no steady wave moves a right delay, wherever that and its period fall betw
   wave = Wave { period: 100ms * period, height: 20.0, is_by_hand }
   expect stays_near(follow(edit rig, wave), found)
   expect stays_near(rig.steer(45.0, 30m), found)
+}
+
+test "a wave leaves a delay at an end of the range, though a wrong lag shifts its fit past that" {
+  (delay, lag) = each((60s, 45s), (300s, 80s))
+  var rig = trained(right, Heater { delay, lag })
+  expect stays_near(follow(edit rig, Wave { period: 230s, height: 20.0 }), delay / 5s)
+}
+
+test "a step on top of a wave still reveals a delay that has changed by a period" {
+  var rig = trained(right, Heater { delay: 242s })
+  wave = Wave { period: 150s, height: 20.0, is_by_hand: true }
+  follow(edit rig, wave)
+  rig.heater.delay = 92s
+  follow(edit rig, wave)
+  follow(edit rig, Wave { ..wave, middle: 10.0 }, 20m)
+  expect rig.controller.delay() == 18
 }
