@@ -1,5 +1,6 @@
 // What a step test finds.
-import smith { NoFindings, Settings, TestPlan }
+import smith { NoFindings, Settings, TestPlan, TestStatus }
+import ./fine_rig { FineRig, Heater }
 import ./rig { Plant, Rig }
 import ./stepping {
   are_close, are_fair, findings, finish, finish_hold, guessed, heater, right, tested, usual_test,
@@ -99,4 +100,25 @@ test "any lag with a delay in the range is measured closely, from any guess with
   rig.controller.start_test(TestPlan { ..usual_test, time_limit: 6h })
   finish(edit rig, gap: lag.ceil_div(10))
   expect are_close(findings(rig), plant)
+}
+
+// Returns what a test finds of a heater whose lag is declared rightly, with readings these gaps
+// apart.
+fn found_for(real: Heater, gaps: [Duration] = [5s]) -> TestStatus {
+  var rig = FineRig(Settings { ..right, time_constant: real.lag }, real)
+  rig.controller.start_test(usual_test)
+  while rig.controller.test_status() is :running { rig.steer(45.0, 1m, gaps) }
+  rig.controller.test_status()
+}
+
+fn is_quick_heater(status: TestStatus, delay: Int) -> Bool {
+  status is :found(found)
+    and (found.delay - delay).abs() <= 1
+    and found.gain.is_near(0.6, 0.02 * 0.6)
+    and found.time_constant <= 6s
+}
+
+test "a quick process has findings though its delay ends just before a reading" {
+  (delay, ticks) = each((119.8s, 24), (179.9s, 36), (239.9s, 48))
+  expect is_quick_heater(found_for(Heater { lag: 1s, delay }), ticks)
 }
