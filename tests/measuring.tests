@@ -122,3 +122,21 @@ test "a quick process has findings though its delay ends just before a reading" 
   (delay, ticks) = each((119.8s, 24), (179.9s, 36), (239.9s, 48))
   expect is_quick_heater(found_for(Heater { lag: 1s, delay }), ticks)
 }
+
+type Milliseconds = Int where 0 <= it <= 3000
+type Halvings = Int where 0 <= it <= 6
+type InnerDelay = Int where 13 <= it <= 59
+
+// A delay's distance from a whole tick is drawn by halving, since the nearest are the hardest.
+test "any quick lag has findings, wherever its delay falls between ticks" (
+  lag: Milliseconds,
+  ticks: InnerDelay,
+  offset: i8,
+  halvings: Halvings,
+) {
+  set_time_limit(120s)
+  for side in [-1, 1] {
+    delay = 5s * ticks + 2.5s * (side * Int(offset)) / (128 << halvings)
+    expect is_quick_heater(found_for(Heater { lag: 1ms * lag, delay }), ticks)
+  }
+}
