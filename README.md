@@ -197,7 +197,7 @@ The proofs say what can't happen. They would still hold if the controller never 
 - Under generated patterns of readings and measurements, a right model settles, and so does a wrong gain at full caution.
 - A change of output that's large and quick enough always counts as revealing.
 - A test gives up no sooner than it should, says the right reason, and holds the base for just one last horizon. Until its findings are accepted, the controller matches one that had the same readings and no test.
-- The rules for rest and fit, and so whether there are findings and how good they are. For the heater they're within 2% in gain, 10% in time constant and a tick in delay. With noise of 0.2 they're within 5%, 25% and 3 ticks.
+- The rules for rest and fit, and so whether there are findings and how good they are. For the heater they're within 2% in gain, 10% in time constant and a tick in delay. With noise of 0.2 they're within 5%, 25% and 3 ticks. An exact lag of under a tick has findings wherever its delay falls between ticks.
 - An accepted model starts out knowing what's on its way, and lasting caution goes. The delay is still learned after that, and caution still returns.
 - It behaves the same in any units, from any origin of time, and on a process that's already running.
 - Extreme inputs don't make it panic.

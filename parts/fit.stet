@@ -14,6 +14,9 @@ const delay_precision = 1.0 / 32.0
 // The time constant is found to about this part of itself, or better.
 const lag_precision = 1.0 / 1024.0
 
+// An error of this share of the measurements' own is too slight to prefer one search's fit for.
+const slight_error = 1e-7
+
 pub data Point { at: F64, value: F64 }
 
 // What a process did. Its input is 0 until the first change, and then what the latest one says.
@@ -46,9 +49,36 @@ pub fn Trace.best_fit(self, shortest: F64, longest: F64) -> Fit {
   // end up under half a tick, since the delay would make up for any error that's left.
   count = F64(@measurements.size)
   precision = min(lag_precision, 0.25 / (count * @mean_gap()))
-  search(shortest, longest, delay_precision, exact, delay => {
+  best = search(shortest, longest, delay_precision, exact, delay => {
     search(0.0, count.ln(), precision, exact, size => @fit(@mean_gap() * size.expm1(), delay))
   })
+
+  slight = slight_error * dot(moves, moves)
+  if best.time_constant >= @mean_gap() or best.error() <= slight { return best }
+
+  // With so short a time constant, all the delays between two measurements fit almost alike, and
+  // the search can't tell which way to go. It can if the time constant is fixed first.
+  low = max(shortest, (best.delay - 2.0 * @mean_gap()).floor())
+  high = min(longest, (best.delay + 2.0 * @mean_gap()).ceil())
+  quick = search(0.0, 1.0, precision, exact, share => {
+    time_constant = share * @mean_gap()
+    search(
+      low,
+      high,
+      delay_precision_for(time_constant),
+      exact,
+      delay => @fit(time_constant, delay),
+    )
+  })
+
+  if quick.error() + slight < best.error() { quick } else { best }
+}
+
+// A time constant of under a tick needs the delay found to the same part of itself.
+fn delay_precision_for(time_constant: F64) -> F64 {
+  var precision = delay_precision
+  while 0.0 < delay_precision * time_constant < precision { precision /= 2.0 }
+  precision
 }
 
 // Returns the best fit for a number from `low` to `high`, or the lowest number's of those that tie.
@@ -56,20 +86,23 @@ fn search(low: F64, high: F64, precision: F64, exact: F64, fit_at: fn(F64) -> Fi
   var step = precision
   while step * 2.0 * first_tries <= high - low { step *= 2.0 }
 
-  var best = fit_at(low), best_at = low, places = List<F64>()
+  var best = fit_at(low), best_at = low, last_tie = low, places = List<F64>()
   while low + step * F64(places.size) < high { places.push(low + step * F64(places.size + 1)) }
   while step >= precision {
     for place in places.filter(place => low <= place <= high) {
       tried = fit_at(place)
       gained = max(best.error(), exact) - max(tried.error(), exact)
+      if gained > 0.0 or (gained == 0.0 and place > last_tie) { last_tie = place }
       if gained > 0.0 or (gained == 0.0 and place < best_at) {
         best = tried
         best_at = place
       }
     }
 
+    // A better fit may lie just past either end of those that tie.
     step /= 2.0
     places = [best_at - step, best_at + step]
+    if last_tie > best_at { places.push(last_tie + step) }
   }
 
   best

@@ -140,3 +140,13 @@ test "any quick lag has findings, wherever its delay falls between ticks" (
     expect is_quick_heater(found_for(Heater { lag: 1ms * lag, delay }), ticks)
   }
 }
+
+test "a quick process has findings though its response begins between two close readings" {
+  real = each(Heater { lag: 1ms, delay: 239.99356s }, Heater { lag: 10ms, delay: 239.99031s })
+  expect is_quick_heater(found_for(real, [10ms, 4990ms]), 48)
+}
+
+test "a quick process has findings at both ends of the range" {
+  (delay, ticks) = each((60s, 12), (60.1s, 12), (299.9s, 60), (300s, 60))
+  expect is_quick_heater(found_for(Heater { lag: each(100ms, 1s), delay }), ticks)
+}
