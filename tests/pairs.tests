@@ -10,3 +10,33 @@ test "readings in close pairs don't slow a quick process, or make it overshoot" 
   expect peak(rig.steer(55.0, 14m, [one, other])) <= 55.5
   expect rig.value >= 54.5 and worst_miss(rig.steer(55.0, 3h, [one, other]), 55.0) <= 0.5
 }
+
+// Times are drawn by doubling, so that each is tried far above and below the others.
+type LagDoublings = Int where 0 <= it <= 20
+type GapDoublings = Int where 0 <= it <= 13
+type CloseGaps = List<GapDoublings> where it.size <= 4
+type Ticks = Int where 1 <= it <= 3
+type Minutes = Int where 2 <= it <= 10
+
+test "a right model approaches at the response time, however close some of its readings come" (
+  lag_doublings: LagDoublings,
+  close: CloseGaps,
+  period: Ticks,
+  response: Minutes,
+  is_long_first: Bool,
+) {
+  set_time_limit(120s)
+  var gaps = close.map(doublings => 100us * (1 << doublings))
+  gaps.push(5s * period - 1us * gaps.sum(gap => gap.micros()))
+  if is_long_first { gaps.reverse() }
+
+  heater = Heater { lag: 100us * (1 << lag_doublings) }
+  response_time = 1m * response
+  var rig = trained(Settings { ..right, time_constant: heater.lag, response_time }, heater)
+
+  // A rise of 10 has made 63% of its way in one response time.
+  rig.steer(55.0, heater.delay + response_time, gaps)
+  expect rig.value.is_near(51.3, 1.0)
+  expect peak(rig.steer(55.0, response_time * 6, gaps)) <= 55.2
+  expect rig.value.is_near(55.0, 0.2)
+}
