@@ -67,6 +67,7 @@
   at a whole one.
 - After a long gap between readings, the push is sized for another. That wears off in the length of
   the gap, or in two time constants if that's sooner.
+- If a reading comes before the lag has followed a push, the next push takes up what's left of it.
 - Caution that a clear response or a swing called for stays until another clear response fits better.
   One that calls for no caution also clears the count toward a swing, but not toward one that the
   largest move holds back.

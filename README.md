@@ -143,6 +143,7 @@ Learning is paced by the *horizon*, which is `(max_delay + 1) * tick + time_cons
 - **A large disturbance that overlaps a response can mislead it,** since that can look like another gain with another delay. That happens in about one in seven of the tests' overlaps. The next clean step puts it right.
 - **It learns best with a measurement at least every fifth of a horizon.** At half a horizon it needs a step of several times `revealing_change`, and can overlook a poor fit. If the gaps keep being longer it turns cautious, and fully so at a whole horizon. The estimate can be off by about the gap between measurements.
 - **It can't foresee the first long gap.** An output that's held much longer than usual can overshoot, so set `tick` to how often you really take a reading.
+- **The model keeps one level for each tick.** So with a lag of under a tick and readings between ticks, a `response_time` of only a few ticks can overshoot or hesitate.
 - **An actuator that rounds keeps switching between steps,** if the target lies between them. With even readings the mean is within 2% of one step's effect, wherever the limits can reach, and with uneven ones it's within a step.
   - With a lag of under a tick, it can take hours to leave a step that's only just off target. The model also can't follow such a process's switches within a tick, and the mean can then be off by a tenth of a step. So set `tick` to how often you switch.
   - If its last step falls well short of your limit, a `response_time` of under a tick can leave a little over 2%.
@@ -194,7 +195,7 @@ The proofs say what can't happen. They would still hold if the controller never 
 - With the right gain, the loop settles without windup or much overshoot. Settling after a change of target is tested with a real gain from half to three times the model's, and a time constant from half to twice.
 - With a largest move and the default response time, a right model still settles, and one that goes wrong isn't left swinging. Nor is a slow process with a response time of one to six ticks, up to half as much gain again and a lag up to a fifth shorter. For the same readings, a largest move doesn't change the prediction, and changes caution only by its rule for swings.
 - The target is reached with an actuator that rounds, scales or adds, within the allowance. That includes an on-off one, and so how much of a remembered miss is made up, and when it's forgotten.
-- Under generated patterns of readings and measurements, a right model settles, and so does a wrong gain at full caution.
+- Under generated patterns of readings and measurements, a right model settles, and so does a wrong gain at full caution. With readings in close pairs or bursts, a right model keeps its response time.
 - A change of output that's large and quick enough always counts as revealing.
 - A test gives up no sooner than it should, says the right reason, and holds the base for just one last horizon. Until its findings are accepted, the controller matches one that had the same readings and no test.
 - The rules for rest and fit, and so whether there are findings and how good they are. For the heater they're within 2% in gain, 10% in time constant and a tick in delay. With noise of 0.2 they're within 5%, 25% and 3 ticks. An exact lag of under a tick has findings wherever its delay falls between ticks.

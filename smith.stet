@@ -13,7 +13,7 @@ import ./parts/model { Model, Span }
 import ./parts/numbers { Share, Value, between, closed_in, keeps_order, part_way }
 import ./parts/retuning { Outgoing, Standby }
 import ./parts/settings as setup { ValidSettings }
-import ./parts/spacing { Spacing, longest_after }
+import ./parts/spacing { Spacing, Unfinished, longest_after }
 import ./parts/step_test { StepTest }
 import ./parts/variation { Applied, changes_at }
 
@@ -72,6 +72,8 @@ pub type Controller {
   readings: Spacing,
   // The longest that an output is likely to be held, as far as that matters to the lag.
   longest_hold: Span,
+  // What early readings have left undone of a push.
+  unfinished: Unfinished = Unfinished {},
   // The latest measurement, and the model's delayed level when it was taken.
   measured: Value,
   level_measured: Value,
@@ -204,6 +206,10 @@ pub fn Controller.observe(edit self, reading: Reading) fails BadInput {
       and @longest_hold == longest_hold_after(reading.at - old @now, old @longest_hold, @settings)
   }
 
+  claim if succeeds and (old @unfinished).after(@readings, @settings.time_constant) returns left {
+    identical(@unfinished, left)
+  }
+
   spec gaps = old @estimator.measurements
   claim if succeeds and reading.measured is not none {
     @estimator.measured_at == reading.at
@@ -314,6 +320,7 @@ pub fn Controller.observe(edit self, reading: Reading) fails BadInput {
   @applied = applied
   @model.advance(interval, applied)
   @estimator.observe(@now, measurement, applied, @model, is_held)
+  @unfinished = @unfinished.after(@readings, @settings.time_constant)
   if measurement is some(measured) {
     @measured = measured
     @model_measured = proof_only(@model)
@@ -452,7 +459,8 @@ fn Controller.steered_output(self, target: Value) -> F64 {
   spec remaining = (target - @measured) / @settings.gain - (@model.level - @faded_level())
   spec likely =
     Timing(@readings, @longest_hold, @estimator.measurements, @now - @estimator.measured_at)
-  spec wanted = @model.level + push(@settings, @estimator.caution.level, likely) * remaining
+  spec wanted = @model.level
+    + resumed_push(@settings, @estimator.caution.level, likely, @unfinished) * remaining
   claim result == wanted.clamp(@settings.min_output, @settings.max_output)
   claim if (target - @measured) / @settings.gain == @model.level - @level_measured {
     result == @model.level.clamp(@settings.min_output, @settings.max_output)
@@ -483,7 +491,7 @@ fn Controller.steering(
 ) -> Steering {
   Steering {
     level,
-    push: push(settings, caution, @timing()),
+    push: resumed_push(settings, caution, @timing(), @unfinished),
     measured: @measured,
     gain: settings.gain,
     on_its_way: level - level_measured,
@@ -643,6 +651,22 @@ fn push(settings: ValidSettings, caution: Share, timing: Timing) -> Push {
   )
 }
 
+// Returns the push, raised toward an earlier one as far as that was cut short. Otherwise each long
+// hold after a close pair of readings would only get the slight push that suits their gap.
+fn resumed_push(
+  settings: ValidSettings,
+  caution: Share,
+  timing: Timing,
+  unfinished: Unfinished,
+) -> Push {
+  fresh = push(settings, caution, timing)
+  hold = unfinished.hold
+  if hold <= timing.shortest_hold { return fresh }
+
+  meant = Timing { ..timing, shortest_hold: hold, longest_hold: max(hold, timing.longest_hold) }
+  fresh + unfinished.share * max(0.0, push(settings, caution, meant) - fresh)
+}
+
 // Returns the push that suits an output that's held for some time.
 fn push_held(settings: ValidSettings, caution: Share, hold: Span, silence: Span) -> F64 {
   response = setup.response_seconds(settings, caution, hold + silence)
@@ -753,6 +777,7 @@ proof fn starts_unmoved(earlier: Controller, later: Controller, target: Value) {
     and identical(fading.level_measured, earlier.level_measured)
   require identical(later.measured, earlier.measured), identical(later.make_up, earlier.make_up)
   require identical(later.applied, earlier.applied), later.timing() == earlier.timing()
+  require identical(later.unfinished, earlier.unfinished)
   require identical(later.settings.largest_move, earlier.settings.largest_move)
   claim if earlier.output(target) returns before and later.output(target) returns after {
     after == before

@@ -27,16 +27,19 @@ test "a right model approaches at the response time, however close some of its r
 ) {
   set_time_limit(120s)
   var gaps = close.map(doublings => 100us * (1 << doublings))
-  gaps.push(5s * period - 1us * gaps.sum(gap => gap.micros()))
+  long = 5s * period - 1us * gaps.sum(gap => gap.micros())
+  gaps.push(long)
   if is_long_first { gaps.reverse() }
 
   heater = Heater { lag: 100us * (1 << lag_doublings) }
   response_time = 1m * response
   var rig = trained(Settings { ..right, time_constant: heater.lag, response_time }, heater)
 
-  // A rise of 10 has made 63% of its way in one response time.
+  // A rise of 10 has made 63% of its way in one response time. It can be a little slower, since a
+  // gap of over a tick is partly forgotten during the close ones.
+  pace = max(long, 5s).float_seconds() / (5.0 * F64(period))
   rig.steer(55.0, heater.delay + response_time, gaps)
-  expect rig.value.is_near(51.3, 1.0)
+  expect 55.0 - 10.0 * (-pace).exp() - 1.0 <= rig.value <= 51.3 + 1.0
   expect peak(rig.steer(55.0, response_time * 6, gaps)) <= 55.2
   expect rig.value.is_near(55.0, 0.2)
 }

@@ -154,6 +154,14 @@ test "a trusted model that goes wrong settles, if long gaps keep coming" (
   expect stays_near(steered.steer_between_measurements(35.0, 1000, gaps), 35.0)
 }
 
+test "a burst of readings doesn't repeat the cautious push that a long gap called for" {
+  gaps = gaps_of([Burst { count: 9, gap: 7 }]) + [350]
+  var rig = trusting_rig(lag: 2)
+  rig.plant.gain = 1.5
+  rig.steer_unevenly(35.0, 15_000, gaps)
+  expect stays_near(rig.steer_unevenly(35.0, 1000, gaps), 35.0)
+}
+
 test "one outage doesn't cost a right model its trust" {
   var rig = trusting_rig(lag: 20)
   _ = rig.apply(30.0, seconds: each(30, 100, 50_000))
