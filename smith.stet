@@ -309,8 +309,10 @@ pub fn Controller.observe(edit self, reading: Reading) fails BadInput {
   asked = checked_asked(reading)
 
   is_held = @is_whole_move(asked else applied)
-  steering = @steering(@settings, @estimator.caution.level, @model.level, @level_measured)
-  @make_up.observe(@settings, asked, applied, steering)
+  if @settings.actuator_allowance > 0.0 {
+    steering = @steering(@settings, @estimator.caution.level, @model.level, @level_measured)
+    @make_up.observe(@settings, asked, applied, steering)
+  }
 
   interval = reading.at - @now
   silence = reading.at - @estimator.measured_at
@@ -645,10 +647,9 @@ type Push = F64 where 0.0 <= it <= 1e19
 fn push(settings: ValidSettings, caution: Share, timing: Timing) -> Push {
   // A push can overshoot if it's held for longer than it was meant for, and also if it's repeated
   // sooner. So this takes the softer of the two that suit the shortest and longest likely holds.
-  min(
-    push_held(settings, caution, timing.shortest_hold, timing.silence),
-    push_held(settings, caution, timing.longest_hold, timing.silence),
-  )
+  soonest = push_held(settings, caution, timing.shortest_hold, timing.silence)
+  if timing.longest_hold == timing.shortest_hold { return soonest }
+  min(soonest, push_held(settings, caution, timing.longest_hold, timing.silence))
 }
 
 // Returns the push, raised toward an earlier one as far as that was cut short. Otherwise each long

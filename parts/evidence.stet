@@ -146,48 +146,7 @@ pub fn Evidence.finding(self) -> Size? {
   // A ramp fits every delay, and a repeating input fits several that are a period apart.
   if F64(last - first) > max_spread * @scales.horizon_ticks { return none }
   if errors[first..last].any(error => error > bar) { return none }
-
-  // One of those may lie beside a candidate, whose error then only dips. The best may just have had
-  // the luck to fall on a whole tick.
-  var is_falling = true
-  for index, error in errors {
-    was_falling = is_falling
-    is_falling = index + 1 < errors.size and errors[index + 1] < error
-    if was_falling
-        and not is_falling
-        and not (first <= index <= last)
-        and @hides_rival(index, bar) {
-      return none
-    }
-  }
-
   @min_delay + best
-}
-
-// Returns true if a delay within a tick of a candidate's has an error of at most `bar`.
-fn Evidence.hides_rival(self, index: Size, bar: F64) -> Bool {
-  (index > 0 and @error_after(index - 1) <= bar)
-    or (index + 1 < @candidates.size and @error_after(index) <= bar)
-}
-
-// Returns the least error of any delay from a candidate's to the next. Such a delay predicts a
-// blend of their movements.
-fn Evidence.error_after(self, index: Size) -> F64 {
-  (one, other) = (@candidates[index], @candidates[index + 1])
-
-  // These are the weights of the best blend, by least squares.
-  overlap = (one.power + other.power - other.apart) / 2.0
-  for_one = one.agreement * other.power - other.agreement * overlap
-  for_other = other.agreement * one.power - one.agreement * overlap
-  if for_one <= 0.0 or for_other <= 0.0 { return min(@least_error(one), @least_error(other)) }
-
-  share = for_other / (for_one + for_other)
-  rest = 1.0 - share
-  @least_error(Candidate {
-    ..one,
-    power: rest * one.power + share * other.power - rest * share * other.apart,
-    agreement: rest * one.agreement + share * other.agreement,
-  })
 }
 
 // Returns true if the delay that was found is so much better that another must be wrong.
@@ -203,13 +162,51 @@ pub fn Evidence.rules_out(self, delay: Size, found: Size) -> Bool {
   // a rival of one that's a period off.
   if delay < found and @dips_at(0, 1) { return false }
   if delay > found and @dips_at(@candidates.size - 1, @candidates.size - 2) { return false }
-  @least_error(candidate) > ruled_out_ratio * @least_error(best) + @rounding()
+
+  bar = ruled_out_ratio * @least_error(best) + @rounding()
+  @least_error(candidate) > bar and not @has_hidden_rival(found - @min_delay, bar)
 }
 
 // Returns true if a candidate explains the movement, and does so better than its neighbor.
 fn Evidence.dips_at(self, index: Size, neighbor: Size) -> Bool {
   error = @least_error(@candidates[index])
   error < max_unexplained * @power and error < @least_error(@candidates[neighbor])
+}
+
+// Returns true if the error dips again away from the best candidate, and gets down to `bar` between
+// two ticks. Under a repeating input, the best may just have had the luck to fall on a whole one.
+fn Evidence.has_hidden_rival(self, best: Size, bar: F64) -> Bool {
+  errors = @candidates.map(candidate => @least_error(candidate))
+  for index, error in errors {
+    (before, after) = (max(0, index - 1), min(index + 1, errors.size - 1))
+    if index == best or error > min(errors[before], errors[after]) { continue }
+    for start in before..after {
+      if @has_rival_after(start, bar) { return true }
+    }
+  }
+
+  false
+}
+
+// A delay between a candidate's and the next predicts a blend of their movements.
+fn Evidence.has_rival_after(self, index: Size, bar: F64) -> Bool {
+  (one, other) = (@candidates[index], @candidates[index + 1])
+
+  // These are the weights of the best blend, by least squares.
+  overlap = (one.power + other.power - other.apart) / 2.0
+  for_one = one.agreement * other.power - other.agreement * overlap
+  for_other = other.agreement * one.power - one.agreement * overlap
+  if for_one <= 0.0 or for_other <= 0.0 { return false }
+
+  share = for_other / (for_one + for_other)
+  rest = 1.0 - share
+  blend = Candidate {
+    ..one,
+    power: rest * one.power + share * other.power - rest * share * other.apart,
+    agreement: rest * one.agreement + share * other.agreement,
+  }
+
+  @least_error(blend) <= bar
 }
 
 // Returns the share of the recent movement that the model gets wrong with a delay, at the gain that

@@ -45,6 +45,8 @@ pub data Unfinished { hold: Span = 0s, share: Share = 1.0 }
 
 // Takes in the latest gap between readings. The push for that takes over once it covers more time.
 pub fn Unfinished.after(self, readings: Spacing, time_constant: Span) -> Unfinished {
+  if readings.recurring >= @hold { return Unfinished { hold: readings.recurring } }
+
   followed = closed_in(readings.latest.float_seconds(), time_constant.float_seconds())
   share = @share * (1.0 - followed)
   if share * @hold.float_seconds() > readings.recurring.float_seconds() {
