@@ -1,13 +1,5 @@
 # Notes
 
-## Open questions
-- Should a step test obey the largest move? It doesn't: rule 11 has it ask for only two outputs, and
-  take its step back at once, and the ticket doesn't name that rule. So **a step of 10 is one jump
-  of 10, even with a largest move of 2.** A ramp would need rule 11 changed. Refusing such a step
-  would leave no test at all wherever the largest move is under a revealing change.
-- Should the largest move outrank the output's limits? It doesn't, since rule 5 stands. After an
-  override at 140, with a limit of 100 and a largest move of 2, the next output is 100.
-
 ## Rules that must always hold
 1. The model follows the output that I really applied, and never the one that was asked for.
 2. The delay is a whole number of ticks, within the range that I declared.
@@ -30,6 +22,9 @@
     applied output. It gives way only to rules 5 and 11: an output that was applied further than that
     outside my limits is followed by the nearest limit, and a running test asks for its own outputs.
 16. A steady wave never costs me a delay that's right.
+17. A step test isn't held back by the largest move. A step of 10 is one jump, even with a move of 2.
+18. The output's limits come before the largest move. After an override at 140, with a limit of 100
+    and a move of 2, the next output is 100.
 
 ## Other rules
 - A bad `asked` is refused as `BadInput.asked`.

@@ -1,4 +1,6 @@
 # Reviews
+Bugs 1, 2, 4, 5 and 6 have since been fixed. The owner has decided that nothing else here needs a
+change to the program.
 
 ## 2027-01-07, at 168576d
 I ran the package against a separately written simulation, with fractional delays, jitter, noise,
