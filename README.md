@@ -154,7 +154,7 @@ Each tick of `max_delay` costs about 60 bytes, and 10 ns a reading (bench/main.s
 ### When a trusted model goes wrong
 **If the model's error keeps going back and forth, caution becomes full, and stays so until a clear response fits better.** The error is the measurement less the model's version of it. It has to both rise and fall in each of four stretches of six horizons, and these are only forgotten after sixteen calm ones in a row. One disturbance or one outage doesn't do that, however large it is. The rule has these limits, with figures for the heater above:
 - **It takes 24 horizons** (two hours) from when the swing is large enough to count, and a gap between measurements counts as one horizon at most. A swing that grows slowly can take a day or more to reach that size.
-- **A small swing can remain.** Take the effect that a `revealing_change` has in a horizon (2.5 degrees). An error counts from 7.5% of that, lowest to highest (0.2), if some twenty measurements trace each cycle. With fewer, or with noise, it needs up to 25% (0.6). The process itself can swing by about twice its error.
+- **A small swing can remain.** Take the effect that a `revealing_change` has in a horizon (2.5 degrees). An error counts from 7.5% of that, lowest to highest (0.2), if some twenty measurements trace each cycle. With fewer, or with noise, it needs up to 25% (0.6). The process itself can swing by about twice its error. A small `largest_move` can hold a swing below that size, so that it's never ended.
 - **A very quick swing is partly taken for noise,** and can stay several times larger. That takes a `response_time` far below the default.
 - **Other things can leave it cautious:** repeated disturbances, a sensor whose noise or resolution spans that 25%, or frequent changes of target with a real gain over one and a half times yours. For such a sensor, raise `revealing_change`.
 - **Trust only returns with a clear response,** such as to a change of target, or by accepting a test's findings. Measurements over half a horizon apart may never show one.

@@ -677,7 +677,7 @@ fn push_held(settings: ValidSettings, caution: Share, hold: Span, silence: Span)
 
 // The claims here and in proved.stet are written in terms of these definitions. They call
 // none of the code that they judge, so that one slip can't change both. The claims do call the code
-// for the push and its timing, so those are only tested.
+// for the push, its timing and how much of a remembered miss is left, so those are only tested.
 
 spec fn is_usable(number: F64) -> Bool { -1e18 <= number <= 1e18 }
 
