@@ -162,6 +162,7 @@ Each tick of `max_delay` costs about 60 bytes, and 10 ns a reading (bench/main.s
 A `largest_move` makes each correction late, so that even a slightly wrong model can swing. **So caution also becomes full if the output keeps being held back while the model goes back and forth.** That takes four stretches in a row, however well the model fits meanwhile. In each, the output makes whole moves for a fifth of the time, the model's version of the measurement both rises and falls by the size above, and the error does by over 2% of that. This rule has the same limits, and these:
 - **It can't tell such a swing from one that you ask for.** A target that keeps the output at its largest move, to and fro for 24 horizons, makes it cautious until a later response, unless the model is right to within 2%. So can noise, with a very short `response_time`.
 - **It only knows the move that you declared.** If your actuator can only change so fast by itself, give that as `largest_move`.
+- **Full caution isn't always enough.** With a small move, a slow process that moves about four times as fast as its model can keep swinging.
 
 ## What's proved
 These hold for every call that returns. Times are taken to differ by under 36,000 years, where a Duration ends. The *plain output* is the output before anything is made up for your actuator. **It isn't proved that the process settles,** or that it stays within any bounds.
