@@ -43,6 +43,12 @@ pub fn trained(settings: Settings, heater: Heater) -> FineRig {
 
 // Asks for an output for some time, and then gives the controller one reading.
 pub fn FineRig.apply(edit self, asked: F64, time: Duration = 5s) -> ignorable Row {
+  reading = @run(asked, time)
+  @report(reading)
+}
+
+// Asks for an output for some time, and returns a reading that the controller hasn't seen yet.
+pub fn FineRig.run(edit self, asked: F64, time: Duration = 5s) -> Reading {
   applied = min(@heater.actuator.gives(asked), @heater.ceiling)
   @pipe.push_back(Sent { at: @now, output: applied })
   end = @now + time
@@ -54,8 +60,12 @@ pub fn FineRig.apply(edit self, asked: F64, time: Duration = 5s) -> ignorable Ro
 
   @run_until(end)
   measured = @value + @heater.noise * @rng.normal()
-  @controller.observe(Reading { at: end, measured, applied, asked })
-  Row { value: @value, applied, delay: @controller.delay() }
+  Reading { at: end, measured, applied, asked }
+}
+
+pub fn FineRig.report(edit self, reading: Reading) -> ignorable Row {
+  @controller.observe(reading)
+  Row { value: @value, applied: reading.applied, delay: @controller.delay() }
 }
 
 fn FineRig.run_until(edit self, time: Duration) {

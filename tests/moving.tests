@@ -2,7 +2,7 @@
 import smith { Controller, Reading, Settings, TestPlan }
 import ./rig { Plant, Rig, Row, peak, usual, worst_miss }
 import ./stepping {
-  are_close, findings, finish, finish_hold, guessed, heater, right, tested, usual_test,
+  are_close, findings, finish, finish_hold, guessed, heater, right, tested, usual_test, with_gain,
 }
 
 const gentle = Settings { ..right, largest_move: 2.0 }
@@ -210,4 +210,16 @@ test "an actuator that rounds reaches its target with a largest move of its step
   var rig = Rig.new(settings, Plant { ..heater, actuator: :rounds_to(step) })
   heat(edit rig, target, 5h)
   expect worst_miss(heat(edit rig, target, 1h), target) <= 0.3
+}
+
+test "a cooler is measured, and then goes to a new target a move at a time" {
+  var rig = tested(Settings { ..guessed, gain: -1.5, largest_move: 2.0 }, with_gain(-0.6))
+  expect findings(rig).gain.is_near(-0.6, 0.01) and findings(rig).delay == 48
+  rig.controller.accept_findings()
+  heat(edit rig, 45.0, 30m)
+
+  rows = heat(edit rig, 35.0, 6h)
+  for index, output in [52.0, 54.0, 56.0, 58.0] { expect rows[index].applied.is_near(output, 0.01) }
+  expect rows.all(row => row.value >= 34.9)
+  expect worst_miss(rows[10m / 5s - 1..], 35.0) <= 0.5
 }

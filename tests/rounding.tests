@@ -113,3 +113,15 @@ test "an on-off heater gives a step test's outputs on average, and is measured c
   rig.steer(45.0, 3h)
   expect rig.controller.test_status() is :found(found) and found.gain.is_near(0.6, 0.012)
 }
+
+test "an on-off heater learns a delay that has changed, and its mean stays on target" {
+  settings = Settings { ..right, actuator_allowance: 100.0 }
+  var rig = trained(settings, Heater { actuator: :rounds_to(100.0) })
+  expect rig.controller.delay() == 48
+
+  rig.heater.delay = 120s
+  rig.steer(28.0, 10m)
+  expect rig.controller.delay() == 24
+  rig.steer(28.0, 2h - 10m)
+  expect mean(rig.steer(28.0, 2h)).is_near(28.0, 0.1)
+}

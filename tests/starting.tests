@@ -1,5 +1,7 @@
 import smith { Controller, Reading, Settings }
-import ./rig { Plant, Rig, usual }
+import ./fine_rig { Heater, trained }
+import ./rig { Plant, Rig, peak, usual }
+import ./stepping { right }
 
 test "it takes over a running process without disturbing it" {
   running_at = each(0.0, 35.0, 100.0)
@@ -47,4 +49,17 @@ test "the first guess at the delay is the middle of the range, unless it's given
   first = Reading { at: 0s, measured: 20.0, applied: 0.0 }
   expect Controller.new(Settings { ..usual, initial_delay: none }, first).delay() == 21
   expect Controller.new(Settings { ..usual, initial_delay: 7 }, first).delay() == 7
+}
+
+test "a restart during a response can teach a wrong delay, until the next change of target" {
+  var rig = trained(right, Heater {})
+  rig.steer(60.0, 2m - 5s)
+  latest = rig.run(rig.controller.output(60.0))
+  rig.controller = Controller.new(Settings { ..right, initial_delay: 48 }, latest)
+  expect peak(rig.steer(60.0, 6h)).is_near(61.88, 0.01)
+  expect rig.value.is_near(60.0, 0.01)
+  expect rig.controller.delay() == 23 and rig.controller.caution().is_near(1.0, 1e-9)
+
+  rig.steer(45.0, 2h)
+  expect rig.controller.delay() == 48 and rig.controller.caution() < 0.01
 }
