@@ -11,11 +11,11 @@ import ./parts/estimator { Estimator }
 import ./parts/findings as results { are_a_step }
 import ./parts/handover { fade_step }
 import ./parts/make_up as making_up { Aim, MakeUp, Steering }
-import ./parts/model { Model, Span }
-import ./parts/numbers { Share, Value, between, closed_in, keeps_order, part_way }
+import ./parts/model { Model }
+import ./parts/numbers { Share, Value, between, keeps_order, part_way }
+import ./parts/push { Timing }
 import ./parts/retuning { Outgoing, Standby }
 import ./parts/settings as setup { ValidSettings }
-import ./parts/spacing { Spacing, Unfinished, longest_after }
 import ./parts/step_test { StepTest }
 import ./parts/variation { Applied, changes_at }
 
@@ -71,11 +71,7 @@ pub type Controller {
   // The latest reading's time and applied output, and how far apart the readings have been.
   now: Duration,
   applied: Value,
-  readings: Spacing,
-  // The longest that an output is likely to be held, as far as that matters to the lag.
-  longest_hold: Span,
-  // What early readings have left undone of a push.
-  unfinished: Unfinished = Unfinished {},
+  timing: Timing,
   // The latest measurement, and the model's delayed level when it was taken.
   measured: Value,
   level_measured: Value,
@@ -175,8 +171,7 @@ pub fn Controller.new(settings: Settings, first: Reading) -> Controller
     estimator: Estimator(settings, first.at, measured, applied),
     now: first.at,
     applied,
-    readings: Spacing(settings.tick),
-    longest_hold: settings.tick,
+    timing: Timing(settings.tick),
     measured,
     level_measured: applied,
     make_up: MakeUp(settings, asked, applied),
@@ -204,12 +199,10 @@ pub fn Controller.observe(edit self, reading: Reading) fails BadInput {
 
   // The timing that the push and caution allow for comes from the readings' times alone.
   claim if succeeds {
-    @readings == (old @readings).after(reading.at - old @now)
-      and @longest_hold == longest_hold_after(reading.at - old @now, old @longest_hold, @settings)
-  }
-
-  claim if succeeds and (old @unfinished).after(@readings, @settings.time_constant) returns left {
-    identical(@unfinished, left)
+    gap = @estimator.measurements.expected(@now - @estimator.measured_at)
+    if (old @timing).after(reading.at - old @now, gap, @settings) returns timing {
+      identical(@timing, timing)
+    }
   }
 
   spec gaps = old @estimator.measurements
@@ -318,13 +311,11 @@ pub fn Controller.observe(edit self, reading: Reading) fails BadInput {
 
   interval = reading.at - @now
   silence = reading.at - @estimator.measured_at
-  @readings = @readings.after(interval)
-  @longest_hold = longest_hold_after(interval, @longest_hold, @settings)
   @now = reading.at
   @applied = applied
   @model.advance(interval, applied)
   @estimator.observe(@now, measurement, applied, @model, is_held)
-  @unfinished = @unfinished.after(@readings, @settings.time_constant)
+  @timing = @timing.after(interval, @estimator.expected_gap(@now), @settings)
   if measurement is some(measured) {
     @measured = measured
     @model_measured = proof_only(@model)
@@ -461,10 +452,7 @@ fn Controller.steered_output(self, target: Value) -> F64 {
 
   // The delays reach the output only through the fade, and through caution.
   spec remaining = (target - @measured) / @settings.gain - (@model.level - @faded_level())
-  spec likely =
-    Timing(@readings, @longest_hold, @estimator.measurements, @now - @estimator.measured_at)
-  spec wanted = @model.level
-    + resumed_push(@settings, @estimator.caution.level, likely, @unfinished) * remaining
+  spec wanted = @model.level + @timing.push(@settings, @estimator.caution.level) * remaining
   claim result == wanted.clamp(@settings.min_output, @settings.max_output)
   claim if (target - @measured) / @settings.gain == @model.level - @level_measured {
     result == @model.level.clamp(@settings.min_output, @settings.max_output)
@@ -495,7 +483,7 @@ fn Controller.steering(
 ) -> Steering {
   Steering {
     level,
-    push: resumed_push(settings, caution, @timing(), @unfinished),
+    push: @timing.push(settings, caution),
     measured: @measured,
     gain: settings.gain,
     on_its_way: level - level_measured,
@@ -581,7 +569,7 @@ pub fn Controller.accept_findings(edit self) fails BadAcceptance {
   }
 
   claim if old @standby is some(offered) { identical(@model, offered.model) }
-  claim identical(@outputs(), (old self).outputs())
+  claim identical(@outputs(), (old self).outputs()) and identical(@timing, old @timing)
 
   // Nothing is jolted, whatever the target.
   claim if succeeds { @outgoing is some(fading) and fading.replaced == 0.0 }
@@ -618,61 +606,4 @@ pub fn Controller.accept_findings(edit self) fails BadAcceptance {
   } by {
     starts_unmoved(old self, self, target)
   }
-}
-
-// How long the next output is likely to be held, and how much longer it's likely to go unmeasured.
-data Timing { shortest_hold: Span, longest_hold: Span, silence: Span }
-
-fn Timing.new(
-  readings: Spacing,
-  longest_hold: Span,
-  measurements: Spacing,
-  since_measured: Duration,
-) -> Timing {
-  silence = max(0s, measurements.expected(since_measured) - readings.latest)
-  Timing { shortest_hold: readings.recurring, longest_hold, silence }
-}
-
-fn Controller.timing(self) -> Timing {
-  Timing(@readings, @longest_hold, @estimator.measurements, @now - @estimator.measured_at)
-}
-
-// A lag has all but finished after two time constants, so an outage counts for no more than that.
-fn longest_hold_after(interval: Span, longest_hold: Span, settings: ValidSettings) -> Span {
-  longest_after(interval, min(longest_hold, settings.time_constant * 2), settings.tick)
-}
-
-// The slowest lag that a Duration can hold closes about 1e-18 of a gap in the shortest tick.
-type Push = F64 where 0.0 <= it <= 1e19
-
-// Returns how hard to push on a shortfall, so that the prediction closes in at the response time.
-fn push(settings: ValidSettings, caution: Share, timing: Timing) -> Push {
-  // A push can overshoot if it's held for longer than it was meant for, and also if it's repeated
-  // sooner. So this takes the softer of the two that suit the shortest and longest likely holds.
-  soonest = push_held(settings, caution, timing.shortest_hold, timing.silence)
-  if timing.longest_hold == timing.shortest_hold { return soonest }
-  min(soonest, push_held(settings, caution, timing.longest_hold, timing.silence))
-}
-
-// Returns the push, raised toward an earlier one as far as that was cut short. Otherwise each long
-// hold after a close pair of readings would only get the slight push that suits their gap.
-fn resumed_push(
-  settings: ValidSettings,
-  caution: Share,
-  timing: Timing,
-  unfinished: Unfinished,
-) -> Push {
-  fresh = push(settings, caution, timing)
-  hold = unfinished.hold
-  if hold <= timing.shortest_hold { return fresh }
-
-  meant = Timing { ..timing, shortest_hold: hold, longest_hold: max(hold, timing.longest_hold) }
-  fresh + unfinished.share * max(0.0, push(settings, caution, meant) - fresh)
-}
-
-// Returns the push that suits an output that's held for some time.
-fn push_held(settings: ValidSettings, caution: Share, hold: Span, silence: Span) -> F64 {
-  response = setup.response_seconds(settings, caution, hold + silence)
-  lag = settings.time_constant.float_seconds()
-  closed_in(hold.float_seconds(), response) / closed_in(hold.float_seconds(), lag)
 }

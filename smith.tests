@@ -17,8 +17,7 @@ fn push_after(settings: Settings, caution: Share, interval: Duration) -> F64 {
   first = Reading { at: 0s, measured: 0.0, applied: 0.0 }
   var controller = Controller.new(settings, first)
   controller.observe(Reading { ..first, at: interval })
-  measurements = controller.estimator.measurements
-  push(settings, caution, Timing(controller.readings, controller.longest_hold, measurements, 0s))
+  controller.timing.push(settings, caution)
 }
 
 test "more caution always means a softer push, and never none at all" (

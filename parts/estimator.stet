@@ -2,7 +2,7 @@
 import ./caution { Caution, fits_well, same_misfit }
 import ./evidence { Evidence, Scales }
 import ./handover { Handover, fade_step }
-import ./model { Model }
+import ./model { Model, Span }
 import ./numbers { Value, part_way, starts_at_from }
 import ./settings as setup { ValidSettings }
 import ./spacing { Spacing }
@@ -176,6 +176,11 @@ pub spec fn Estimator.faded_misfit(self) -> F64 {
 
 // Returns how many horizons apart the measurements keep coming.
 pub fn Estimator.spacing(self) -> F64 { @measurements.recurring.float_seconds() / @scales.horizon }
+
+// Returns how long the gap between measurements that's under way is likely to be.
+pub fn Estimator.expected_gap(self, now: Duration) -> Span {
+  @measurements.expected(now - @measured_at)
+}
 
 fn Estimator.streak_with(self, found: Size, seconds: F64) -> Streak {
   wander = 1.0 + max_wander * @scales.horizon_ticks

@@ -1,6 +1,5 @@
 // How far apart some events have been, as a guide to when the next will come.
 import ./model { Span, Tick }
-import ./numbers { Share, closed_in }
 
 pub type Spacing {
   // The gap that the user said to expect.
@@ -37,21 +36,4 @@ pub fn Spacing.expected(self, so_far: Duration) -> Span {
 // that was made in between.
 pub fn longest_after(gap: Span, longest: Span, tick: Tick) -> Span {
   max(max(gap, tick), longest - gap)
-}
-
-// A push that was meant to be held for some time, and the share of it that the lag has yet to
-// follow.
-pub data Unfinished { hold: Span = 0s, share: Share = 1.0 }
-
-// Takes in the latest gap between readings. The push for that takes over once it covers more time.
-pub fn Unfinished.after(self, readings: Spacing, time_constant: Span) -> Unfinished {
-  if readings.recurring >= @hold { return Unfinished { hold: readings.recurring } }
-
-  followed = closed_in(readings.latest.float_seconds(), time_constant.float_seconds())
-  share = @share * (1.0 - followed)
-  if share * @hold.float_seconds() > readings.recurring.float_seconds() {
-    Unfinished { hold: @hold, share }
-  } else {
-    Unfinished { hold: readings.recurring }
-  }
 }

@@ -31,8 +31,7 @@ proof fn starts_unmoved(earlier: Controller, later: Controller, target: Value) {
     and identical(fading.model, earlier.model)
     and identical(fading.level_measured, earlier.level_measured)
   require identical(later.measured, earlier.measured), identical(later.make_up, earlier.make_up)
-  require identical(later.applied, earlier.applied), later.timing() == earlier.timing()
-  require identical(later.unfinished, earlier.unfinished)
+  require identical(later.applied, earlier.applied), identical(later.timing, earlier.timing)
   require identical(later.settings.largest_move, earlier.settings.largest_move)
   claim if earlier.output(target) returns before and later.output(target) returns after {
     after == before
