@@ -83,7 +83,7 @@ spec fn Controller.faded_level(self) -> F64 {
 }
 
 internal spec fn Controller.has_settings(self, settings: Settings) -> Bool {
-  identical(@settings, settings)
+  identical(@settings(), settings)
 }
 
 // The applied output of each reading that was accepted, from the first on.

@@ -10,9 +10,10 @@ part definitions, proofs/lemmas
 import ./parts/estimator { Estimator }
 import ./parts/findings as results { are_a_step }
 import ./parts/handover { fade_step }
-import ./parts/make_up as making_up { Aim, MakeUp, Steering }
+import ./parts/make_up as making_up { Aim, MakeUp }
 import ./parts/model { Model }
-import ./parts/numbers { Share, Value, between, keeps_order, part_way }
+import ./parts/numbers { Value, between, keeps_order, part_way }
+import ./parts/predictor { Predictor }
 import ./parts/push { Timing }
 import ./parts/retuning { Outgoing, Standby }
 import ./parts/settings as setup { ValidSettings }
@@ -65,17 +66,16 @@ pub BadAcceptance is Shown {
 }
 
 pub type Controller {
-  settings: ValidSettings,
-  model: Model,
+  // The model in charge, and what's been learned of its delay and its fit.
+  predictor: Predictor,
   estimator: Estimator,
   // The latest reading's time and applied output, and how far apart the readings have been.
   now: Duration,
   applied: Value,
   timing: Timing,
-  // The latest measurement, and the model's delayed level when it was taken.
+  // The latest measurement.
   measured: Value,
-  level_measured: Value,
-  // The whole model as it was then, for the claims to refer to. It isn't stored.
+  // The model as it was then, for the claims to refer to. It isn't stored.
   model_measured: ProofOnly<Model>,
   // What the next output adds, for what the actuator has missed.
   make_up: MakeUp,
@@ -85,20 +85,20 @@ pub type Controller {
   standby: Standby? = none,
   outgoing: Outgoing? = none,
 }
-  claim -@settings.actuator_allowance <= @make_up.latest <= @settings.actuator_allowance
-  claim -@settings.actuator_allowance <= @make_up.earlier <= @settings.actuator_allowance
-  claim @level_measured == @faded_level()
-  claim @model.is_for(@settings.tick, @settings.time_constant, @settings.max_delay)
-  claim @estimator.evidence.min_delay == @settings.min_delay
-  claim @estimator.evidence.max_delay() == @settings.max_delay
-  claim identical(@estimator.variation.enough, enough_to_reveal(@settings))
-  claim @estimator.variation.window == three_horizons(@settings)
+  claim -@settings().actuator_allowance <= @make_up.latest <= @settings().actuator_allowance
+  claim -@settings().actuator_allowance <= @make_up.earlier <= @settings().actuator_allowance
+  claim @predictor.level_measured == @faded_level()
+  claim @predictor.model.is_for(@settings().tick, @settings().time_constant, @settings().max_delay)
+  claim @estimator.evidence.min_delay == @settings().min_delay
+  claim @estimator.evidence.max_delay() == @settings().max_delay
+  claim identical(@estimator.variation.enough, enough_to_reveal(@settings()))
+  claim @estimator.variation.window == three_horizons(@settings())
   claim @estimator.variation.latest == @now
   claim @estimator.measured_at <= @now
   claim identical(@applied, @estimator.variation.latest_output())
   claim if @step_test is some(latest) {
-    @settings.min_output <= latest.base <= @settings.max_output
-      and @settings.min_output <= latest.base + latest.plan.step <= @settings.max_output
+    @settings().min_output <= latest.base <= @settings().max_output
+      and @settings().min_output <= latest.base + latest.plan.step <= @settings().max_output
   }
   // A step never outlasts a reading that reaches the time limit, or is outside the band.
   claim if @step_test is some(latest) and latest.is_measuring() {
@@ -111,15 +111,15 @@ pub type Controller {
     }
   }
   claim if @step_test is some(latest) and latest.stage is :found(findings) {
-    findings.suit(@settings) and has_step_since(@settings, @outputs(), latest.started)
+    findings.suit(@settings()) and has_step_since(@settings(), @outputs(), latest.started)
   }
   claim if @outgoing is some(fading) {
     fading.replaced < 1.0
-      and identical(fading.settings.min_output, @settings.min_output)
-      and identical(fading.settings.max_output, @settings.max_output)
+      and identical(fading.predictor.settings.min_output, @settings().min_output)
+      and identical(fading.predictor.settings.max_output, @settings().max_output)
   }
   claim if @standby is some(standby) {
-    standby.is_for(@settings)
+    standby.is_for(@settings())
       and @outgoing is none
       and @step_test is some(latest)
       and latest.has_found(standby.findings)
@@ -135,7 +135,7 @@ pub fn Controller.new(settings: Settings, first: Reading) -> Controller
       and is_usable(first.applied)
       and is_usable(first.asked else 0.0))
   claim if succeeds {
-    identical(result.settings, settings)
+    identical(result.settings(), settings)
       and result.now == first.at
       and identical(result.outputs(), [Applied { output: first.applied, until: first.at }])
   }
@@ -143,7 +143,7 @@ pub fn Controller.new(settings: Settings, first: Reading) -> Controller
   // Whatever output the process was running at, nothing is on its way, and holding the process
   // where it is takes that same output, once the actuator is made up for.
   claim if succeeds and first.measured is some(measured) {
-    result.model.rests_at(first.applied)
+    result.predictor.model.rests_at(first.applied)
       and result.estimator.evidence.rests_at(measured, settings.gain * first.applied)
       and result.predicted() == measured
   }
@@ -163,28 +163,29 @@ pub fn Controller.new(settings: Settings, first: Reading) -> Controller
   applied = Value.of(first.applied) else fail BadInput.applied
   asked = checked_asked(first)
 
-  model = Model.new(settings.tick, settings.time_constant, settings.max_delay, applied)
+  predictor = Predictor(settings, applied)
   controller = Controller {
-    settings,
-    model_measured: proof_only(model),
-    model,
+    model_measured: proof_only(predictor.model),
+    predictor,
     estimator: Estimator(settings, first.at, measured, applied),
     now: first.at,
     applied,
     timing: Timing(settings.tick),
     measured,
-    level_measured: applied,
     make_up: MakeUp(settings, asked, applied),
   }
 
-  prove controller.model.level - applied == 0.0
-  prove measured + settings.gain * (controller.model.level - controller.faded_level()) == measured
+  prove controller.predictor.model.level - applied == 0.0
+  prove measured + settings.gain * (controller.predictor.model.level - controller.faded_level())
+    == measured
   prove (measured - measured) / settings.gain == 0.0
-  prove identical(controller.model.level, first.applied)
+  prove identical(controller.predictor.model.level, first.applied)
   prove identical(controller.make_up.latest, owed(first, settings))
   proof needs_no_move(applied, controller.make_up.latest, settings)
   controller
 }
+
+fn Controller.settings(self) -> read ValidSettings { @predictor.settings }
 
 // Takes in the next reading. Call it under manual control too, so that the model keeps up. A
 // reading that's refused changes nothing.
@@ -195,12 +196,12 @@ pub fn Controller.observe(edit self, reading: Reading) fails BadInput {
       and is_usable(reading.asked else 0.0)
       and is_usable(reading.measured else 0.0))
   claim if fails { identical(self, old self) }
-  claim identical(@settings, old @settings)
+  claim identical(@settings(), (old self).settings())
 
   // The timing that the push and caution allow for comes from the readings' times alone.
   claim if succeeds {
     gap = @estimator.measurements.expected(@now - @estimator.measured_at)
-    if (old @timing).after(reading.at - old @now, gap, @settings) returns timing {
+    if (old @timing).after(reading.at - old @now, gap, @settings()) returns timing {
       identical(@timing, timing)
     }
   }
@@ -215,20 +216,20 @@ pub fn Controller.observe(edit self, reading: Reading) fails BadInput {
 
   // The model is driven by the applied output alone.
   claim if succeeds {
-    @model.follows(old @model, reading.at - old @now, reading.applied)
+    @predictor.model.follows(old @predictor.model, reading.at - old @now, reading.applied)
   }
 
   // Only the latest reading is made up for, and at a limit one earlier one, so nothing can build
   // up. Nothing is made up without an allowance or `asked`, or for an actuator that has stayed
   // exact.
   claim if succeeds {
-    @make_up.latest == owed(reading, @settings)
-      and @make_up.follows(old @make_up, @settings, reading.asked, reading.applied)
+    @make_up.latest == owed(reading, @settings())
+      and @make_up.follows(old @make_up, @settings(), reading.asked, reading.applied)
   }
 
   spec stays_exact = (old self).owes_nothing() and reading.asked == reading.applied
   claim if succeeds
-      and (stays_exact or reading.asked is none or @settings.actuator_allowance == 0.0) {
+      and (stays_exact or reading.asked is none or @settings().actuator_allowance == 0.0) {
     @owes_nothing()
   }
 
@@ -238,12 +239,12 @@ pub fn Controller.observe(edit self, reading: Reading) fails BadInput {
     @now == reading.at and identical(@outputs(), (old self).outputs() + [reported])
   }
 
-  claim if @delay() != (old self).delay() { is_revealed(@settings, @outputs(), reading.at) }
+  claim if @delay() != (old self).delay() { is_revealed(@settings(), @outputs(), reading.at) }
 
   // When it does, the prediction still comes wholly from the old delay. The new one then fades in
   // by at most a tenth with each reading.
   claim if @delay() != (old self).delay() {
-    @faded_level() == @model.level_before((old self).delay())
+    @faded_level() == @predictor.model.level_before((old self).delay())
   }
 
   claim @estimator.handover.follows(old @estimator.handover)
@@ -265,7 +266,7 @@ pub fn Controller.observe(edit self, reading: Reading) fails BadInput {
 
   // The prediction starts from the latest measurement, and the model as it was then.
   claim if succeeds and reading.measured is some(measured) {
-    @measured == measured and identical(@model_measured, @model)
+    @measured == measured and identical(@model_measured, @predictor.model)
   } else {
     @measured == old @measured and identical(@model_measured, old @model_measured)
   }
@@ -303,28 +304,29 @@ pub fn Controller.observe(edit self, reading: Reading) fails BadInput {
   applied = Value.of(reading.applied) else fail :applied
   asked = checked_asked(reading)
 
+  settings = @predictor.settings
   is_held = @is_whole_move(asked else applied)
-  if @settings.actuator_allowance > 0.0 {
-    steering = @steering(@settings, @estimator.caution.level, @model.level, @level_measured)
-    @make_up.observe(@settings, asked, applied, steering)
+  if settings.actuator_allowance > 0.0 {
+    steering = @predictor.steering(@measured, @estimator.caution.level, @timing)
+    @make_up.observe(settings, asked, applied, steering)
   }
 
   interval = reading.at - @now
   silence = reading.at - @estimator.measured_at
   @now = reading.at
   @applied = applied
-  @model.advance(interval, applied)
-  @estimator.observe(@now, measurement, applied, @model, is_held)
-  @timing = @timing.after(interval, @estimator.expected_gap(@now), @settings)
+  @predictor.model.advance(interval, applied)
+  @estimator.observe(@now, measurement, applied, @predictor.model, is_held)
+  @timing = @timing.after(interval, @estimator.expected_gap(@now), settings)
   if measurement is some(measured) {
     @measured = measured
-    @model_measured = proof_only(@model)
-    @level_measured = @estimator.handover.blend(delay => @model.delayed(delay))
+    @model_measured = proof_only(@predictor.model)
+    @predictor.note_measurement(@estimator.handover)
   }
 
   if edit @standby is some(standby) { standby.observe(interval, applied, measurement is not none) }
   if edit @outgoing is some(outgoing) {
-    due = fade_step(silence.float_seconds(), setup.horizon(@settings).float_seconds())
+    due = fade_step(silence.float_seconds(), setup.horizon(settings).float_seconds())
     outgoing.observe(interval, applied, if measurement is none { none } else { due })
     if outgoing.replaced == 1.0 { @outgoing = none }
   }
@@ -332,7 +334,7 @@ pub fn Controller.observe(edit self, reading: Reading) fails BadInput {
   // A test waits for that fade to end, since accepting its findings would otherwise cut it short.
   edit running = @step_test else return
   latest = Applied { output: applied, until: @now }
-  found = running.observe(@settings, latest, measurement, silence, may_proceed: @outgoing is none)
+  found = running.observe(settings, latest, measurement, silence, may_proceed: @outgoing is none)
   if found is not none { @standby = found }
 }
 
@@ -349,7 +351,7 @@ fn checked_asked(reading: Reading) -> Value? fails BadInput {
 // Returns true if the next output, apart from what's made up, went just as far as the largest move
 // allows. It may be a tenth off, since a reading needn't report it exactly.
 fn Controller.is_whole_move(self, output: Value) -> Bool {
-  move = @settings.largest_move else return false
+  move = @settings().largest_move else return false
   0.9 * move <= (output - @make_up.latest - @applied).abs() <= 1.1 * move
 }
 
@@ -357,12 +359,12 @@ fn Controller.is_whole_move(self, output: Value) -> Bool {
 // apply something else.
 pub fn Controller.output(self, target: F64) -> F64 fails BadInput {
   claim succeeds == is_usable(target)
-  claim if succeeds { @settings.min_output <= result <= @settings.max_output }
+  claim if succeeds { @settings().min_output <= result <= @settings().max_output }
 
   // It's the plain output but for what's made up, and that's never more than the allowance.
-  spec allowance = @settings.actuator_allowance
+  spec allowance = @settings().actuator_allowance
   claim if succeeds {
-    result == made_up(@plain_output(target), @make_up.amount(@aim(target)), @settings)
+    result == made_up(@plain_output(target), @make_up.amount(@aim(target)), @settings())
   }
 
   claim if succeeds {
@@ -373,20 +375,21 @@ pub fn Controller.output(self, target: F64) -> F64 fails BadInput {
 
   // Outside a test, the plain output is never over a move from the latest applied one, unless that
   // was so far outside the limits that it has to jump to the nearest.
-  claim if succeeds and @test_status() is not :running and @settings.largest_move is some(move) {
-    min(@applied - move, @settings.max_output)
+  claim if succeeds and @test_status() is not :running and @settings().largest_move is some(move) {
+    min(@applied - move, @settings().max_output)
       <= @plain_output(target)
-      <= max(@applied + move, @settings.min_output)
+      <= max(@applied + move, @settings().min_output)
   }
 
   // If what's on its way will just reach the target, it isn't sent again. The output goes to the
   // model's level, or as near as one move gets.
   spec is_on_its_way = @test_status() is not :running
     and @outgoing is none
-    and (target - @measured) / @settings.gain == @model.level - @level_measured
-  spec holding = moved_toward(@model.level, @applied, @settings)
+    and (target - @measured) / @settings().gain
+      == @predictor.model.level - @predictor.level_measured
+  spec holding = moved_toward(@predictor.model.level, @applied, @settings())
   claim if succeeds and is_on_its_way {
-    result == made_up(holding, @make_up.amount(@aim(target)), @settings)
+    result == made_up(holding, @make_up.amount(@aim(target)), @settings())
   }
 
   goal = Value.of(target) else fail :target
@@ -395,12 +398,12 @@ pub fn Controller.output(self, target: F64) -> F64 fails BadInput {
   proof keeps_order(plain, -allowance, plain, make_up)
   proof keeps_order(plain, make_up, plain, allowance)
   prove if is_on_its_way {
-    made_up(plain, make_up, @settings) == made_up(holding, make_up, @settings)
+    made_up(plain, make_up, @settings()) == made_up(holding, make_up, @settings())
   } by {
-    same_made_up(plain, holding, make_up, @settings)
+    same_made_up(plain, holding, make_up, @settings())
   }
 
-  (plain + make_up).clamp(@settings.min_output, @settings.max_output)
+  (plain + make_up).clamp(@settings().min_output, @settings().max_output)
 }
 
 fn Controller.aim(self, target: F64) -> Aim {
@@ -409,107 +412,72 @@ fn Controller.aim(self, target: F64) -> Aim {
 
 // Returns the output that an exact actuator should be asked for.
 fn Controller.plain_output(self, target: Value) -> F64 {
-  claim @settings.min_output <= result <= @settings.max_output
+  claim @settings().min_output <= result <= @settings().max_output
 
   // A test asks only for its base, or base plus step, however far away that is. Otherwise the
   // output goes as far toward what's wanted as it may.
   claim if @step_test is some(latest) and @test_status() is :running {
     result == if latest.stage is :step_on { latest.base + latest.plan.step } else { latest.base }
   } else {
-    result == moved_toward(@wanted_output(target), @applied, @settings)
+    result == moved_toward(@wanted_output(target), @applied, @settings())
   }
 
   if @step_test?.output() is some(held) { return held }
   wanted = @wanted_output(target)
-  move = @settings.largest_move else return wanted
+  move = @settings().largest_move else return wanted
 
   // The limits come last, since an override can leave the applied output over a move outside them.
-  wanted.clamp(@applied - move, @applied + move).clamp(@settings.min_output, @settings.max_output)
+  wanted
+    .clamp(@applied - move, @applied + move)
+    .clamp(@settings().min_output, @settings().max_output)
 }
 
 // Returns the output that the models call for in their shares, however far away that is.
 fn Controller.wanted_output(self, target: Value) -> F64 {
-  claim @settings.min_output <= result <= @settings.max_output
-  claim if @outgoing is some(fading) {
-    other =
-      @steer(target, fading.settings, fading.caution, fading.model.level, fading.level_measured)
-    result == part_way(other, @steered_output(target), fading.replaced)
-  } else {
-    result == @steered_output(target)
-  }
-
-  steered = @steered_output(target)
-  outgoing = @outgoing else return steered
-  earlier = @steer(
-    target, outgoing.settings, outgoing.caution, outgoing.model.level, outgoing.level_measured,
-  )
-  between(earlier, steered, outgoing.replaced)
-}
-
-// Returns the output that the model in charge calls for.
-fn Controller.steered_output(self, target: Value) -> F64 {
-  claim @settings.min_output <= result <= @settings.max_output
+  claim @settings().min_output <= result <= @settings().max_output
 
   // The delays reach the output only through the fade, and through caution.
-  spec remaining = (target - @measured) / @settings.gain - (@model.level - @faded_level())
-  spec wanted = @model.level + @timing.push(@settings, @estimator.caution.level) * remaining
-  claim result == wanted.clamp(@settings.min_output, @settings.max_output)
-  claim if (target - @measured) / @settings.gain == @model.level - @level_measured {
-    result == @model.level.clamp(@settings.min_output, @settings.max_output)
+  spec remaining =
+    (target - @measured) / @settings().gain - (@predictor.model.level - @faded_level())
+  spec unlimited =
+    @predictor.model.level + @timing.push(@settings(), @estimator.caution.level) * remaining
+  spec own = @predictor.output(target, @measured, @estimator.caution.level, @timing)
+  claim own == unlimited.clamp(@settings().min_output, @settings().max_output)
+  claim if @outgoing is some(fading) {
+    other = fading.predictor.output(target, @measured, fading.caution, @timing)
+    result == part_way(other, own, fading.replaced)
+  } else {
+    result == own
   }
 
-  @steer(target, @settings, @estimator.caution.level, @model.level, @level_measured)
-}
-
-// Returns the output that a model calls for, given its level now and at the latest measurement.
-fn Controller.steer(
-  self,
-  target: Value,
-  settings: ValidSettings,
-  caution: Share,
-  level: Value,
-  level_measured: Value,
-) -> F64 {
-  wanted = @steering(settings, caution, level, level_measured).toward(target)
-  wanted.clamp(settings.min_output, settings.max_output)
-}
-
-fn Controller.steering(
-  self,
-  settings: ValidSettings,
-  caution: Share,
-  level: Value,
-  level_measured: Value,
-) -> Steering {
-  Steering {
-    level,
-    push: @timing.push(settings, caution),
-    measured: @measured,
-    gain: settings.gain,
-    on_its_way: level - level_measured,
-  }
+  wanted = @predictor.output(target, @measured, @estimator.caution.level, @timing)
+  outgoing = @outgoing else return wanted
+  earlier = outgoing.predictor.output(target, @measured, outgoing.caution, @timing)
+  between(earlier, wanted, outgoing.replaced)
 }
 
 // Returns the measurement that's expected once the delay has passed: the latest one, plus the
 // corrections that are still on their way.
 pub fn Controller.predicted(self) -> F64 {
   claim if @outgoing is some(fading) {
-    own = @measured + @settings.gain * (@model.level - @level_measured)
-    other = @measured + fading.settings.gain * (fading.model.level - fading.level_measured)
+    own = @measured + @settings().gain * (@predictor.model.level - @predictor.level_measured)
+    other = @measured + fading.predictor.settings.gain * (
+      fading.predictor.model.level - fading.predictor.level_measured
+    )
     result == other + (own - other) * fading.replaced
   } else {
-    result == @measured + @settings.gain * (@model.level - @faded_level())
+    result == @measured + @settings().gain * (@predictor.model.level - @faded_level())
   }
 
-  expected = @measured + @settings.gain * (@model.level - @level_measured)
+  expected = @predictor.predicted(@measured)
   outgoing = @outgoing else return expected
-  earlier = @measured + outgoing.settings.gain * (outgoing.model.level - outgoing.level_measured)
+  earlier = outgoing.predictor.predicted(@measured)
   earlier + (expected - earlier) * outgoing.replaced
 }
 
 // Returns the estimated delay in ticks.
 pub fn Controller.delay(self) -> Int {
-  claim @settings.min_delay <= result <= @settings.max_delay
+  claim @settings().min_delay <= result <= @settings().max_delay
 
   @estimator.handover.to
 }
@@ -522,7 +490,7 @@ pub fn Controller.caution(self) -> F64 { @estimator.caution.level }
 // `observe` and `output`, which ignores the target until the test has ended.
 pub fn Controller.start_test(edit self, plan: TestPlan) fails BadTest {
   claim succeeds
-    == ((old self).test_status() is not :running and can_test(plan, @applied, @settings))
+    == ((old self).test_status() is not :running and can_test(plan, @applied, @settings()))
   claim if fails { identical(self, old self) }
   claim @steers_as(old self)
   claim if succeeds {
@@ -535,7 +503,7 @@ pub fn Controller.start_test(edit self, plan: TestPlan) fails BadTest {
   }
 
   if @test_status() is :running { fail :running }
-  @step_test = StepTest(plan, @settings, @now, @measured, @applied)
+  @step_test = StepTest(plan, @settings(), @now, @measured, @applied)
   @standby = none
 }
 
@@ -560,15 +528,15 @@ pub fn Controller.accept_findings(edit self) fails BadAcceptance {
   claim if fails { identical(self, old self) }
   claim if succeeds {
     @test_status() is :found(findings)
-      and identical(@settings, Settings {
-        ..old @settings,
+      and identical(@settings(), Settings {
+        ..(old self).settings(),
         gain: findings.gain,
         time_constant: findings.time_constant,
       })
       and @delay() == findings.delay
   }
 
-  claim if old @standby is some(offered) { identical(@model, offered.model) }
+  claim if old @standby is some(offered) { identical(@predictor.model, offered.model) }
   claim identical(@outputs(), (old self).outputs()) and identical(@timing, old @timing)
 
   // Nothing is jolted, whatever the target.
@@ -585,19 +553,17 @@ pub fn Controller.accept_findings(edit self) fails BadAcceptance {
   standby = @standby.take() else fail :already_accepted
 
   @outgoing = Outgoing {
-    settings: @settings,
-    model: @model,
+    predictor: @predictor,
     delays: @estimator.handover,
     caution: @estimator.caution.level,
-    level_measured: @level_measured,
   }
 
   delay = standby.findings.delay
-  @settings = standby.findings.applied_to(@settings)
-  @estimator.restart(@settings, delay, @measured, @applied, standby.model_measured)
+  settings = standby.findings.applied_to(@predictor.settings)
+  level_measured = standby.model_measured.delayed(delay)
+  @estimator.restart(settings, delay, @measured, @applied, standby.model_measured)
   @model_measured = proof_only(standby.model_measured)
-  @level_measured = standby.model_measured.delayed(delay)
-  @model = standby.model
+  @predictor = Predictor { settings, model: standby.model, level_measured }
 
   prove every target: Value {
     if (old self).output(target) returns before and @output(target) returns after {

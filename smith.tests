@@ -13,7 +13,7 @@ fn settings_for(tick: Seconds, lag: u16, response: u16?, max_delay: u8) -> Setti
 }
 
 // Returns the push after one interval between readings.
-fn push_after(settings: Settings, caution: Share, interval: Duration) -> F64 {
+fn push_after(settings: Settings, caution: numbers.Share, interval: Duration) -> F64 {
   first = Reading { at: 0s, measured: 0.0, applied: 0.0 }
   var controller = Controller.new(settings, first)
   controller.observe(Reading { ..first, at: interval })

@@ -6,6 +6,7 @@
 // How far short they were depends on the target, which a reading doesn't give. So the readings at
 // the limit are kept, and what they paid is worked out when an output is asked for.
 import ./numbers { Value }
+import ./predictor { Steering }
 import ./settings { Settings, ValidSettings }
 
 // A miss is forgotten after this many readings at a limit. If half a step isn't paid by then, the
@@ -15,15 +16,6 @@ const max_kept = 64
 // Each switch of a coarse actuator can make the controller want more than the limit for a while.
 // That's paid off first, up to this many times the miss, so that a hard push builds nothing up.
 const max_backlog = 4.0
-
-// What a model calls for, once it's given a target.
-pub data Steering { level: F64, push: F64, measured: F64, gain: F64, on_its_way: F64 }
-
-// This is a PI controller whose integral term is the model's level. That only follows what was
-// applied, so it can't wind up.
-pub fn Steering.toward(self, target: F64) -> F64 {
-  @level + @push * ((target - @measured) / @gain - @on_its_way)
-}
 
 // What the output goes by: the user's target, or the output that a step test holds.
 pub type Aim = target(F64) | held(F64)

@@ -4,6 +4,7 @@ import ./findings { Findings }
 import ./handover { Handover, further }
 import ./model { Model, Span }
 import ./numbers { Share, Value, part_way }
+import ./predictor { Predictor }
 import ./settings { Settings, ValidSettings }
 import ./variation { Applied }
 
@@ -41,11 +42,9 @@ pub fn Standby.observe(edit self, interval: Span, applied: Value, is_measured: B
 
 // It keeps the delay and the caution that it had, since the new model's fit says nothing for it.
 pub data Outgoing {
-  settings: ValidSettings,
-  model: Model,
+  predictor: Predictor,
   delays: Handover,
   caution: Share,
-  level_measured: Value,
   // How much of the output the new model has taken over.
   replaced: Share = 0.0,
 }
@@ -54,9 +53,9 @@ pub data Outgoing {
 pub fn Outgoing.observe(edit self, interval: Span, applied: Value, due: Share?) {
   claim @follows(old self, interval, applied, due is not none)
 
-  @model.advance(interval, applied)
+  @predictor.model.advance(interval, applied)
   step = due else return
-  @level_measured = @delays.blend(delay => @model.delayed(delay))
+  @predictor.note_measurement(@delays)
   @replaced = further(@replaced, step)
 }
 
@@ -69,18 +68,20 @@ pub spec fn Outgoing.follows(
   applied: Value,
   is_measured: Bool,
 ) -> Bool {
-  identical(@settings, earlier.settings)
+  model = @predictor.model
+  identical(@predictor.settings, earlier.predictor.settings)
     and identical(@delays, earlier.delays)
     and identical(@caution, earlier.caution)
-    and @model.follows(earlier.model, interval, applied)
+    and model.follows(earlier.predictor.model, interval, applied)
     and if is_measured {
       earlier.replaced <= @replaced <= earlier.replaced + 0.1
-        and @level_measured == part_way(
-          @model.level_before(@delays.from),
-          @model.level_before(@delays.to),
+        and @predictor.level_measured == part_way(
+          model.level_before(@delays.from),
+          model.level_before(@delays.to),
           @delays.share,
         )
     } else {
-      @replaced == earlier.replaced and @level_measured == earlier.level_measured
+      @replaced == earlier.replaced
+        and @predictor.level_measured == earlier.predictor.level_measured
     }
 }

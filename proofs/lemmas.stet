@@ -26,13 +26,11 @@ proof fn starts_unmoved(earlier: Controller, later: Controller, target: Value) {
   require earlier.outgoing is none
   require later.outgoing is some(fading)
     and identical(fading.replaced, 0.0)
-    and identical(fading.settings, earlier.settings)
+    and identical(fading.predictor, earlier.predictor)
     and identical(fading.caution, earlier.caution())
-    and identical(fading.model, earlier.model)
-    and identical(fading.level_measured, earlier.level_measured)
   require identical(later.measured, earlier.measured), identical(later.make_up, earlier.make_up)
   require identical(later.applied, earlier.applied), identical(later.timing, earlier.timing)
-  require identical(later.settings.largest_move, earlier.settings.largest_move)
+  require identical(later.settings().largest_move, earlier.settings().largest_move)
   claim if earlier.output(target) returns before and later.output(target) returns after {
     after == before
   }
