@@ -4,7 +4,7 @@ import ./rig { Plant, Rig, Row, peak, worst_miss }
 import ./stepping { are_close, findings, finish, guessed, heater, right, tested, usual_test }
 
 fn heat(edit rig: Rig, target: F64, time: Duration) -> ignorable List<Row> {
-  rig.steer(target, time.seconds(), period: 5)
+  rig.steer(target, time)
 }
 
 // Returns the guessed heater, half an hour after its findings were accepted.
@@ -67,7 +67,7 @@ test "a test wins back the trust that a swing cost" {
 
 test "after accepting, it still learns the delay" {
   var rig = retuned()
-  rig.plant.delay = 30 * 5
+  rig.plant.delay = 5s * 30
   heat(edit rig, 55.0, 2h)
   expect rig.controller.delay() == 30
 }
@@ -98,8 +98,8 @@ test "once the fade is over, it steers like a controller that was declared with 
   heat(edit twin, 45.0, 3h)
 
   // A new delay is learned at the pace of the horizon.
-  rig.plant.delay = 40 * 5
-  twin.plant.delay = 40 * 5
+  rig.plant.delay = 5s * 40
+  twin.plant.delay = 5s * 40
   expected = heat(edit twin, 50.0, 1h)
   for index, row in heat(edit rig, 50.0, 1h) {
     expect row.applied.is_near(expected[index].applied, 1e-4) and row.delay == expected[index].delay
@@ -110,18 +110,18 @@ test "once the fade is over, it steers like a controller that was declared with 
 
 test "the new model knows what's on its way, even if it's accepted while the sensor is silent" {
   var rig = tested(guessed, heater)
-  rig.hold(70.0, each(20, 200, 260))
-  for _ in 0..each(0, 15) { _ = rig.apply(70.0, 5, is_measured: false) }
+  rig.hold(70.0, each(20s, 200s, 260s), period: 1s)
+  for _ in 0..each(0, 15) { rig.apply(70.0, is_measured: false) }
   rig.controller.accept_findings()
 
   // From the end of the silence, caution falls for a horizon of 320 s with no misfit to hold it up.
-  rig.hold(70.0, 1)
+  rig.hold(70.0, 1s, period: 1s)
   level = rig.controller.caution()
-  rig.hold(70.0, 160)
+  rig.hold(70.0, 160s, period: 1s)
   predicted = rig.controller.predicted()
-  rig.hold(70.0, 160)
+  rig.hold(70.0, 160s, period: 1s)
   expect rig.controller.caution().is_near(0.368 * level, 0.002)
-  rig.hold(70.0, 80)
+  rig.hold(70.0, 80s, period: 1s)
   expect rig.value.is_near(predicted, 0.02)
 }
 
@@ -135,9 +135,9 @@ test "findings fade in over half a horizon, and at least ten measurements" {
   var measurements = 0
   for tick in 1..=400 {
     is_measured = tick % gap == 0
-    row = rig.apply(50.0 + 0.1 * F64(tick), 5, is_measured)
+    row = rig.apply(50.0 + 0.1 * F64(tick), is_measured: is_measured)
     measured = if is_measured { some(row.value) } else { none }
-    reading = Reading { at: 1s * rig.inputs.size, measured, applied: row.applied }
+    reading = Reading { at: rig.now, measured, applied: row.applied }
     before.observe(reading)
     after.observe(reading)
     if tick == 200 { rig.controller.accept_findings() }
@@ -155,8 +155,8 @@ test "no reading of the fade moves the output by more than a little of its effec
   rig.controller.accept_findings()
   var gaps: List<F64> = [0.0]
   for _ in 0..40 {
-    _ = rig.apply(50.0, 5)
-    _ = twin.apply(50.0, 5)
+    rig.apply(50.0)
+    twin.apply(50.0)
     gaps.push(rig.controller.output(55.0) - twin.controller.output(55.0))
   }
 
@@ -169,7 +169,7 @@ test "a test that starts during a fade leaves it alone, and has findings of its 
   rig.controller.accept_findings()
   var twin = copy rig
   rig.controller.start_test(usual_test)
-  for row in heat(edit rig, 55.0, 1m) { _ = twin.apply(row.applied, 5) }
+  for row in heat(edit rig, 55.0, 1m) { twin.apply(row.applied) }
   rig.controller.cancel_test()
   expect rig.controller.output(55.0) == twin.controller.output(55.0)
 
@@ -195,7 +195,7 @@ test "accepting clears a swing that's still being counted" {
   rig.plant.gain = 1.8
   for _ in 0..12 {
     rig.plant.load = if rig.plant.load == 0.0 { 5.0 } else { 0.0 }
-    rig.hold(20.0, 900)
+    rig.hold(20.0, 900s, period: 1s)
   }
 
   rig.controller.start_test(TestPlan { step: 5.0, band: 20.0, time_limit: 3h })

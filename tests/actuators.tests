@@ -12,16 +12,16 @@ test "a quick process reaches its target with an inexact actuator" {
     actuator_allowance: 2.0,
   }
 
-  var rig = Rig.new(settings, Plant { lag: 0.0, actuator })
-  rig.steer(35.0, 3000)
-  expect mean(rig.steer(35.0, 1000)).is_near(35.0, 0.05)
+  var rig = Rig.new(settings, Plant { lag: 0s, actuator })
+  rig.steer(35.0, 3000s)
+  expect mean(rig.steer(35.0, 1000s)).is_near(35.0, 0.05)
 }
 
 test "an actuator with whole steps comes to rest on a target that one of them gives" {
   lag = each(0, 2, 20)
   settings = Settings { ..usual, time_constant: 1s * lag, actuator_allowance: 0.5 }
-  var rig = Rig.new(settings, Plant { lag: F64(lag), actuator: :rounds_to(1.0) })
-  rig.steer(35.0, 1000)
+  var rig = Rig.new(settings, Plant { lag: 1s * lag, actuator: :rounds_to(1.0) })
+  rig.steer(35.0, 1000s)
   expect rig.value.is_near(35.0, 0.01)
 }
 
@@ -45,9 +45,9 @@ test "it reaches the target with any actuator that's within the allowance" (
 
   for (actuator, actuator_allowance) in allowed {
     settings = Settings { ..usual, time_constant: 1s * Int(lag), actuator_allowance }
-    var rig = Rig.new(settings, Plant { lag: F64(lag), actuator })
-    rig.steer(F64(target), 3000, period)
-    expect mean(rig.steer(F64(target), 6000, period)).is_near(F64(target), 0.05)
+    var rig = Rig.new(settings, Plant { lag: settings.time_constant, actuator })
+    rig.steer(F64(target), 3000s, 1s * period)
+    expect mean(rig.steer(F64(target), 6000s, 1s * period)).is_near(F64(target), 0.05)
   }
 }
 
@@ -57,12 +57,12 @@ test "with uneven readings, a bias is still canceled, and rounding misses by und
   gaps: [Period; 2],
 ) {
   settings = Settings { ..usual, time_constant: 1s * Int(lag), actuator_allowance: 10.0 }
-  var biased = Rig.new(settings, Plant { lag: F64(lag), actuator: :scales_by(0.9) })
-  var rounded = Rig.new(settings, Plant { lag: F64(lag), actuator: :rounds_to(3.0) })
+  var biased = Rig.new(settings, Plant { lag: settings.time_constant, actuator: :scales_by(0.9) })
+  var rounded = Rig.new(settings, Plant { lag: settings.time_constant, actuator: :rounds_to(3.0) })
   goal = F64(target)
-  pattern: List<Int> = [gaps[0], gaps[1]]
-  expect worst_miss(biased.steer_unevenly(goal, 5000, pattern).last_items(100), goal) < 0.01
-  expect mean(rounded.steer_unevenly(goal, 5000, pattern).last_items(100)).is_near(goal, 0.5 * 3.0)
+  pattern = gaps.map(gap => 1s * gap)
+  expect worst_miss(biased.steer_unevenly(goal, 5000s, pattern).last_items(100), goal) < 0.01
+  expect mean(rounded.steer_unevenly(goal, 5000s, pattern).last_items(100)).is_near(goal, 0.5 * 3.0)
 }
 
 data Report { measured: i8, applied: i8, asked: i8?, target: i8 }

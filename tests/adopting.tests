@@ -12,7 +12,7 @@ data Compared { share: F64, output_gap: F64 }
 // Steers toward a target that keeps rising, so that much is still on its way when the real delay is
 // adopted. Returns the readings from the adoption on.
 fn after_adopting(delay: Int, period: Int = 1) -> List<Compared> {
-  plant = Plant { delay, ceiling: 1000.0 }
+  plant = Plant { delay: 1s * delay, ceiling: 1000.0 }
   var rig = Rig.new(Settings { ..roomy, initial_delay: 40 }, plant)
   var before = Rig.new(Settings { ..roomy, min_delay: 40, initial_delay: 40 }, plant)
   var after =
@@ -21,9 +21,9 @@ fn after_adopting(delay: Int, period: Int = 1) -> List<Compared> {
   var rows = List<Compared>()
   for second in 0..150 by period {
     target = 60.0 + 0.2 * F64(second)
-    applied = rig.apply(rig.controller.output(target), period).applied
-    _ = before.apply(applied, period)
-    _ = after.apply(applied, period)
+    applied = rig.apply(rig.controller.output(target), 1s * period).applied
+    before.apply(applied, 1s * period)
+    after.apply(applied, 1s * period)
     if rig.controller.delay() == 40 { continue }
 
     start = before.controller.predicted()
@@ -58,16 +58,16 @@ test "while it steers, no reading of a fade moves the output by more than a litt
 
 test "a fade waits while the sensor is silent" {
   settings = Settings { ..usual, initial_delay: 40 }
-  var rig = Rig.new(settings, Plant { delay: 3 })
+  var rig = Rig.new(settings, Plant { delay: 3s })
   var before = Rig.new(Settings { ..settings, min_delay: 40 }, rig.plant)
-  while rig.controller.delay() == 40 and rig.inputs.size < 100 {
-    rig.hold(30.0, 1)
-    before.hold(30.0, 1)
+  while rig.controller.delay() == 40 and rig.now < 100s {
+    rig.hold(30.0, 1s)
+    before.hold(30.0, 1s)
   }
 
   expect rig.controller.delay() == 3
   for second in 1..=50 {
-    silent = Reading { at: 1s * (rig.inputs.size + second), measured: none, applied: 60.0 }
+    silent = Reading { at: rig.now + 1s * second, measured: none, applied: 60.0 }
     rig.controller.observe(silent)
     before.controller.observe(silent)
     expect rig.controller.output(60.0) == before.controller.output(60.0)

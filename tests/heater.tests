@@ -12,11 +12,11 @@ const settings = Settings {
   max_output: 100.0,
 }
 
-const heater = Plant { ambient: 15.0, gain: 0.6, lag: 60.0, delay: 48 * 5 }
+const heater = Plant { ambient: 15.0, gain: 0.6, lag: 60s, delay: 5s * 48 }
 
 // Steers with a reading each tick, and with measurements these many ticks apart.
 fn heat(edit rig: Rig, target: F64, time: Duration, gaps: [Int] = [1]) -> ignorable List<Row> {
-  rig.steer_between_measurements(target, time.seconds(), gaps, period: 5)
+  rig.steer_between_measurements(target, time, gaps)
 }
 
 // Returns a heater at 45, whose controller has found the delay and trusts its model.
@@ -50,13 +50,13 @@ test "two hours of clamping build nothing up" {
 }
 
 test "an allowance changes no output for an exact actuator" {
-  expect trusted_heater(actuator_allowance: 10.0).inputs == trusted_heater().inputs
+  expect trusted_heater(actuator_allowance: 10.0).sent == trusted_heater().sent
 }
 
 // Returns a trusted heater 12 hours after it changed, while its target stayed at 45.
 fn changed_heater(gain: F64, delay: Int, gaps: [Int] = [1]) -> Rig {
   var rig = trusted_heater()
-  rig.plant = Plant { ..heater, gain, delay: delay * 5 }
+  rig.plant = Plant { ..heater, gain, delay: 5s * delay }
   heat(edit rig, 45.0, 12h, gaps)
   rig
 }

@@ -40,7 +40,7 @@ const unmeasurable: List<(Plant, NoFindings)> = [
   (Plant { ..heater, ceiling: 53.0 }, :not_applied),
   (with_gain(0.0), :too_faint),
   (with_gain(-0.6), :wrong_sign),
-  (Plant { ..heater, delay: 90 * 5 }, :poor_fit),
+  (Plant { ..heater, delay: 5s * 90 }, :poor_fit),
 ]
 
 test "a test with no findings says why" {
@@ -54,7 +54,7 @@ test "a load that comes during a test leaves fair findings or none" {
   var rig = Rig.new(guessed, heater)
   rig.controller.start_test(usual_test)
   finish_hold(edit rig)
-  rig.steer(45.0, 5 * (ticks - 1), period: 5)
+  rig.steer(45.0, 5s * (ticks - 1))
   rig.plant.load = each(-5.0, -1.0, -0.5, 0.75)
   finish(edit rig)
   expect rig.controller.test_status() is :no_findings(_) or are_fair(findings(rig), heater)
@@ -63,7 +63,7 @@ test "a load that comes during a test leaves fair findings or none" {
 test "a load isn't taken for noise when measurements are few" {
   var rig = Rig.new(right, heater)
   rig.controller.start_test(usual_test)
-  rig.steer_between_measurements(45.0, 200 * each(9, 10, 11, 12), [40], period: 5)
+  rig.steer_between_measurements(45.0, 200s * each(9, 10, 11, 12), [40])
   rig.plant.load = each(-2.0, -1.5, 1.5, 2.0)
   finish(edit rig, gap: 40)
   expect rig.controller.test_status() is :no_findings(_)
@@ -71,7 +71,7 @@ test "a load isn't taken for noise when measurements are few" {
 
 test "a test waits out a movement that was on its way when it started" {
   var rig = Rig.new(guessed, heater)
-  rig.steer(48.0, each(5, 200, 600), period: 5)
+  rig.steer(48.0, each(5s, 200s, 600s))
   rig.controller.start_test(TestPlan { ..usual_test, band: 20.0 })
   finish(edit rig)
   expect are_close(findings(rig), heater)
@@ -93,8 +93,13 @@ test "any lag with a delay in the range is measured closely, from any guess with
   is_cooler: Bool,
 ) {
   set_time_limit(120s)
-  plant = Plant { ..with_gain(if is_cooler { -0.6 } else { 0.6 }), lag: F64(lag), delay: 5 * delay }
-  time_constant = Duration.from_float_seconds(plant.lag * off_by(lag_error)) else panic("too long")
+  plant = Plant {
+    ..with_gain(if is_cooler { -0.6 } else { 0.6 }),
+    lag: 1s * lag,
+    delay: 5s * delay,
+  }
+
+  time_constant = Duration.from_float_seconds(F64(lag) * off_by(lag_error)) else panic("too long")
   var rig =
     Rig.new(Settings { ..right, gain: plant.gain * off_by(gain_error), time_constant }, plant)
   rig.controller.start_test(TestPlan { ..usual_test, time_limit: 6h })

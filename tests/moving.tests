@@ -10,7 +10,7 @@ const allowing = Settings { ..right, largest_move: 0.5, actuator_allowance: 2.0 
 const first = Reading { at: 0s, measured: 45.0, applied: 50.0 }
 
 fn heat(edit rig: Rig, target: F64, time: Duration) -> ignorable List<Row> {
-  rig.steer(target, time.seconds(), period: 5)
+  rig.steer(target, time)
 }
 
 // Returns a heater at 45, whose controller has found the delay.
@@ -55,8 +55,8 @@ test "the trained heater climbs to a new target a move at a time, and doesn't ov
 fn misread(edit rig: Rig) {
   applied = rig.controller.output(45.0)
   var misled = copy rig.controller
-  _ = rig.apply(applied, 5)
-  misled.observe(Reading { at: 1s * rig.inputs.size, measured: 850.0, applied })
+  rig.apply(applied)
+  misled.observe(Reading { at: rig.now, measured: 850.0, applied })
   rig.controller = misled
 }
 
@@ -186,9 +186,9 @@ test "with the right model, it settles whatever the largest move" (
   target: Target,
 ) {
   settings = Settings { ..usual, time_constant: 1s * Int(lag), largest_move: F64(tenths) / 10.0 }
-  var rig = Rig.new(settings, Plant { lag: F64(lag) })
-  rig.steer(F64(target), 4000)
-  expect worst_miss(rig.steer(F64(target), 500), F64(target)) <= 0.01
+  var rig = Rig.new(settings, Plant { lag: settings.time_constant })
+  rig.steer(F64(target), 4000s)
+  expect worst_miss(rig.steer(F64(target), 500s), F64(target)) <= 0.01
 }
 
 test "too small a move reaches the target, but never reveals the delay" {

@@ -25,13 +25,13 @@ pub fn Actuator.gives(self, asked: F64) -> F64 {
   }
 }
 
-// A process, whose times are in seconds.
+// A process with one lag and a delay, which needn't be a whole number of ticks.
 pub data Plant {
   // Where it rests with no output.
   ambient: F64 = 20.0,
   gain: F64 = 0.5,
-  lag: F64 = 20.0,
-  delay: Int = 25,
+  lag: Duration = 20s,
+  delay: Duration = 25s,
   // A disturbance, which adds to the output where the controller can't see it.
   load: F64 = 0.0,
   noise: F64 = 0.0,
@@ -42,82 +42,130 @@ pub data Plant {
   running_at: F64 = 0.0,
 }
 
-// What happened in one second.
+// The process's true value at a reading, the output before it, and the estimated delay after it.
 pub data Row { value: F64, applied: F64, delay: Int }
+
+// An output, and when it was first applied.
+pub data Sent { at: Duration, output: F64 }
 
 pub data Rig {
   plant: Plant,
   controller: Controller,
+  // The time between readings, unless a call gives another.
+  tick: Duration,
   rng: random.Rng,
+  now: Duration = 0s,
   value: F64,
-  inputs: List<F64> = [],
+  // Every output so far, and how many of them have reached the process.
+  sent: List<Sent> = [],
+  arrived: Size = 0,
 }
 
 pub fn Rig.new(settings: Settings, plant: Plant, seed: Int = 1) -> Rig {
   value = plant.ambient + plant.gain * plant.running_at
   first = Reading { at: 0s, measured: value, applied: plant.running_at }
-  Rig { plant, controller: Controller.new(settings, first), rng: random.new(seed), value }
+  controller = Controller.new(settings, first)
+  Rig { plant, controller, tick: settings.tick, rng: random.new(seed), value }
 }
 
-// Asks for an output for some seconds, and then gives the controller one reading.
-pub fn Rig.apply(edit self, output: F64, seconds: Int = 1, is_measured: Bool = true) -> Row {
-  applied = min(@plant.actuator.gives(output), @plant.ceiling)
-  for _ in 0..seconds {
-    @inputs.push(applied)
-    arriving = @inputs.get(@inputs.size - 1 - @plant.delay) else @plant.running_at
-    kept = (-1.0 / @plant.lag).exp()
-    @value =
-      kept * @value + (1.0 - kept) * (@plant.ambient + @plant.gain * (arriving + @plant.load))
+// Asks for an output for some time, and then gives the controller one reading.
+pub fn Rig.apply(
+  edit self,
+  asked: F64,
+  time: Duration? = none,
+  is_measured: Bool = true,
+) -> ignorable Row {
+  reading = @run(asked, time, is_measured)
+  @report(reading)
+}
+
+// Asks for an output for some time, and returns a reading that the controller hasn't seen yet.
+pub fn Rig.run(edit self, asked: F64, time: Duration? = none, is_measured: Bool = true) -> Reading {
+  applied = min(@plant.actuator.gives(asked), @plant.ceiling)
+  @sent.push(Sent { at: @now, output: applied })
+
+  // If a test has lengthened the delay, some outputs arrive again.
+  while @arrived > 0 and @sent[@arrived - 1].at + @plant.delay > @now { @arrived -= 1 }
+
+  end = @now + (time else @tick)
+  while @sent.get(@arrived) is some(next) and next.at + @plant.delay < end {
+    @run_until(next.at + @plant.delay)
+    @arrived += 1
   }
 
+  @run_until(end)
   measured = if is_measured { some(@value + @plant.noise * @rng.normal()) } else { none }
-  @controller.observe(Reading { at: 1s * @inputs.size, measured, applied, asked: output })
-  Row { value: @value, applied, delay: @controller.delay() }
+  Reading { at: end, measured, applied, asked }
 }
 
-// Holds an output by hand, with a reading each second.
-pub fn Rig.hold(edit self, output: F64, seconds: Int) -> ignorable List<Row> {
+fn Rig.run_until(edit self, time: Duration) {
+  if time <= @now { return }
+  arriving = if @arrived == 0 { @plant.running_at } else { @sent[@arrived - 1].output }
+  resting = @plant.ambient + @plant.gain * (arriving + @plant.load)
+  kept = (-(time - @now).float_seconds() / @plant.lag.float_seconds()).exp()
+  @value = resting + kept * (@value - resting)
+  @now = time
+}
+
+pub fn Rig.report(edit self, reading: Reading) -> ignorable Row {
+  @controller.observe(reading)
+  Row { value: @value, applied: reading.applied, delay: @controller.delay() }
+}
+
+// Holds an output by hand, for as many whole periods between readings as fit in the time.
+pub fn Rig.hold(
+  edit self,
+  output: F64,
+  time: Duration,
+  period: Duration? = none,
+) -> ignorable List<Row> {
   var rows = List<Row>()
-  for _ in 0..seconds { rows.push(@apply(output)) }
+  for _ in 0..time / (period else @tick) { rows.push(@apply(output, period)) }
   rows
 }
 
-// Lets the controller steer, with a reading each `period` seconds.
-pub fn Rig.steer(edit self, target: F64, seconds: Int, period: Int = 1) -> ignorable List<Row> {
+// Lets the controller steer, for as many whole periods between readings as fit in the time.
+pub fn Rig.steer(
+  edit self,
+  target: F64,
+  time: Duration,
+  period: Duration? = none,
+) -> ignorable List<Row> {
   var rows = List<Row>()
-  for _ in 0..seconds / period { rows.push(@apply(@controller.output(target), period)) }
+  for _ in 0..time / (period else @tick) { rows.push(@apply(@controller.output(target), period)) }
   rows
 }
 
-// Lets the controller steer, with readings that are these many seconds apart, over and over.
+// Lets the controller steer with readings that are these gaps apart. The whole pattern is repeated
+// until the time has passed.
 pub fn Rig.steer_unevenly(
   edit self,
   target: F64,
-  seconds: Int,
-  gaps: [Int],
+  time: Duration,
+  gaps: [Duration],
 ) -> ignorable List<Row> {
   var rows = List<Row>()
-  for _ in 0..seconds.ceil_div(gaps.sum()) {
+  end = @now + time
+  while @now < end {
     for gap in gaps { rows.push(@apply(@controller.output(target), gap)) }
   }
 
   rows
 }
 
-// Lets the controller steer with a reading each `period` seconds, but with measurements these many
-// readings apart.
+// Does the same with a reading each tick, but with measurements that are these many ticks apart.
 pub fn Rig.steer_between_measurements(
   edit self,
   target: F64,
-  seconds: Int,
+  time: Duration,
   gaps: [Int],
-  period: Int = 1,
 ) -> ignorable List<Row> {
   var rows = List<Row>()
-  for _ in 0..seconds.ceil_div(gaps.sum() * period) {
+  end = @now + time
+  while @now < end {
     for gap in gaps {
       for count in 1..=gap {
-        rows.push(@apply(@controller.output(target), period, is_measured: count == gap))
+        rows.push(@apply(@controller.output(target), is_measured: count == gap))
       }
     }
   }

@@ -5,9 +5,9 @@ import ./rig { Plant, Rig, Row, peak, usual }
 // Returns a rig whose controller has seen its model fit, and whose process is at rest again.
 fn trusting_rig(lag: Int, response_time: Duration? = none) -> Rig {
   var rig =
-    Rig.new(Settings { ..usual, time_constant: 1s * lag, response_time }, Plant { lag: F64(lag) })
-  rig.hold(30.0, 300)
-  rig.hold(0.0, 2000)
+    Rig.new(Settings { ..usual, time_constant: 1s * lag, response_time }, Plant { lag: 1s * lag })
+  rig.hold(30.0, 300s)
+  rig.hold(0.0, 2000s)
   expect rig.controller.caution() < 1e-6
   rig
 }
@@ -16,14 +16,14 @@ fn stays_near(rows: [Row], target: F64) -> Bool { rows.all(row => row.value.is_n
 
 test "twenty readings a tick don't make a quick process overshoot" {
   settings = Settings { ..usual, tick: 20s, time_constant: 0s }
-  var rig = Rig.new(settings, Plant { lag: 0.0, delay: 800 })
-  expect peak(rig.steer(35.0, 10_000)) < 35.5
+  var rig = Rig.new(settings, Plant { lag: 0s, delay: 800s })
+  expect peak(rig.steer(35.0, 10_000s, period: 1s)) < 35.5
   expect rig.value.is_near(35.0, 0.1)
 }
 
 test "a reading every ten ticks doesn't make a quick process ten times slower" {
-  var rig = Rig.new(Settings { ..usual, time_constant: 0s }, Plant { lag: 0.0 })
-  rig.steer(35.0, 800, period: 10)
+  var rig = Rig.new(Settings { ..usual, time_constant: 0s }, Plant { lag: 0s })
+  rig.steer(35.0, 800s, period: 10s)
   expect rig.value.is_near(35.0, 0.1)
 }
 
@@ -46,9 +46,9 @@ test "a response that's slower than the lag takes the same time at any steady ra
   }
 
   // Two readings show it the rate. The real delay and the guess are longer than the whole run.
-  var rig = Rig.new(settings, Plant { delay: 400 })
-  rig.steer(20.0, 2 * period, period)
-  rig.steer(30.0, 10 * period, period)
+  var rig = Rig.new(settings, Plant { delay: 400s })
+  rig.steer(20.0, 2s * period, 1s * period)
+  rig.steer(30.0, 10s * period, 1s * period)
 
   softened = Int(response) + 2 * (400 * tick + max(tick, period))
   left = 10.0 * (-F64(10 * period) / F64(softened)).exp()
@@ -57,8 +57,8 @@ test "a response that's slower than the lag takes the same time at any steady ra
 
 test "readings that come in pairs don't make a right model swing" {
   var rig = trusting_rig(lag: 20, response_time: 5s)
-  rig.steer_unevenly(35.0, 1000, [1, 20])
-  expect stays_near(rig.steer_unevenly(35.0, 1000, [1, 20]), 35.0)
+  rig.steer_unevenly(35.0, 1000s, [1s, 20s])
+  expect stays_near(rig.steer_unevenly(35.0, 1000s, [1s, 20s]), 35.0)
 }
 
 // Some events a second apart, and then a gap.
@@ -70,21 +70,23 @@ fn gaps_of(bursts: [Burst]) -> List<Int> {
   bursts.flat_map(burst => List<Int>.filled(burst.count, 1) + [burst.gap])
 }
 
+fn in_seconds(gaps: [Int]) -> List<Duration> { gaps.map(gap => 1s * gap) }
+
 test "a right model settles however its readings are spaced" (
   lag: u8,
   response: u8,
   bursts: [Burst; 2],
 ) {
   var rig = trusting_rig(Int(lag), response_time: 100ms * Int(response))
-  rig.steer_unevenly(35.0, 15_000, gaps_of(bursts))
-  expect stays_near(rig.steer_unevenly(35.0, 1000, gaps_of(bursts)), 35.0)
+  rig.steer_unevenly(35.0, 15_000s, in_seconds(gaps_of(bursts)))
+  expect stays_near(rig.steer_unevenly(35.0, 1000s, in_seconds(gaps_of(bursts))), 35.0)
 }
 
 test "two time constants after an outage, it steers as briskly as before" {
   var rig = trusting_rig(lag: 20, response_time: 5s)
   brisk = rig.controller.output(25.0)
-  _ = rig.apply(0.0, seconds: each(100, 50_000))
-  rig.hold(0.0, 40)
+  rig.apply(0.0, each(100s, 50_000s))
+  rig.hold(0.0, 40s)
   expect rig.controller.output(25.0).is_near(brisk, 1e-6)
 }
 
@@ -98,13 +100,13 @@ fn cautious_rig(lag: Int, gain: F64) -> Rig {
     revealing_change: 1000.0,
   }
 
-  Rig.new(settings, Plant { gain, lag: F64(lag), delay: 3 })
+  Rig.new(settings, Plant { gain, lag: 1s * lag, delay: 3s })
 }
 
 test "caution steadies a wrong gain when only one reading in forty has a measurement" {
   var rig = cautious_rig(lag: 20, gain: 1.5)
-  rig.steer_between_measurements(35.0, 2000, [40])
-  expect stays_near(rig.steer_between_measurements(35.0, 1000, [40]), 35.0)
+  rig.steer_between_measurements(35.0, 2000s, [40])
+  expect stays_near(rig.steer_between_measurements(35.0, 1000s, [40]), 35.0)
 }
 
 test "full caution steadies a wrong gain however its measurements are spaced" (
@@ -114,26 +116,26 @@ test "full caution steadies a wrong gain however its measurements are spaced" (
   gaps = gaps_of(bursts)
   for gain in [0.25, 1.5] {
     var held = cautious_rig(Int(lag), gain), steered = cautious_rig(Int(lag), gain)
-    held.steer_unevenly(35.0, 15_000, gaps)
-    expect stays_near(held.steer_unevenly(35.0, 1000, gaps), 35.0)
-    steered.steer_between_measurements(35.0, 15_000, gaps)
-    expect stays_near(steered.steer_between_measurements(35.0, 1000, gaps), 35.0)
+    held.steer_unevenly(35.0, 15_000s, in_seconds(gaps))
+    expect stays_near(held.steer_unevenly(35.0, 1000s, in_seconds(gaps)), 35.0)
+    steered.steer_between_measurements(35.0, 15_000s, gaps)
+    expect stays_near(steered.steer_between_measurements(35.0, 1000s, gaps), 35.0)
   }
 }
 
 test "once the sensor is back, a silence leaves a cautious push as it was" {
   var rig = cautious_rig(lag: 20, gain: 0.5)
   usual_output = rig.controller.output(25.0)
-  for _ in 0..5000 { _ = rig.apply(0.0, is_measured: false) }
-  rig.hold(0.0, 2)
+  for _ in 0..5000 { rig.apply(0.0, is_measured: false) }
+  rig.hold(0.0, 2s)
   expect rig.controller.output(25.0).is_near(usual_output, 1e-6)
 }
 
 test "a trusted model is doubted once its measurements are too sparse to check it" {
   var rig = trusting_rig(lag: 20)
   rig.plant.gain = 1.5
-  rig.steer(35.0, 3000, period: 100)
-  expect stays_near(rig.steer(35.0, 1000, period: 100), 35.0)
+  rig.steer(35.0, 3000s, period: 100s)
+  expect stays_near(rig.steer(35.0, 1000s, period: 100s), 35.0)
 }
 
 // No horizon here is over 105 s.
@@ -148,36 +150,36 @@ test "a trusted model that goes wrong settles, if long gaps keep coming" (
   var held = trusting_rig(Int(lag))
   held.plant.gain = 1.5
   var steered = copy held
-  held.steer_unevenly(35.0, 15_000, gaps)
-  expect stays_near(held.steer_unevenly(35.0, 1000, gaps), 35.0)
-  steered.steer_between_measurements(35.0, 15_000, gaps)
-  expect stays_near(steered.steer_between_measurements(35.0, 1000, gaps), 35.0)
+  held.steer_unevenly(35.0, 15_000s, in_seconds(gaps))
+  expect stays_near(held.steer_unevenly(35.0, 1000s, in_seconds(gaps)), 35.0)
+  steered.steer_between_measurements(35.0, 15_000s, gaps)
+  expect stays_near(steered.steer_between_measurements(35.0, 1000s, gaps), 35.0)
 }
 
 test "a burst of readings doesn't repeat the cautious push that a long gap called for" {
   gaps = gaps_of([Burst { count: 9, gap: 7 }]) + [350]
   var rig = trusting_rig(lag: 2)
   rig.plant.gain = 1.5
-  rig.steer_unevenly(35.0, 15_000, gaps)
-  expect stays_near(rig.steer_unevenly(35.0, 1000, gaps), 35.0)
+  rig.steer_unevenly(35.0, 15_000s, in_seconds(gaps))
+  expect stays_near(rig.steer_unevenly(35.0, 1000s, in_seconds(gaps)), 35.0)
 }
 
 test "one outage doesn't cost a right model its trust" {
   var rig = trusting_rig(lag: 20)
-  _ = rig.apply(30.0, seconds: each(30, 100, 50_000))
+  rig.apply(30.0, each(30s, 100s, 50_000s))
   for _ in 0..100 {
     expect rig.controller.caution() < 1e-6
-    rig.hold(30.0, 1)
+    rig.hold(30.0, 1s)
   }
 }
 
 test "sparse measurements call for no caution at half a horizon, and all of it at a whole one" {
   // The horizon is 48 s.
-  (period, caution) = each((24, 0.0), (36, 0.5), (48, 1.0), (500, 1.0))
+  (period, caution) = each((24s, 0.0), (36s, 0.5), (48s, 1.0), (500s, 1.0))
   var rig = trusting_rig(lag: 28)
-  rig.steer(20.0, 2 * period, period)
+  rig.steer(20.0, period * 2, period)
   expect rig.controller.caution().is_near(caution, 1e-6)
 
-  rig.steer(20.0, 3 * 48)
+  rig.steer(20.0, 48s * 3)
   expect rig.controller.caution() < 0.05
 }

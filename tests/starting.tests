@@ -9,7 +9,7 @@ test "it takes over a running process without disturbing it" {
   target = rig.value
   expect rig.controller.predicted() == target
   expect rig.controller.output(target) == running_at
-  expect rig.steer(target, 300).all(row => row.applied.is_near(running_at, 1e-9))
+  expect rig.steer(target, 300s).all(row => row.applied.is_near(running_at, 1e-9))
   expect rig.controller.delay() == 25 and rig.controller.caution() == 1.0
 }
 
@@ -23,10 +23,10 @@ test "it takes over a process that's running outside its limits at the nearest o
 test "it steers and learns on a running process just as on an idle one" {
   running_at = each(-40.0, 60.0, 5000.0)
   delay = each(2, 12, 40)
-  var idle = Rig.new(usual, Plant { delay })
+  var idle = Rig.new(usual, Plant { delay: 1s * delay })
   var running = Rig.new(
     Settings { ..usual, min_output: running_at, max_output: running_at + 100.0 },
-    Plant { delay, running_at, ceiling: running_at + 100.0 },
+    Plant { delay: 1s * delay, running_at, ceiling: running_at + 100.0 },
   )
 
   offset = running.value - idle.value
@@ -41,8 +41,8 @@ test "it steers and learns on a running process just as on an idle one" {
 }
 
 test "the output that a process was running at isn't a revealing change" {
-  var rig = Rig.new(usual, Plant { delay: 8, running_at: 50.0 })
-  expect rig.hold(each(45.1, 54.9), 300).all(row => row.delay == 25)
+  var rig = Rig.new(usual, Plant { delay: 8s, running_at: 50.0 })
+  expect rig.hold(each(45.1, 54.9), 300s).all(row => row.delay == 25)
 }
 
 test "the first guess at the delay is the middle of the range, unless it's given" {

@@ -2,7 +2,7 @@
 import smith { Findings, Settings, TestPlan }
 import ./rig { Plant, Rig, Row }
 
-pub const heater = Plant { ambient: 15.0, gain: 0.6, lag: 60.0, delay: 48 * 5, running_at: 50.0 }
+pub const heater = Plant { ambient: 15.0, gain: 0.6, lag: 60s, delay: 5s * 48, running_at: 50.0 }
 
 pub const right = Settings {
   tick: 5s,
@@ -26,7 +26,7 @@ pub fn with_gain(gain: F64) -> Plant { Plant { ..heater, gain, ambient: 45.0 - 5
 pub fn finish(edit rig: Rig, gap: Int = 1) -> ignorable List<Row> {
   var rows = List<Row>()
   while rig.controller.test_status() is :running {
-    rows.push(rig.apply(rig.controller.output(45.0), 5, is_measured: (rows.size + 1) % gap == 0))
+    rows.push(rig.apply(rig.controller.output(45.0), is_measured: (rows.size + 1) % gap == 0))
   }
 
   rows
@@ -45,7 +45,7 @@ pub fn finish_hold(edit rig: Rig) {
   held = rig.controller.output(45.0)
   while rig.controller.output(45.0) == held {
     expect rig.controller.test_status() is :running
-    _ = rig.apply(held, 5)
+    rig.apply(held)
   }
 }
 
@@ -59,7 +59,8 @@ pub fn are_close(found: Findings, plant: Plant) -> Bool { are_within(found, plan
 pub fn are_fair(found: Findings, plant: Plant) -> Bool { are_within(found, plant, 0.05, 0.25, 3) }
 
 fn are_within(found: Findings, plant: Plant, gain: F64, lag: F64, ticks: Int) -> Bool {
+  real_lag = plant.lag.float_seconds()
   found.gain.is_near(plant.gain, gain * plant.gain.abs())
-    and found.time_constant.float_seconds().is_near(plant.lag, lag * plant.lag)
-    and (5 * found.delay - plant.delay).abs() <= 5 * ticks
+    and found.time_constant.float_seconds().is_near(real_lag, lag * real_lag)
+    and (5s * found.delay - plant.delay).abs() <= 5s * ticks
 }

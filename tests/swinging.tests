@@ -5,8 +5,8 @@ import ./rig { Plant, Rig, usual, worst_miss }
 // Returns a rig that holds 35, with a model that it trusts.
 fn steady_rig(lag: Int, seed: Int = 1, largest_move: F64? = none) -> Rig {
   settings = Settings { ..usual, time_constant: 1s * lag, largest_move }
-  var rig = Rig.new(settings, Plant { lag: F64(lag) }, seed)
-  rig.hold(30.0, 3000)
+  var rig = Rig.new(settings, Plant { lag: 1s * lag }, seed)
+  rig.hold(30.0, 3000s)
   expect rig.controller.caution() < 1e-6
   rig
 }
@@ -28,10 +28,10 @@ const small_swing = 0.25 * 5.0 * usual.gain
 // Returns true if the process stays near 35 for two of six long spells. A swing that grows
 // slowly is ended late, so this limits how long one lasts, whenever it comes.
 fn settles(edit rig: Rig, gaps: [Int]) -> Bool {
-  rig.steer_between_measurements(35.0, 10_000, gaps)
+  rig.steer_between_measurements(35.0, 10_000s, gaps)
   var calm = 0
   for _ in 0..6 {
-    rows = rig.steer_between_measurements(35.0, 5000, gaps)
+    rows = rig.steer_between_measurements(35.0, 5000s, gaps)
     if worst_miss(rows, 35.0) <= small_swing { calm += 1 }
     if calm == 2 { return true }
   }
@@ -48,14 +48,14 @@ test "no trusted model that goes wrong is left swinging, however its measurement
   set_time_limit(120s)
   for percent in [gain, 300] {
     var rig = steady_rig(Int(lag))
-    rig.plant = Plant { ..rig.plant, gain: 0.005 * F64(percent), delay }
+    rig.plant = Plant { ..rig.plant, gain: 0.005 * F64(percent), delay: 1s * delay }
     expect settles(edit rig, pattern.list())
   }
 }
 
 test "a largest move leaves no trusted model swinging either" {
   var rig = steady_rig(each(0, 20, 250), largest_move: each(0.02, 0.2, 2.0))
-  rig.plant = Plant { ..rig.plant, gain: 1.5, delay: each(4, 25, 40) }
+  rig.plant = Plant { ..rig.plant, gain: 1.5, delay: each(4s, 25s, 40s) }
   expect settles(edit rig, [each(1, 8)])
 }
 
@@ -63,16 +63,16 @@ test "a largest move leaves no trusted model swinging either" {
 test "a quick swing is ended though a gap keeps interrupting its measurements" {
   (delay, count, gaps) = each((4, 12, (1, 12)), (17, 3, (40, 19)))
   var rig = steady_rig(0)
-  rig.plant = Plant { ..rig.plant, gain: 1.5, delay }
+  rig.plant = Plant { ..rig.plant, gain: 1.5, delay: 1s * delay }
   expect settles(edit rig, List<Int>.filled(count, 1) + [gaps.0, gaps.1])
 }
 
 test "a swing that's barely large enough to count stays small, and is ended at last" {
   var rig = steady_rig(2)
-  rig.plant = Plant { ..rig.plant, gain: 1.5, delay: 4 }
+  rig.plant = Plant { ..rig.plant, gain: 1.5, delay: 4s }
   gaps = [1, 1, 8, 19]
-  rig.steer_between_measurements(35.0, 2000, gaps)
-  expect worst_miss(rig.steer_between_measurements(35.0, 40_000, gaps), 35.0) <= small_swing
+  rig.steer_between_measurements(35.0, 2000s, gaps)
+  expect worst_miss(rig.steer_between_measurements(35.0, 40_000s, gaps), 35.0) <= small_swing
   expect rig.value.is_near(35.0, 0.01)
 }
 
@@ -86,16 +86,16 @@ test "one disturbance costs a good model no lasting trust, whatever its size, pa
   var rig = steady_rig(Int(lag))
   for _ in 0..=ramp {
     rig.plant.load += F64(load) / F64(Int(ramp) + 1)
-    rig.steer(35.0, 10)
+    rig.steer(35.0, 10s)
   }
 
   if length is some(tens) {
-    rig.steer_between_measurements(35.0, 10 * Int(tens), pattern.list())
+    rig.steer_between_measurements(35.0, 10s * Int(tens), pattern.list())
     rig.plant.load = 0.0
   }
 
-  rig.steer_between_measurements(35.0, 3000, pattern.list())
-  rig.steer(35.0, 6000)
+  rig.steer_between_measurements(35.0, 3000s, pattern.list())
+  rig.steer(35.0, 6000s)
   expect rig.controller.caution() < 0.01
 }
 
@@ -103,6 +103,6 @@ test "slight noise costs a good model no lasting trust, even with a disturbance"
   var rig = steady_rig(20, seed: each(1..=3))
   gap = each(1, 3, 10, 20)
   rig.plant = Plant { noise: 0.08, load: -20.0 }
-  rig.steer_between_measurements(35.0, 30_000, [gap])
+  rig.steer_between_measurements(35.0, 30_000s, [gap])
   expect rig.controller.caution() < 0.2
 }

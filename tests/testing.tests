@@ -104,7 +104,7 @@ test "a cancel ends a test at once, unless its step is on" {
   (holds, left) = each((0, 0), (1, 62), (2, 0))
   var rig = started()
   for _ in 0..holds { finish_hold(edit rig) }
-  rig.steer(45.0, 100, period: 5)
+  rig.steer(45.0, 100s)
   for _ in 0..each(1, 2) { rig.controller.cancel_test() }
   expect finish(edit rig).map(row => row.applied) == List.filled(left, 50.0)
   expect rig.controller.test_status() == :no_findings(:canceled)
@@ -124,7 +124,7 @@ test "a test gives up at the 63rd reading after a measurement, even if that one 
 
 test "a silence from before the start counts" {
   var rig = Rig.new(guessed, heater)
-  _ = rig.apply(50.0, 60 * 5, is_measured: false)
+  rig.apply(50.0, 5s * 60, is_measured: false)
   rig.controller.start_test(usual_test)
   expect finish(edit rig, gap: 1000).size == 3
 }
@@ -141,7 +141,7 @@ test "however a test ends, the controller is as if its outputs had been applied 
   for tick in 1..=1000 {
     if ending == :canceled and tick == 270 { rig.controller.cancel_test() }
     is_measured = not (ending == :no_measurement and 270 <= tick < 350)
-    row = rig.apply(rig.controller.output(47.0), 5, is_measured)
+    row = rig.apply(rig.controller.output(47.0), is_measured: is_measured)
     measured = if is_measured { some(row.value) } else { none }
     twin.observe(Reading { at: 5s * tick, measured, applied: row.applied })
 

@@ -1,5 +1,5 @@
-// The other tests all use ticks of a second and numbers near 50. These show that nothing depends on
-// that, by giving a twin the same readings in other units.
+// These show that nothing depends on the units or the origin of time, outputs or measurements, by
+// giving a twin the same readings in other ones.
 import smith { Controller, Reading, Settings, TestPlan }
 import ./rig { Plant, Rig, usual }
 
@@ -47,20 +47,20 @@ fn Units.reading(self, seconds: Int, measured: F64, applied: F64) -> Reading {
 
 test "it steers, learns and softens the same way in any units, and from any origin" {
   units = each(other_units)
-  var rig = Rig.new(usual, Plant { delay: 10, gain: 0.6 })
+  var rig = Rig.new(usual, Plant { delay: 10s, gain: 0.6 })
   var twin = Controller.new(units.settings(usual), units.reading(0, 20.0, 0.0))
 
   // The real delay changes with each target. A slight load moves the very first reading, so that
   // its time matters, and a larger one comes with the last target.
   for (target, delay, load) in [(45.0, 10, 0.2), (30.0, 35, 0.0), (50.0, 18, -5.0)] {
-    rig.plant = Plant { ..rig.plant, delay, load }
+    rig.plant = Plant { ..rig.plant, delay: 1s * delay, load }
     for _ in 0..600 {
       output = rig.controller.output(target)
       converted = twin.output(units.measure_zero + units.measure * target)
       expect ((converted - units.output_zero) / units.output).is_near(output, 1e-6)
 
       row = rig.apply(output)
-      twin.observe(units.reading(rig.inputs.size, row.value, row.applied))
+      twin.observe(units.reading(rig.now.seconds(), row.value, row.applied))
       expect twin.delay() == row.delay
       expect twin.caution().is_near(rig.controller.caution(), 1e-6)
     }
@@ -71,7 +71,7 @@ test "it steers, learns and softens the same way in any units, and from any orig
 
 test "a step test finds the same in any units, and from any origin" {
   units = each(other_units)
-  var rig = Rig.new(usual, Plant { delay: 10, gain: 0.6, lag: 30.0 })
+  var rig = Rig.new(usual, Plant { delay: 10s, gain: 0.6, lag: 30s })
   var twin = Controller.new(units.settings(usual), units.reading(0, 20.0, 0.0))
   rig.controller.start_test(TestPlan { step: 10.0, band: 8.0, time_limit: 1h })
   twin.start_test(TestPlan {
@@ -83,7 +83,7 @@ test "a step test finds the same in any units, and from any origin" {
   while rig.controller.test_status() is :running {
     expect twin.test_status() is :running
     row = rig.apply(rig.controller.output(20.0))
-    twin.observe(units.reading(rig.inputs.size, row.value, row.applied))
+    twin.observe(units.reading(rig.now.seconds(), row.value, row.applied))
   }
 
   :found(found) = twin.test_status() else panic("no findings")
