@@ -1,6 +1,6 @@
 // What accepting a step test's findings does.
-import smith { Controller, Reading, Settings, TestPlan }
-import ./rig { Plant, Rig, Row, peak, worst_miss }
+import smith { Reading, Settings, TestPlan }
+import ./rig { Rig, Row, peak, worst_miss }
 import ./stepping { are_close, findings, finish, guessed, heater, right, tested, usual_test }
 
 fn heat(edit rig: Rig, target: F64, time: Duration) -> ignorable List<Row> {

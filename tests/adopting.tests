@@ -1,5 +1,5 @@
 // What an adoption does to the prediction and the output, for the whole of its fade.
-import smith { Controller, Reading, Settings }
+import smith { Reading, Settings }
 import ./rig { Plant, Rig, usual }
 
 // The limits are wide, since an output that was held at one of them would hide a jolt.

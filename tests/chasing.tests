@@ -1,32 +1,31 @@
 // Swings that a largest move keeps going, by making each correction late.
 import smith { Settings }
-import ./fine_rig { FineRig, Heater, trained }
-import ./rig { worst_miss }
-import ./stepping { right }
+import ./rig { Plant, Rig, worst_miss }
+import ./stepping { heater, right, trained, with_gain }
 
 const brisk = Settings { ..right, time_constant: 20m, response_time: 15s, largest_move: 0.5 }
-const strong = Heater { gain: 0.78, lag: 20m }
+const strong = Plant { ..with_gain(0.78), lag: 20m }
 
 // Returns a heater that has had targets of 50 and 40, and then 55 for two days.
-fn after_two_days(settings: Settings, heater: Heater) -> FineRig {
-  var rig = FineRig(settings, heater)
+fn after_two_days(settings: Settings, plant: Plant) -> Rig {
+  var rig = Rig.new(settings, plant)
   for (target, time) in [(50.0, 12h), (40.0, 12h), (55.0, 48h)] { rig.steer(target, time) }
   rig
 }
 
-const swinging: List<(Settings, Heater)> = [
+const swinging: List<(Settings, Plant)> = [
   (brisk, strong),
   (Settings { ..brisk, response_time: 5s }, strong),
   (
     Settings { ..right, time_constant: 1h, response_time: 30s, largest_move: 0.2 },
-    Heater { ..strong, lag: 1h },
+    Plant { ..strong, lag: 1h },
   ),
-  (Settings { ..brisk, response_time: 5s }, Heater { lag: 16m }),
+  (Settings { ..brisk, response_time: 5s }, Plant { ..heater, lag: 16m }),
 ]
 
 test "a slightly wrong model settles with a largest move and a short response time" {
-  (settings, heater) = each(swinging)
-  var rig = after_two_days(settings, heater)
+  (settings, plant) = each(swinging)
+  var rig = after_two_days(settings, plant)
   expect worst_miss(rig.steer(55.0, 24h), 55.0) <= 0.1
 }
 
@@ -59,18 +58,18 @@ test "no slightly wrong model is left swinging, whatever its largest move and re
     actuator_allowance: 2.0,
   }
 
-  heater = Heater {
-    gain: 0.006 * F64(gain),
+  plant = Plant {
+    ..with_gain(0.006 * F64(gain)),
     lag: settings.time_constant * lag / 100,
     actuator: if is_weak { :scales_by(0.98) } else { :exact },
   }
 
-  var rig = after_two_days(settings, heater)
+  var rig = after_two_days(settings, plant)
   expect worst_miss(rig.steer(55.0, 6h), 55.0) <= 0.1
 }
 
 // Moves the target back and forth for a day, holding each for some time. Returns the most caution.
-fn most_caution(edit rig: FineRig, time: Duration) -> F64 {
+fn most_caution(edit rig: Rig, time: Duration) -> F64 {
   var most = 0.0
   for count in 0..24h / time {
     rig.steer(if count % 2 == 0 { 50.0 } else { 40.0 }, time)
@@ -84,12 +83,12 @@ const gentle = Settings { ..right, largest_move: 0.2 }
 
 test "changes of target aren't taken for a swing, if the model is right or they leave time to rest" {
   (gain, time) = each((0.6, 10m), (0.66, 1h))
-  var rig = trained(gentle, Heater { gain })
+  var rig = trained(gentle, with_gain(gain))
   expect most_caution(edit rig, time) < 0.01
 }
 
 test "changes that keep the output held back are, until a response after they've ended" {
-  var rig = trained(gentle, Heater { gain: 0.66 })
+  var rig = trained(gentle, with_gain(0.66))
   expect most_caution(edit rig, 10m) > 0.99
   for target in [40.0, 50.0] { rig.steer(target, 2h) }
   expect rig.controller.caution() < 0.01
@@ -97,7 +96,7 @@ test "changes that keep the output held back are, until a response after they've
 
 test "an actuator that switches by a largest move isn't taken to be held back" {
   settings = Settings { ..right, actuator_allowance: 100.0, largest_move: 100.0 }
-  var rig = FineRig(settings, Heater { gain: 0.66, actuator: :rounds_to(100.0) })
+  var rig = Rig.new(settings, Plant { ..with_gain(0.66), actuator: :rounds_to(100.0) })
   rig.steer(22.0, 24h)
   expect rig.controller.caution() < 0.01
 }

@@ -1,11 +1,10 @@
 // What a faulty clock, sensor or power meter does. README.md lists these as limits.
 import smith { BadInput, Reading, Settings }
-import ./fine_rig { FineRig, Heater, trained }
-import ./rig { peak, worst_miss }
-import ./stepping { right, usual_test }
+import ./rig { Rig, peak, worst_miss }
+import ./stepping { heater, right, trained, usual_test }
 
 test "one reading that's dated far ahead gets the true ones refused, and freezes the output" {
-  var rig = trained(right, Heater {})
+  var rig = trained(right, heater)
   rig.steer(65.0, 1m)
   misdated = rig.run(rig.controller.output(65.0))
   rig.report(Reading { ..misdated, at: misdated.at + 24h })
@@ -17,7 +16,7 @@ test "one reading that's dated far ahead gets the true ones refused, and freezes
 }
 
 test "a frozen sensor drives the output to its limit, and leaves no caution" {
-  var rig = trained(right, Heater {})
+  var rig = trained(right, heater)
   for tick in 1..=8h / 5s {
     reading = rig.run(rig.controller.output(45.0))
     expect rig.report(Reading { ..reading, measured: 44.0 }).delay == 48
@@ -32,7 +31,7 @@ const after_wild_applied: List<(F64?, F64, F64)> = [(none, 54.0, 46.63), (2.0, 1
 
 test "one wild applied output is believed, and wears off within half an hour" {
   (largest_move, next, highest) = each(after_wild_applied)
-  var rig = trained(Settings { ..right, largest_move }, Heater {})
+  var rig = trained(Settings { ..right, largest_move }, heater)
   reading = rig.run(50.0)
   rig.report(Reading { ..reading, applied: 200.0, asked: none })
   expect rig.controller.output(45.0).is_near(next, 0.01)
@@ -44,8 +43,8 @@ test "one wild applied output is believed, and wears off within half an hour" {
 
 // Returns a heater that was tested with a sensor that only has a new value at each whole minute.
 // The other readings repeat that value, or else have no measurement.
-fn tested_with_slow_sensor(repeats: Bool) -> FineRig {
-  var rig = FineRig(right, Heater {}), shown: F64? = 45.0
+fn tested_with_slow_sensor(repeats: Bool) -> Rig {
+  var rig = Rig.new(right, heater), shown: F64? = 45.0
   rig.controller.start_test(usual_test)
   while rig.controller.test_status() is :running {
     reading = rig.run(rig.controller.output(45.0))

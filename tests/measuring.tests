@@ -1,6 +1,5 @@
 // What a step test finds.
 import smith { NoFindings, Settings, TestPlan, TestStatus }
-import ./fine_rig { FineRig, Heater }
 import ./rig { Plant, Rig }
 import ./stepping {
   are_close, are_fair, findings, finish, finish_hold, guessed, heater, right, tested, usual_test,
@@ -109,10 +108,10 @@ test "any lag with a delay in the range is measured closely, from any guess with
 
 // Returns what a test finds of a heater whose lag is declared rightly, with readings these gaps
 // apart.
-fn found_for(real: Heater, gaps: [Duration] = [5s]) -> TestStatus {
-  var rig = FineRig(Settings { ..right, time_constant: real.lag }, real)
+fn found_for(real: Plant, gaps: [Duration] = [5s]) -> TestStatus {
+  var rig = Rig.new(Settings { ..right, time_constant: real.lag }, real)
   rig.controller.start_test(usual_test)
-  while rig.controller.test_status() is :running { rig.steer(45.0, 1m, gaps) }
+  while rig.controller.test_status() is :running { rig.steer_unevenly(45.0, 1m, gaps) }
   rig.controller.test_status()
 }
 
@@ -125,7 +124,7 @@ fn is_quick_heater(status: TestStatus, delay: Int) -> Bool {
 
 test "a quick process has findings though its delay ends just before a reading" {
   (delay, ticks) = each((119.8s, 24), (179.9s, 36), (239.9s, 48))
-  expect is_quick_heater(found_for(Heater { lag: 1s, delay }), ticks)
+  expect is_quick_heater(found_for(Plant { ..heater, lag: 1s, delay }), ticks)
 }
 
 type Milliseconds = Int where 0 <= it <= 3000
@@ -142,16 +141,19 @@ test "any quick lag has findings, wherever its delay falls between ticks" (
   set_time_limit(120s)
   for side in [-1, 1] {
     delay = 5s * ticks + 2.5s * (side * Int(offset)) / (128 << halvings)
-    expect is_quick_heater(found_for(Heater { lag: 1ms * lag, delay }), ticks)
+    expect is_quick_heater(found_for(Plant { ..heater, lag: 1ms * lag, delay }), ticks)
   }
 }
 
 test "a quick process has findings though its response begins between two close readings" {
-  real = each(Heater { lag: 1ms, delay: 239.99356s }, Heater { lag: 10ms, delay: 239.99031s })
+  real = each(
+    Plant { ..heater, lag: 1ms, delay: 239.99356s },
+    Plant { ..heater, lag: 10ms, delay: 239.99031s },
+  )
   expect is_quick_heater(found_for(real, [10ms, 4990ms]), 48)
 }
 
 test "a quick process has findings at both ends of the range" {
   (delay, ticks) = each((60s, 12), (60.1s, 12), (299.9s, 60), (300s, 60))
-  expect is_quick_heater(found_for(Heater { lag: each(100ms, 1s), delay }), ticks)
+  expect is_quick_heater(found_for(Plant { ..heater, lag: each(100ms, 1s), delay }), ticks)
 }

@@ -1,13 +1,12 @@
 // Where a heater ends up when its actuator only has a few steps.
 import smith { Settings, TestPlan }
-import ./fine_rig { FineRig, Heater, trained }
-import ./rig { mean, worst_miss }
-import ./stepping { right }
+import ./rig { Plant, Rig, mean, worst_miss }
+import ./stepping { heater, right, trained, with_gain }
 
 // Returns the mean from 12 to 24 hours, with an allowance of one step.
 fn mean_at(target: F64, step: F64, response_time: Duration? = none) -> F64 {
   settings = Settings { ..right, actuator_allowance: step, response_time }
-  var rig = FineRig(settings, Heater { actuator: :rounds_to(step) })
+  var rig = Rig.new(settings, Plant { ..heater, actuator: :rounds_to(step) })
   rig.steer(target, 12h)
   mean(rig.steer(target, 12h))
 }
@@ -27,10 +26,10 @@ test "the mean is on target in an actuator's lowest and highest step" {
 }
 
 test "a clamp and a target out of reach leave nothing to work off" {
-  var rig = trained(Settings { ..right, actuator_allowance: 5.0 }, Heater {})
-  rig.heater.ceiling = 80.0
+  var rig = trained(Settings { ..right, actuator_allowance: 5.0 }, heater)
+  rig.plant.ceiling = 80.0
   rig.steer(1000.0, 2h)
-  rig.heater.ceiling = 100.0
+  rig.plant.ceiling = 100.0
   rows = rig.steer(45.0, 2h)
   expect rows.all(row => row.value >= 44.5)
   expect worst_miss(rows[11m / 5s - 1..], 45.0) <= 0.5
@@ -49,18 +48,18 @@ data Loop { lag: u8, response: u8?, gain_percent: GainPercent }
 // Returns how far the mean is from its target, as a share of one step's effect.
 fn share_missed(step: F64, place: Place, drawn: Loop) -> F64 {
   gain = 0.006 * F64(drawn.gain_percent)
-  heater = Heater { gain, lag: 1s * Int(drawn.lag), actuator: :rounds_to(step) }
-  highest = min(heater.actuator.gives(100.0), 100.0)
+  plant = Plant { ..with_gain(gain), lag: 1s * Int(drawn.lag), actuator: :rounds_to(step) }
+  highest = min(plant.actuator.gives(100.0), 100.0)
   depth = min(step, highest) * F64(place.depth) / 100.0
   target = 45.0 + gain * ((if place.is_high { highest - depth } else { depth }) - 50.0)
   settings = Settings {
     ..right,
-    time_constant: heater.lag,
+    time_constant: plant.lag,
     response_time: drawn.response.map(count => 3s * Int(count)),
     actuator_allowance: step / 2.0,
   }
 
-  var rig = FineRig(settings, heater)
+  var rig = Rig.new(settings, plant)
   rig.steer(target, 12h)
   (mean(rig.steer(target, 4h)) - target).abs() / (gain * step)
 }
@@ -80,20 +79,20 @@ test "the mean is on target though the highest step falls short of the limit" {
 }
 
 test "once a clamp has ended, nothing more is made up for it" {
-  heater = Heater { lag: each(0s, 1m), ceiling: 80.0 }
-  settings = Settings { ..right, time_constant: heater.lag, actuator_allowance: 100.0 }
-  var rig = trained(settings, heater)
+  plant = Plant { ..heater, lag: each(0s, 1m), ceiling: 80.0 }
+  settings = Settings { ..right, time_constant: plant.lag, actuator_allowance: 100.0 }
+  var rig = trained(settings, plant)
   rig.steer(70.0, each(4m, 2h))
   expect rig.controller.output(70.0) == 100.0
 
-  rig.heater.ceiling = 100.0
+  rig.plant.ceiling = 100.0
   rig.steer(70.0, 5s)
   expect rig.controller.output(70.0) < 100.0
 }
 
 test "a target that was out of reach doesn't keep an on-off heater on" {
   settings = Settings { ..right, actuator_allowance: 100.0 }
-  var rig = trained(settings, Heater { actuator: :rounds_to(100.0) })
+  var rig = trained(settings, Plant { ..heater, actuator: :rounds_to(100.0) })
   rig.steer(45.0, each(0s, 5s))
   rig.steer(1000.0, each(4m, 2h))
   expect rig.steer(45.0, 10s).any(row => row.applied == 0.0)
@@ -104,7 +103,7 @@ test "a target that was out of reach doesn't keep an on-off heater on" {
 
 test "an on-off heater gives a step test's outputs on average, and is measured closely" {
   settings = Settings { ..right, actuator_allowance: 100.0 }
-  var rig = FineRig(settings, Heater { actuator: :rounds_to(100.0) })
+  var rig = Rig.new(settings, Plant { ..heater, actuator: :rounds_to(100.0) })
   rig.apply(0.0, 1h)
   rig.controller.start_test(TestPlan { step: 20.0, band: 20.0, time_limit: 3h })
   while rig.controller.output(45.0) == 0.0 { rig.apply(0.0) }
@@ -116,10 +115,10 @@ test "an on-off heater gives a step test's outputs on average, and is measured c
 
 test "an on-off heater learns a delay that has changed, and its mean stays on target" {
   settings = Settings { ..right, actuator_allowance: 100.0 }
-  var rig = trained(settings, Heater { actuator: :rounds_to(100.0) })
+  var rig = trained(settings, Plant { ..heater, actuator: :rounds_to(100.0) })
   expect rig.controller.delay() == 48
 
-  rig.heater.delay = 120s
+  rig.plant.delay = 120s
   rig.steer(28.0, 10m)
   expect rig.controller.delay() == 24
   rig.steer(28.0, 2h - 10m)

@@ -1,7 +1,6 @@
 import smith { Controller, Reading, Settings }
-import ./fine_rig { Heater, trained }
 import ./rig { Plant, Rig, peak, usual }
-import ./stepping { right }
+import ./stepping { heater, right, trained }
 
 test "it takes over a running process without disturbing it" {
   running_at = each(0.0, 35.0, 100.0)
@@ -52,7 +51,7 @@ test "the first guess at the delay is the middle of the range, unless it's given
 }
 
 test "a restart during a response can teach a wrong delay, until the next change of target" {
-  var rig = trained(right, Heater {})
+  var rig = trained(right, heater)
   rig.steer(60.0, 2m - 5s)
   latest = rig.run(rig.controller.output(60.0))
   rig.controller = Controller.new(Settings { ..right, initial_delay: 48 }, latest)

@@ -22,6 +22,13 @@ pub const usual_test = TestPlan { step: 10.0, band: 8.0, time_limit: 3h }
 // Returns a heater with another gain, which still rests at 45.
 pub fn with_gain(gain: F64) -> Plant { Plant { ..heater, gain, ambient: 45.0 - 50.0 * gain } }
 
+// Returns a heater that's back at 45, after changes of target that reveal its delay.
+pub fn trained(settings: Settings, plant: Plant) -> Rig {
+  var rig = Rig.new(settings, plant)
+  for (target, time) in [(50.0, 1h), (30.0, 1h), (45.0, 2h)] { rig.steer(target, time) }
+  rig
+}
+
 // Runs the test that's under way to its end, with a measurement each `gap` ticks.
 pub fn finish(edit rig: Rig, gap: Int = 1) -> ignorable List<Row> {
   var rows = List<Row>()
