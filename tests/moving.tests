@@ -1,7 +1,7 @@
 // How far the output moves at once.
 import smith { Controller, Reading, Settings, TestPlan }
 import ./rig { Plant, Rig, Row, peak, usual, worst_miss }
-import ./stepping {
+import ./step_test_rig {
   are_close, findings, finish, finish_hold, guessed, heater, right, tested, usual_test, with_gain,
 }
 

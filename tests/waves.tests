@@ -2,7 +2,7 @@
 import math { tau }
 import smith { Settings }
 import ./rig { Plant, Rig, Row, peak }
-import ./stepping { heater, right, trained }
+import ./step_test_rig { heater, right, trained }
 
 // A sine wave in the target, or else in an output that's applied by hand.
 data Wave { period: Duration, height: F64, middle: F64 = 0.0, is_by_hand: Bool = false }

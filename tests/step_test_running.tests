@@ -1,7 +1,7 @@
 // How a step test starts, runs and gives up.
 import smith { BadTest, Controller, NoFindings, Reading, Settings, TestPlan }
 import ./rig { Plant, Rig }
-import ./stepping {
+import ./step_test_rig {
   are_close, findings, finish, finish_hold, guessed, heater, tested, usual_test, with_gain,
 }
 

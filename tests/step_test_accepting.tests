@@ -1,7 +1,7 @@
 // What accepting a step test's findings does.
 import smith { Reading, Settings, TestPlan }
 import ./rig { Rig, Row, peak, worst_miss }
-import ./stepping { are_close, findings, finish, guessed, heater, right, tested, usual_test }
+import ./step_test_rig { are_close, findings, finish, guessed, heater, right, tested, usual_test }
 
 fn heat(edit rig: Rig, target: F64, time: Duration) -> ignorable List<Row> {
   rig.steer(target, time)

@@ -1,7 +1,7 @@
 // What a step test finds.
 import smith { NoFindings, Settings, TestPlan, TestStatus }
 import ./rig { Plant, Rig }
-import ./stepping {
+import ./step_test_rig {
   are_close, are_fair, findings, finish, finish_hold, guessed, heater, right, tested, usual_test,
   with_gain,
 }
