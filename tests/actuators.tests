@@ -1,6 +1,7 @@
 // How the loop behaves when the actuator doesn't give just what it's asked for.
 import smith { Controller, Reading, Settings }
-import ./rig { Actuator, Plant, Rig, mean, usual, worst_miss }
+import ./heater { cold_heater, right, trusted_heater }
+import ./rig { Actuator, Plant, Rig, mean, peak, usual, worst_miss }
 
 test "a quick process reaches its target with an inexact actuator" {
   actuator: Actuator = each(:rounds_to(1.0), :scales_by(0.98), :adds(-1.0))
@@ -93,4 +94,25 @@ test "whatever is reported, an allowance changes only the output, and by no more
 test "it takes over a process that's running on a weak actuator without disturbing it" {
   first = Reading { at: 0s, measured: 42.5, applied: 45.0, asked: 50.0 }
   expect Controller.new(Settings { ..usual, actuator_allowance: 10.0 }, first).output(42.5) == 50.0
+}
+
+test "a heater reaches its target with an inexact actuator" {
+  actuator: Actuator = each(:rounds_to(5.0), :scales_by(0.9))
+  var rig =
+    Rig.new(Settings { ..right, actuator_allowance: 10.0 }, Plant { ..cold_heater, actuator })
+  rig.steer(50.0, 5h)
+  expect worst_miss(rig.steer(50.0, 1h), 50.0) <= 0.3
+}
+
+test "two hours of clamping build nothing up" {
+  var rig = trusted_heater(actuator_allowance: 5.0)
+  rig.plant.ceiling = 40.0
+  expect peak(rig.steer(50.0, 2h)) <= 50.5
+  rig.plant.ceiling = 100.0
+  expect peak(rig.steer(50.0, 1h)) <= 50.5
+  expect rig.value.is_near(50.0, 0.05)
+}
+
+test "an allowance changes no output for an exact actuator" {
+  expect trusted_heater(actuator_allowance: 10.0).sent == trusted_heater().sent
 }

@@ -1,7 +1,7 @@
 // Swings that a largest move keeps going, by making each correction late.
 import smith { Settings }
+import ./heater { heater, right, trained, with_gain }
 import ./rig { Plant, Rig, worst_miss }
-import ./step_test_rig { heater, right, trained, with_gain }
 
 const brisk = Settings { ..right, time_constant: 20m, response_time: 15s, largest_move: 0.5 }
 const strong = Plant { ..with_gain(0.78), lag: 20m }

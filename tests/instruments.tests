@@ -1,7 +1,8 @@
 // What a faulty clock, sensor or power meter does. README.md lists these as limits.
 import smith { BadInput, Reading, Settings }
+import ./heater { heater, right, trained }
 import ./rig { Rig, peak, worst_miss }
-import ./step_test_rig { heater, right, trained, usual_test }
+import ./step_test_rig { usual_test }
 
 test "one reading that's dated far ahead gets the true ones refused, and freezes the output" {
   var rig = trained(right, heater)

@@ -1,22 +1,16 @@
 // How far the output moves at once.
 import smith { Controller, Reading, Settings, TestPlan }
-import ./rig { Plant, Rig, Row, peak, usual, worst_miss }
-import ./step_test_rig {
-  are_close, findings, finish, finish_hold, guessed, heater, right, tested, usual_test, with_gain,
-}
+import ./heater { guessed, heater, right, trained, with_gain }
+import ./rig { Plant, Rig, peak, usual, worst_miss }
+import ./step_test_rig { are_close, findings, finish, finish_hold, tested, usual_test }
 
 const gentle = Settings { ..right, largest_move: 2.0 }
 const allowing = Settings { ..right, largest_move: 0.5, actuator_allowance: 2.0 }
 const first = Reading { at: 0s, measured: 45.0, applied: 50.0 }
 
-fn heat(edit rig: Rig, target: F64, time: Duration) -> ignorable List<Row> {
-  rig.steer(target, time)
-}
-
 // Returns a heater at 45, whose controller has found the delay.
-fn trained(settings: Settings) -> Rig {
-  var rig = Rig.new(settings, heater)
-  for (target, time) in [(50.0, 1h), (30.0, 1h), (45.0, 2h)] { heat(edit rig, target, time) }
+fn with_delay_found(settings: Settings) -> Rig {
+  rig = trained(settings, heater)
   expect rig.controller.delay() == 48
   rig
 }
@@ -41,8 +35,8 @@ test "a move stops at the output's limits" {
 }
 
 test "the trained heater climbs to a new target a move at a time, and doesn't overshoot" {
-  var rig = trained(gentle)
-  rows = heat(edit rig, 65.0, 3h)
+  var rig = with_delay_found(gentle)
+  rows = rig.steer(65.0, 3h)
   for index, output in [52.0, 54.0, 56.0, 58.0, 60.0] {
     expect rows[index].applied.is_near(output, 0.001)
   }
@@ -53,20 +47,17 @@ test "the trained heater climbs to a new target a move at a time, and doesn't ov
 
 // Gives the controller one reading whose measurement is 850, while the heater stays at rest.
 fn misread(edit rig: Rig) {
-  applied = rig.controller.output(45.0)
-  var misled = copy rig.controller
-  rig.apply(applied)
-  misled.observe(Reading { at: rig.now, measured: 850.0, applied })
-  rig.controller = misled
+  reading = rig.run(rig.controller.output(45.0))
+  rig.report(Reading { ..reading, measured: 850.0, asked: none })
 }
 
 test "one wild measurement costs one move, and hardly stirs the heater" {
-  var rig = trained(gentle), unlimited = trained(right)
+  var rig = with_delay_found(gentle), unlimited = with_delay_found(right)
   misread(edit rig)
   misread(edit unlimited)
   expect rig.controller.output(45.0).is_near(48.0, 0.001)
   expect unlimited.controller.output(45.0) == 0.0
-  expect worst_miss(heat(edit rig, 45.0, 6h), 45.0) <= 0.2
+  expect worst_miss(rig.steer(45.0, 6h), 45.0) <= 0.2
 }
 
 test "a move counts from what was applied by hand, and doesn't grow with time" {
@@ -85,7 +76,7 @@ test "what's made up is added after the move" {
 
 test "a weak actuator still climbs, though it falls short by more than a move" {
   var rig = Rig.new(allowing, Plant { ..heater, actuator: :scales_by(0.98) })
-  expect worst_miss(heat(edit rig, 55.0, 6h)[44m / 5s - 1..], 55.0) <= 0.1
+  expect worst_miss(rig.steer(55.0, 6h)[44m / 5s - 1..], 55.0) <= 0.1
 }
 
 test "the limits come first when an override is over a move outside them" {
@@ -114,12 +105,12 @@ test "a test that gives up takes its whole step back at once, and then moves are
 
 test "accepted findings fade in a move at a time, with no jolt" {
   var rig = tested(Settings { ..guessed, largest_move: 2.0 }, heater)
-  heat(edit rig, 65.0, 10s)
+  rig.steer(65.0, 10s)
   before = rig.controller.output(65.0)
   rig.controller.accept_findings()
   expect rig.controller.output(65.0) == before
 
-  rows = heat(edit rig, 1000.0, 100s)
+  rows = rig.steer(1000.0, 100s)
   for index in 1..rows.size { expect rows[index].applied == rows[index - 1].applied + 2.0 }
 }
 
@@ -193,14 +184,14 @@ test "with the right model, it settles whatever the largest move" (
 
 test "too small a move reaches the target, but never reveals the delay" {
   var rig = Rig.new(Settings { ..right, largest_move: 0.02 }, heater)
-  expect heat(edit rig, 55.0, 6h).all(row => row.delay == 36)
+  expect rig.steer(55.0, 6h).all(row => row.delay == 36)
   expect rig.value.is_near(55.0, 0.01)
 }
 
 test "with no allowance, an actuator that falls short by more than a move drifts away" {
   settings = Settings { ..allowing, actuator_allowance: 0.0 }
   var rig = Rig.new(settings, Plant { ..heater, actuator: :scales_by(0.98) })
-  heat(edit rig, 55.0, 3h)
+  rig.steer(55.0, 3h)
   expect rig.value.is_near(29.7, 0.01)
 }
 
@@ -208,17 +199,17 @@ test "an actuator that rounds reaches its target with a largest move of its step
   (step, target) = (each(1.0, 5.0), each(31.0, 50.0))
   settings = Settings { ..right, largest_move: step, actuator_allowance: step / 2.0 }
   var rig = Rig.new(settings, Plant { ..heater, actuator: :rounds_to(step) })
-  heat(edit rig, target, 5h)
-  expect worst_miss(heat(edit rig, target, 1h), target) <= 0.3
+  rig.steer(target, 5h)
+  expect worst_miss(rig.steer(target, 1h), target) <= 0.3
 }
 
 test "a cooler is measured, and then goes to a new target a move at a time" {
   var rig = tested(Settings { ..guessed, gain: -1.5, largest_move: 2.0 }, with_gain(-0.6))
   expect findings(rig).gain.is_near(-0.6, 0.01) and findings(rig).delay == 48
   rig.controller.accept_findings()
-  heat(edit rig, 45.0, 30m)
+  rig.steer(45.0, 30m)
 
-  rows = heat(edit rig, 35.0, 6h)
+  rows = rig.steer(35.0, 6h)
   for index, output in [52.0, 54.0, 56.0, 58.0] { expect rows[index].applied.is_near(output, 0.01) }
   expect rows.all(row => row.value >= 34.9)
   expect worst_miss(rows[10m / 5s - 1..], 35.0) <= 0.5

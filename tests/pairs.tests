@@ -1,7 +1,7 @@
 // How a quick process is steered when some of its readings come close together.
 import smith { Settings }
+import ./heater { heater, right, trained }
 import ./rig { Plant, peak, worst_miss }
-import ./step_test_rig { heater, right, trained }
 
 test "readings in close pairs don't slow a quick process, or make it overshoot" {
   (lag, one, other) = each((100ms, 1ms, 4999ms), (100ms, 4999ms, 1ms), (1s, 4990ms, 10ms))

@@ -68,6 +68,15 @@ pub fn Rig.new(settings: Settings, plant: Plant, seed: Int = 1) -> Rig {
   Rig { plant, controller, tick: settings.tick, rng: random.new(seed), value }
 }
 
+// Returns a rig whose controller has seen its model fit, and whose process is at rest again.
+pub fn trusting_rig(lag: Duration = 20s, response_time: Duration? = none) -> Rig {
+  var rig = Rig.new(Settings { ..usual, time_constant: lag, response_time }, Plant { lag })
+  rig.hold(30.0, 300s)
+  rig.hold(0.0, 2000s)
+  expect rig.controller.caution() < 1e-6
+  rig
+}
+
 // Asks for an output for some time, and then gives the controller one reading.
 pub fn Rig.apply(
   edit self,

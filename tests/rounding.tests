@@ -1,7 +1,7 @@
 // Where a heater ends up when its actuator only has a few steps.
 import smith { Settings, TestPlan }
+import ./heater { heater, right, trained, with_gain }
 import ./rig { Plant, Rig, mean, worst_miss }
-import ./step_test_rig { heater, right, trained, with_gain }
 
 // Returns the mean from 12 to 24 hours, with an allowance of one step.
 fn mean_at(target: F64, step: F64, response_time: Duration? = none) -> F64 {

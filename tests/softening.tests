@@ -1,13 +1,6 @@
 import smith { Settings }
-import ./rig { Plant, Rig, peak, usual }
-
-// Returns a rig whose controller has seen its model fit, and whose process is at rest again.
-fn trusting_rig() -> Rig {
-  var rig = Rig.new(usual, Plant {})
-  rig.hold(30.0, 100s)
-  rig.hold(0.0, 1000s)
-  rig
-}
+import ./heater { cold_heater, right }
+import ./rig { Plant, Rig, peak, trusting_rig, usual }
 
 test "it stays cautious until a response has tested the model" {
   var rig = Rig.new(usual, Plant {})
@@ -94,4 +87,10 @@ test "caution steadies a wrong gain even when readings are much further apart th
   period = each(10s, 40s, 100s, 300s)
   rig.steer(35.0, 2000s + period * 100, period)
   expect rig.steer(35.0, period * 20, period).all(row => row.value.is_near(35.0, 0.5))
+}
+
+test "a heater with half the gain is treated with some caution, and not all of it" {
+  var rig = Rig.new(right, Plant { ..cold_heater, gain: 0.3 })
+  rig.steer(40.0, 1h)
+  expect 0.2 <= rig.controller.caution() <= 0.45
 }

@@ -1,18 +1,10 @@
 // How the loop behaves when readings or measurements don't come once a tick.
 import smith { Settings }
-import ./rig { Plant, Rig, Row, peak, usual }
+import ./rig { Plant, Rig, Row, peak, trusting_rig, usual }
 
-// Returns a rig whose controller has seen its model fit, and whose process is at rest again.
-fn trusting_rig(lag: Int, response_time: Duration? = none) -> Rig {
-  var rig =
-    Rig.new(Settings { ..usual, time_constant: 1s * lag, response_time }, Plant { lag: 1s * lag })
-  rig.hold(30.0, 300s)
-  rig.hold(0.0, 2000s)
-  expect rig.controller.caution() < 1e-6
-  rig
+fn is_on_target(rows: [Row], target: F64) -> Bool {
+  rows.all(row => row.value.is_near(target, 0.1))
 }
-
-fn stays_near(rows: [Row], target: F64) -> Bool { rows.all(row => row.value.is_near(target, 0.1)) }
 
 test "twenty readings a tick don't make a quick process overshoot" {
   settings = Settings { ..usual, tick: 20s, time_constant: 0s }
@@ -56,9 +48,9 @@ test "a response that's slower than the lag takes the same time at any steady ra
 }
 
 test "readings that come in pairs don't make a right model swing" {
-  var rig = trusting_rig(lag: 20, response_time: 5s)
+  var rig = trusting_rig(lag: 20s, response_time: 5s)
   rig.steer_unevenly(35.0, 1000s, [1s, 20s])
-  expect stays_near(rig.steer_unevenly(35.0, 1000s, [1s, 20s]), 35.0)
+  expect is_on_target(rig.steer_unevenly(35.0, 1000s, [1s, 20s]), 35.0)
 }
 
 // Some events a second apart, and then a gap.
@@ -77,13 +69,13 @@ test "a right model settles however its readings are spaced" (
   response: u8,
   bursts: [Burst; 2],
 ) {
-  var rig = trusting_rig(Int(lag), response_time: 100ms * Int(response))
+  var rig = trusting_rig(1s * Int(lag), response_time: 100ms * Int(response))
   rig.steer_unevenly(35.0, 15_000s, in_seconds(gaps_of(bursts)))
-  expect stays_near(rig.steer_unevenly(35.0, 1000s, in_seconds(gaps_of(bursts))), 35.0)
+  expect is_on_target(rig.steer_unevenly(35.0, 1000s, in_seconds(gaps_of(bursts))), 35.0)
 }
 
 test "two time constants after an outage, it steers as briskly as before" {
-  var rig = trusting_rig(lag: 20, response_time: 5s)
+  var rig = trusting_rig(lag: 20s, response_time: 5s)
   brisk = rig.controller.output(25.0)
   rig.apply(0.0, each(100s, 50_000s))
   rig.hold(0.0, 40s)
@@ -106,7 +98,7 @@ fn cautious_rig(lag: Int, gain: F64) -> Rig {
 test "caution steadies a wrong gain when only one reading in forty has a measurement" {
   var rig = cautious_rig(lag: 20, gain: 1.5)
   rig.steer_between_measurements(35.0, 2000s, [40])
-  expect stays_near(rig.steer_between_measurements(35.0, 1000s, [40]), 35.0)
+  expect is_on_target(rig.steer_between_measurements(35.0, 1000s, [40]), 35.0)
 }
 
 test "full caution steadies a wrong gain however its measurements are spaced" (
@@ -117,9 +109,9 @@ test "full caution steadies a wrong gain however its measurements are spaced" (
   for gain in [0.25, 1.5] {
     var held = cautious_rig(Int(lag), gain), steered = cautious_rig(Int(lag), gain)
     held.steer_unevenly(35.0, 15_000s, in_seconds(gaps))
-    expect stays_near(held.steer_unevenly(35.0, 1000s, in_seconds(gaps)), 35.0)
+    expect is_on_target(held.steer_unevenly(35.0, 1000s, in_seconds(gaps)), 35.0)
     steered.steer_between_measurements(35.0, 15_000s, gaps)
-    expect stays_near(steered.steer_between_measurements(35.0, 1000s, gaps), 35.0)
+    expect is_on_target(steered.steer_between_measurements(35.0, 1000s, gaps), 35.0)
   }
 }
 
@@ -132,10 +124,10 @@ test "once the sensor is back, a silence leaves a cautious push as it was" {
 }
 
 test "a trusted model is doubted once its measurements are too sparse to check it" {
-  var rig = trusting_rig(lag: 20)
+  var rig = trusting_rig(lag: 20s)
   rig.plant.gain = 1.5
   rig.steer(35.0, 3000s, period: 100s)
-  expect stays_near(rig.steer(35.0, 1000s, period: 100s), 35.0)
+  expect is_on_target(rig.steer(35.0, 1000s, period: 100s), 35.0)
 }
 
 // No horizon here is over 105 s.
@@ -147,25 +139,25 @@ test "a trusted model that goes wrong settles, if long gaps keep coming" (
   long: LongGap,
 ) {
   gaps = gaps_of([burst]) + [long]
-  var held = trusting_rig(Int(lag))
+  var held = trusting_rig(1s * Int(lag))
   held.plant.gain = 1.5
   var steered = copy held
   held.steer_unevenly(35.0, 15_000s, in_seconds(gaps))
-  expect stays_near(held.steer_unevenly(35.0, 1000s, in_seconds(gaps)), 35.0)
+  expect is_on_target(held.steer_unevenly(35.0, 1000s, in_seconds(gaps)), 35.0)
   steered.steer_between_measurements(35.0, 15_000s, gaps)
-  expect stays_near(steered.steer_between_measurements(35.0, 1000s, gaps), 35.0)
+  expect is_on_target(steered.steer_between_measurements(35.0, 1000s, gaps), 35.0)
 }
 
 test "a burst of readings doesn't repeat the cautious push that a long gap called for" {
   gaps = gaps_of([Burst { count: 9, gap: 7 }]) + [350]
-  var rig = trusting_rig(lag: 2)
+  var rig = trusting_rig(lag: 2s)
   rig.plant.gain = 1.5
   rig.steer_unevenly(35.0, 15_000s, in_seconds(gaps))
-  expect stays_near(rig.steer_unevenly(35.0, 1000s, in_seconds(gaps)), 35.0)
+  expect is_on_target(rig.steer_unevenly(35.0, 1000s, in_seconds(gaps)), 35.0)
 }
 
 test "one outage doesn't cost a right model its trust" {
-  var rig = trusting_rig(lag: 20)
+  var rig = trusting_rig(lag: 20s)
   rig.apply(30.0, each(30s, 100s, 50_000s))
   for _ in 0..100 {
     expect rig.controller.caution() < 1e-6
@@ -176,7 +168,7 @@ test "one outage doesn't cost a right model its trust" {
 test "sparse measurements call for no caution at half a horizon, and all of it at a whole one" {
   // The horizon is 48 s.
   (period, caution) = each((24s, 0.0), (36s, 0.5), (48s, 1.0), (500s, 1.0))
-  var rig = trusting_rig(lag: 28)
+  var rig = trusting_rig(lag: 28s)
   rig.steer(20.0, period * 2, period)
   expect rig.controller.caution().is_near(caution, 1e-6)
 

@@ -1,6 +1,6 @@
 import smith { Controller, Reading, Settings }
+import ./heater { heater, right, trained }
 import ./rig { Plant, Rig, peak, usual }
-import ./step_test_rig { heater, right, trained }
 
 test "it takes over a running process without disturbing it" {
   running_at = each(0.0, 35.0, 100.0)

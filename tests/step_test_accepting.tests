@@ -1,40 +1,37 @@
 // What accepting a step test's findings does.
 import smith { Reading, Settings, TestPlan }
-import ./rig { Rig, Row, peak, worst_miss }
-import ./step_test_rig { are_close, findings, finish, guessed, heater, right, tested, usual_test }
-
-fn heat(edit rig: Rig, target: F64, time: Duration) -> ignorable List<Row> {
-  rig.steer(target, time)
-}
+import ./heater { guessed, heater, right, trained }
+import ./rig { Rig, peak, worst_miss }
+import ./step_test_rig { are_close, findings, finish, tested, usual_test }
 
 // Returns the guessed heater, half an hour after its findings were accepted.
 fn retuned() -> Rig {
   var rig = tested(guessed, heater)
   rig.controller.accept_findings()
-  heat(edit rig, 45.0, 30m)
+  rig.steer(45.0, 30m)
   rig
 }
 
 test "with its findings accepted, the guessed heater reaches a new target in minutes" {
   var rig = retuned()
   expect rig.controller.caution() < 0.05
-  rows = heat(edit rig, 55.0, 3h)
+  rows = rig.steer(55.0, 3h)
   expect peak(rows) <= 55.5
   expect worst_miss(rows[11m / 5s - 1..], 55.0) <= 0.5
 }
 
 test "findings can be accepted hours later, while the heater is moving, but only once" {
   var rig = tested(guessed, heater)
-  heat(edit rig, 45.0, 2h)
-  heat(edit rig, 55.0, 5m)
+  rig.steer(45.0, 2h)
+  rig.steer(55.0, 5m)
   before = rig.controller
   rig.controller.accept_findings()
   expect rig.controller.output(55.0) == before.output(55.0)
   expect rig.controller.predicted() == before.predicted()
   expect rig.controller.test_status() == before.test_status()
 
-  heat(edit rig, 55.0, 1h)
-  expect worst_miss(heat(edit rig, 55.0, 6h), 55.0) <= 0.1
+  rig.steer(55.0, 1h)
+  expect worst_miss(rig.steer(55.0, 6h), 55.0) <= 0.1
   expect rig.controller.accept_findings() fails :already_accepted
 }
 
@@ -50,34 +47,33 @@ test "there's nothing to accept before a test, or once another has started" {
 }
 
 test "a test wins back the trust that a swing cost" {
-  var rig = Rig.new(right, heater)
-  for (target, time) in [(50.0, 1h), (30.0, 1h), (45.0, 2h)] { heat(edit rig, target, time) }
+  var rig = trained(right, heater)
   rig.plant.gain = 1.8
-  heat(edit rig, 45.0, 24h)
+  rig.steer(45.0, 24h)
   expect rig.controller.caution() > 0.999 and rig.value.is_near(45.0, 0.01)
 
   rig.controller.start_test(TestPlan { step: 5.0, band: 12.0, time_limit: 3h })
   finish(edit rig)
   expect are_close(findings(rig), rig.plant)
   rig.controller.accept_findings()
-  heat(edit rig, 45.0, 1h)
+  rig.steer(45.0, 1h)
   expect rig.controller.caution() < 0.05
-  expect worst_miss(heat(edit rig, 45.0, 24h), 45.0) <= 0.1
+  expect worst_miss(rig.steer(45.0, 24h), 45.0) <= 0.1
 }
 
 test "after accepting, it still learns the delay" {
   var rig = retuned()
   rig.plant.delay = 5s * 30
-  heat(edit rig, 55.0, 2h)
+  rig.steer(55.0, 2h)
   expect rig.controller.delay() == 30
 }
 
 test "after accepting, it still turns cautious if the model goes wrong" {
   var rig = retuned()
   rig.plant.gain = 1.8
-  heat(edit rig, 45.0, 12h)
+  rig.steer(45.0, 12h)
   expect rig.controller.caution() > 0.99
-  expect worst_miss(heat(edit rig, 45.0, 12h), 45.0) <= 0.1
+  expect worst_miss(rig.steer(45.0, 12h), 45.0) <= 0.1
 }
 
 test "once the fade is over, it steers like a controller that was declared with the findings" {
@@ -94,14 +90,14 @@ test "once the fade is over, it steers like a controller that was declared with 
 
   var twin = tested(declared, heater)
   rig.controller.accept_findings()
-  heat(edit rig, 45.0, 3h)
-  heat(edit twin, 45.0, 3h)
+  rig.steer(45.0, 3h)
+  twin.steer(45.0, 3h)
 
   // A new delay is learned at the pace of the horizon.
   rig.plant.delay = 5s * 40
   twin.plant.delay = 5s * 40
-  expected = heat(edit twin, 50.0, 1h)
-  for index, row in heat(edit rig, 50.0, 1h) {
+  expected = twin.steer(50.0, 1h)
+  for index, row in rig.steer(50.0, 1h) {
     expect row.applied.is_near(expected[index].applied, 1e-4) and row.delay == expected[index].delay
   }
 
@@ -169,7 +165,7 @@ test "a test that starts during a fade leaves it alone, and has findings of its 
   rig.controller.accept_findings()
   var twin = copy rig
   rig.controller.start_test(usual_test)
-  for row in heat(edit rig, 55.0, 1m) { twin.apply(row.applied) }
+  for row in rig.steer(55.0, 1m) { twin.apply(row.applied) }
   rig.controller.cancel_test()
   expect rig.controller.output(55.0) == twin.controller.output(55.0)
 
@@ -204,8 +200,8 @@ test "accepting clears a swing that's still being counted" {
 
   // One more restless stretch would otherwise bring lasting caution straight back.
   rig.plant.load = 5.0
-  heat(edit rig, 51.0, 5m)
+  rig.steer(51.0, 5m)
   rig.plant.load = 0.0
-  heat(edit rig, 51.0, 4h)
+  rig.steer(51.0, 4h)
   expect rig.controller.caution() < 0.05
 }

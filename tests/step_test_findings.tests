@@ -1,10 +1,8 @@
 // What a step test finds.
 import smith { NoFindings, Settings, TestPlan, TestStatus }
+import ./heater { guessed, heater, right, with_gain }
 import ./rig { Plant, Rig }
-import ./step_test_rig {
-  are_close, are_fair, findings, finish, finish_hold, guessed, heater, right, tested, usual_test,
-  with_gain,
-}
+import ./step_test_rig { are_close, are_fair, findings, finish, finish_hold, tested, usual_test }
 
 test "the findings are close with a step down" {
   var rig = Rig.new(guessed, heater)

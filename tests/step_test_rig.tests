@@ -1,33 +1,8 @@
-// The heater that the step test is tried on, and ways to run it.
+// Ways to run a step test on the heater, and to judge its findings.
 import smith { Findings, Settings, TestPlan }
 import ./rig { Plant, Rig, Row }
 
-pub const heater = Plant { ambient: 15.0, gain: 0.6, lag: 60s, delay: 5s * 48, running_at: 50.0 }
-
-pub const right = Settings {
-  tick: 5s,
-  gain: 0.6,
-  time_constant: 1m,
-  min_delay: 12,
-  max_delay: 60,
-  min_output: 0.0,
-  max_output: 100.0,
-}
-
-// Its horizon is 62 ticks.
-pub const guessed = Settings { ..right, gain: 1.5, time_constant: 20s }
-
 pub const usual_test = TestPlan { step: 10.0, band: 8.0, time_limit: 3h }
-
-// Returns a heater with another gain, which still rests at 45.
-pub fn with_gain(gain: F64) -> Plant { Plant { ..heater, gain, ambient: 45.0 - 50.0 * gain } }
-
-// Returns a heater that's back at 45, after changes of target that reveal its delay.
-pub fn trained(settings: Settings, plant: Plant) -> Rig {
-  var rig = Rig.new(settings, plant)
-  for (target, time) in [(50.0, 1h), (30.0, 1h), (45.0, 2h)] { rig.steer(target, time) }
-  rig
-}
 
 // Runs the test that's under way to its end, with a measurement each `gap` ticks.
 pub fn finish(edit rig: Rig, gap: Int = 1) -> ignorable List<Row> {

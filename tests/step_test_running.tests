@@ -1,9 +1,8 @@
 // How a step test starts, runs and gives up.
 import smith { BadTest, Controller, NoFindings, Reading, Settings, TestPlan }
+import ./heater { guessed, heater, with_gain }
 import ./rig { Plant, Rig }
-import ./step_test_rig {
-  are_close, findings, finish, finish_hold, guessed, heater, tested, usual_test, with_gain,
-}
+import ./step_test_rig { are_close, findings, finish, finish_hold, tested, usual_test }
 
 fn started(plan: TestPlan = usual_test, plant: Plant = heater) -> Rig {
   var rig = Rig.new(guessed, plant)

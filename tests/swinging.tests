@@ -1,5 +1,6 @@
 // What leaves lasting caution while the target stays put, and what doesn't.
 import smith { Settings }
+import ./heater { cold_heater, trusted_heater }
 import ./rig { Plant, Rig, usual, worst_miss }
 
 // Returns a rig that holds 35, with a model that it trusts.
@@ -105,4 +106,42 @@ test "slight noise costs a good model no lasting trust, even with a disturbance"
   rig.plant = Plant { noise: 0.08, load: -20.0 }
   rig.steer_between_measurements(35.0, 30_000s, [gap])
   expect rig.controller.caution() < 0.2
+}
+
+// Returns a trusted heater 12 hours after it changed, while its target stayed at 45.
+fn changed_heater(gain: F64, delay: Int, gaps: [Int] = [1]) -> Rig {
+  var rig = trusted_heater()
+  rig.plant = Plant { ..cold_heater, gain, delay: 5s * delay }
+  rig.steer_between_measurements(45.0, 12h, gaps)
+  rig
+}
+
+test "a heater that changes at a steady target stops swinging" {
+  (gain, delay) = each((1.8, 48), (1.8, 60), (1.2, 24))
+  var rig = changed_heater(gain, delay)
+  expect worst_miss(rig.steer(45.0, 12h), 45.0) <= 0.1
+}
+
+const sparse: List<(List<Int>, Int)> = [([30], 48), ([5, 34], 48), ([36], 60)]
+
+test "a heater that changes stops swinging, though most readings have no measurement" {
+  (gaps, delay) = each(sparse)
+  var rig = changed_heater(1.8, delay, gaps)
+  expect worst_miss(rig.steer_between_measurements(45.0, 12h, gaps), 45.0) <= 0.1
+}
+
+test "a heater that has swung is trusted again once its responses fit" {
+  var rig = changed_heater(1.8, 48)
+  rig.steer(45.0, 12h)
+  rig.plant = cold_heater
+  for target in [45.0, 30.0, 50.0, 30.0] { rig.steer(target, 2h) }
+  expect rig.controller.caution() < 0.05
+}
+
+test "a load that stays costs a good model no lasting trust" {
+  var rig = trusted_heater()
+  rig.plant.load = -20.0
+  rig.steer(45.0, 3h)
+  expect rig.value.is_near(45.0, 0.05)
+  expect rig.controller.delay() == 48 and rig.controller.caution() < 0.05
 }

@@ -1,8 +1,8 @@
 // A steady wave can't tell apart delays that differ by whole periods.
 import math { tau }
 import smith { Settings }
+import ./heater { heater, right, trained }
 import ./rig { Plant, Rig, Row, peak }
-import ./step_test_rig { heater, right, trained }
 
 // A sine wave in the target, or else in an output that's applied by hand.
 data Wave { period: Duration, height: F64, middle: F64 = 0.0, is_by_hand: Bool = false }
@@ -18,18 +18,23 @@ fn follow(edit rig: Rig, wave: Wave, time: Duration = 2h) -> ignorable List<Row>
   rows
 }
 
-fn stays_near(rows: [Row], delay: Int) -> Bool { rows.all(row => (row.delay - delay).abs() <= 1) }
+fn keeps_delay_near(rows: [Row], delay: Int) -> Bool {
+  rows.all(row => (row.delay - delay).abs() <= 1)
+}
 
 test "a wave in the target leaves the delay, and the next rise doesn't overshoot" {
   var rig = trained(right, Plant { ..heater, delay: 242s })
   expect rig.controller.delay() == 48
-  expect stays_near(follow(edit rig, Wave { period: 152s, height: 10.0 }), 48)
+  expect keeps_delay_near(follow(edit rig, Wave { period: 152s, height: 10.0 }), 48)
   expect peak(rig.steer(60.0, 2h)) <= 60.3
 }
 
 test "a wave that's applied by hand leaves the delay" {
   var rig = trained(right, Plant { ..heater, delay: 142s })
-  expect stays_near(follow(edit rig, Wave { period: 98s, height: 20.0, is_by_hand: true }), 28)
+  expect keeps_delay_near(
+    follow(edit rig, Wave { period: 98s, height: 20.0, is_by_hand: true }),
+    28,
+  )
 }
 
 test "after a wave, a step still reveals a delay that has changed by a period" {
@@ -59,14 +64,14 @@ test "no steady wave moves a right delay, wherever that and its period fall betw
 
   if is_noisy { rig.plant.noise = 0.05 }
   wave = Wave { period: 100ms * period, height: 20.0, is_by_hand }
-  expect stays_near(follow(edit rig, wave), found)
-  expect stays_near(rig.steer(45.0, 30m), found)
+  expect keeps_delay_near(follow(edit rig, wave), found)
+  expect keeps_delay_near(rig.steer(45.0, 30m), found)
 }
 
 test "a wave leaves a delay at an end of the range, though a wrong lag shifts its fit past that" {
   (delay, lag) = each((60s, 45s), (300s, 80s))
   var rig = trained(right, Plant { ..heater, delay, lag })
-  expect stays_near(follow(edit rig, Wave { period: 230s, height: 20.0 }), delay / 5s)
+  expect keeps_delay_near(follow(edit rig, Wave { period: 230s, height: 20.0 }), delay / 5s)
 }
 
 test "a step on top of a wave still reveals a delay that has changed by a period" {
