@@ -305,7 +305,7 @@ pub fn Controller.observe(edit self, reading: Reading) fails BadInput {
   asked = checked_asked(reading)
 
   settings = @predictor.settings
-  is_held = @is_whole_move(asked else applied)
+  is_whole_move = @is_whole_move(asked else applied)
   if settings.actuator_allowance > 0.0 {
     steering = @predictor.steering(@measured, @estimator.caution.level, @timing)
     @make_up.observe(settings, asked, applied, steering)
@@ -316,7 +316,7 @@ pub fn Controller.observe(edit self, reading: Reading) fails BadInput {
   @now = reading.at
   @applied = applied
   @predictor.model.advance(interval, applied)
-  @estimator.observe(@now, measurement, applied, @predictor.model, is_held)
+  @estimator.observe(@now, measurement, applied, @predictor.model, is_whole_move)
   @timing = @timing.after(interval, @estimator.expected_gap(@now), settings)
   if measurement is some(measured) {
     @measured = measured

@@ -6,7 +6,7 @@ import ./model { Model, Span }
 import ./numbers { Value, part_way, starts_at_from }
 import ./settings as setup { ValidSettings }
 import ./spacing { Spacing }
-import ./swing { Swing }
+import ./swing { Sample, Swing }
 import ./variation { Variation }
 
 // A finding is confirmed once it has stood for this many horizons and this many measurements. A
@@ -94,15 +94,15 @@ fn scales_for(settings: ValidSettings) -> Scales {
   }
 }
 
-// Takes in a reading, once the model has been run up to it. `is_held` says that the largest move
-// held its output back.
+// Takes in a reading, once the model has been run up to it. `is_whole_move` says that its output
+// went as far as the largest move allows.
 pub fn Estimator.observe(
   edit self,
   now: Duration,
   measurement: Value?,
   applied: Value,
   model: Model,
-  is_held: Bool = false,
+  is_whole_move: Bool,
 ) {
   proved require now >= @variation.latest
   claim @handover.follows(old @handover)
@@ -125,8 +125,9 @@ pub fn Estimator.observe(
     fade = old @handover
     level = part_way(model.level_before(fade.from), model.level_before(fade.to), fade.share)
     gap = @measurements.latest.float_seconds() / @scales.horizon
-    has_passed = @is_confirmed() and fits_well(@faded_misfit())
-    identical(@swing, (old @swing).after(gap, measured, @scales.gain * level, has_passed, is_held))
+    seen = Sample { horizons: gap, measured, modeled: @scales.gain * level }
+    is_good = @is_confirmed() and fits_well(@faded_misfit())
+    identical(@swing, (old @swing).after(seen, is_good, is_whole_move))
   }
 
   @variation.add(now, applied)
@@ -145,7 +146,8 @@ pub fn Estimator.observe(
 
   // The misfit fades along with the delay, or adopting one would jolt the output by way of caution.
   misfit = @handover.blend(delay => @evidence.misfit(delay))
-  @swing = @swing.after(horizons, measured, modeled, @is_confirmed() and fits_well(misfit), is_held)
+  is_good_response = @is_confirmed() and fits_well(misfit)
+  @swing = @swing.after(Sample { horizons, measured, modeled }, is_good_response, is_whole_move)
   @caution.update(horizons, misfit, @is_confirmed(), @swing.is_under_way(), @spacing())
 
   if found is some(delay) and @is_confirmed() and @evidence.rules_out(@handover.to, delay) {

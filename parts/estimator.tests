@@ -22,7 +22,7 @@ fn Watcher.read_after(edit self, seconds: Int) {
   @seconds += seconds
   measured = 30.0 - 30.0 * (-F64(max(0, @seconds - @delay)) / 20.0).exp()
   @model.advance(1s * seconds, 30.0)
-  @estimator.observe(1s * @seconds, measured, 30.0, @model)
+  @estimator.observe(1s * @seconds, measured, 30.0, @model, is_whole_move: false)
 }
 
 test "a new delay's better fit earns trust only as it fades in" {

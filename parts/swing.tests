@@ -1,12 +1,17 @@
 import math { tau }
 
+// Takes in a measurement that came with neither a good response nor a whole move.
+fn Swing.after_plain(self, horizons: F64, measured: F64, modeled: F64) -> Swing {
+  @after(Sample { horizons, measured, modeled }, is_good_response: false, is_whole_move: false)
+}
+
 // Runs one stretch, in which the error makes a whole wave of some height, and so does the model.
 fn with_wave(swing: Swing, height: F64, modeled_height: F64 = 0.0, steps: Int = 96) -> Swing {
   var later = swing
   for step in 1..=steps {
     wave = (1.0 - (tau * F64(step) / F64(steps)).cos()) / 2.0
     modeled = modeled_height * wave
-    later = later.after(6.0 / F64(steps), modeled + height * wave, modeled, is_cleared: false)
+    later = later.after_plain(6.0 / F64(steps), modeled + height * wave, modeled)
   }
 
   later
@@ -27,13 +32,14 @@ expect not after_stretches(each("~~~", "~~~~_")).is_under_way()
 expect after_stretches("~~~" + "_".repeat(15) + "~").is_under_way()
 expect not after_stretches("~~~" + "_".repeat(16) + "~~~").is_under_way()
 
-test "a test that's passed clears the count" {
-  cleared = after_stretches("~~~~").after(0.1, 0.0, 0.0, is_cleared: true)
+test "a good response clears the count" {
+  sample = Sample { horizons: 0.1, measured: 0.0, modeled: 0.0 }
+  cleared = after_stretches("~~~~").after(sample, is_good_response: true, is_whole_move: false)
   expect not cleared.is_under_way() and not with_wave(cleared, 10.0).is_under_way()
 }
 
 fn counts(height: F64, modeled_height: F64 = 0.0, steps: Int = 96) -> Bool {
-  with_wave(Swing(1.0, 0.0, 0.0), height, modeled_height, steps).restless == 1
+  with_wave(Swing(1.0, 0.0, 0.0), height, modeled_height, steps).unrest.restless == 1
 }
 
 expect counts(1.6) and not counts(1.4)
@@ -42,18 +48,14 @@ expect counts(10.0, modeled_height: 19.0) and not counts(10.0, modeled_height: 2
 
 test "a sensor whose last digit keeps changing isn't a swing" {
   var swing = Swing(1.0, 0.0, 0.0)
-  for step in 0..1000 {
-    swing = swing.after(0.02, F64(step / 50 % 2 * 4), 0.0, is_cleared: false)
-  }
+  for step in 0..1000 { swing = swing.after_plain(0.02, F64(step / 50 % 2 * 4), 0.0) }
 
-  expect swing.restless == 0
+  expect swing.unrest.restless == 0
 }
 
 test "a swing shows though each outage is longer than a stretch" {
   var swing = Swing(1.0, 0.0, 0.0)
-  for step in 0..24 {
-    swing = swing.after(10.0, F64(step % 2 * 10), 0.0, is_cleared: false)
-  }
+  for step in 0..24 { swing = swing.after_plain(10.0, F64(step % 2 * 10), 0.0) }
 
   expect swing.is_under_way()
 }
@@ -65,20 +67,20 @@ test "an error that goes out and comes back is never a swing" (out: List<Move>, 
   var swing = Swing(1.0, 0.0, 0.0), error = 0.0
   for index, move in out + back {
     error += if index < out.size { F64(move.size) } else { -F64(move.size) }
-    swing = swing.after(F64(move.time) / 64.0, error, 0.0, is_cleared: false)
-    expect swing.restless <= 1
+    swing = swing.after_plain(F64(move.time) / 64.0, error, 0.0)
+    expect swing.unrest.restless <= 1
   }
 }
 
-// Runs a stretch for each of these shares of time for which the output is held back. In each, the
-// model makes a wave of some height and keeps passing tests, with an error of a share of that.
+// Runs a stretch for each of these shares of time for which the output makes whole moves. In each,
+// the model makes a wave of some height and keeps fitting well, with an error of a share of that.
 fn is_chased(held_shares: [F64], height: F64 = 10.0, error: F64 = 0.1) -> Bool {
   var swing = Swing(1.0, 0.0, 0.0)
   for share in held_shares {
     for step in 1..=96 {
       modeled = height * (1.0 - (tau * F64(step) / 96.0).cos()) / 2.0
-      is_held = F64(step) <= share * 96.0
-      swing = swing.after(6.0 / 96.0, modeled * (1.0 + error), modeled, is_cleared: true, is_held)
+      sample = Sample { horizons: 6.0 / 96.0, measured: modeled * (1.0 + error), modeled }
+      swing = swing.after(sample, is_good_response: true, is_whole_move: F64(step) <= share * 96.0)
     }
   }
 
