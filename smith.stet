@@ -148,8 +148,10 @@ pub fn Controller.new(settings: Settings, first: Reading) -> Controller
       and result.predicted() == measured
   }
 
-  claim if succeeds and first.measured is some(measured) and result.output(measured) returns held {
-    held == made_up(first.applied, owed(first, settings), settings)
+  claim if succeeds
+      and first.measured is some(measured)
+      and result.output(measured) returns output {
+    output == made_up(first.applied, owed(first, settings), settings)
   }
 
   claim if succeeds {
@@ -407,7 +409,7 @@ pub fn Controller.output(self, target: F64) -> F64 fails BadInput {
 }
 
 fn Controller.aim(self, target: F64) -> Aim {
-  if @step_test?.output() is some(held) { :held(held) } else { :target(target) }
+  if @step_test?.output() is some(output) { :test_output(output) } else { :target(target) }
 }
 
 // Returns the output that an exact actuator should be asked for.
@@ -422,7 +424,7 @@ fn Controller.plain_output(self, target: Value) -> F64 {
     result == moved_toward(@wanted_output(target), @applied, @settings())
   }
 
-  if @step_test?.output() is some(held) { return held }
+  if @step_test?.output() is some(output) { return output }
   wanted = @wanted_output(target)
   move = @settings().largest_move else return wanted
 
@@ -483,7 +485,7 @@ pub fn Controller.delay(self) -> Int {
 }
 
 // Returns how much the response is being softened, from 0 when the model fits to 1 when it fits
-// poorly, hasn't been tested yet, or is measured too seldom to tell.
+// poorly, hasn't met a clear response yet, or is measured too seldom to tell.
 pub fn Controller.caution(self) -> F64 { @estimator.caution.level }
 
 // Starts a step test, which measures the gain, the time constant and the delay. Carry on with

@@ -19,7 +19,7 @@ pub type Caution {
   lasting: Share = 1.0,
 }
 
-// Starts at full caution, since nothing has tested the model yet.
+// Starts at full caution, since no response has borne the model out yet.
 pub fn Caution.new() -> Caution { Caution {} }
 
 // The level is left to fall at its own pace, so that the output isn't jolted.
@@ -27,21 +27,21 @@ pub fn Caution.clear_lasting(edit self) { @lasting = 0.0 }
 
 pub fn fits_well(misfit: F64) -> Bool { misfit <= good_misfit }
 
-// Takes in the fit after some time, in horizons. `is_test` says that the process has responded
-// clearly to the output, so that a misfit is the model's fault and not a disturbance's. `spacing`
-// is how many horizons apart the measurements keep coming.
+// Takes in the fit after some time, in horizons. `is_clear_response` says that the process has
+// answered the output, so that a misfit is the model's fault and not a disturbance's. `spacing` is
+// how many horizons apart the measurements keep coming.
 pub fn Caution.update(
   edit self,
   horizons: F64,
   misfit: Share,
-  is_test: Bool,
+  is_clear_response: Bool,
   is_swinging: Bool,
   spacing: F64,
 ) {
-  claim @follows(old self, misfit, is_test, is_swinging, spacing)
+  claim @follows(old self, misfit, is_clear_response, is_swinging, spacing)
 
   called_for = ((misfit - good_misfit) / (poor_misfit - good_misfit)).clamp(0.0, 1.0)
-  if is_test { @lasting = called_for }
+  if is_clear_response { @lasting = called_for }
 
   // A swing's own misfit calls for just the caution that keeps it going, so it gets all there is.
   if is_swinging { @lasting = 1.0 }
@@ -61,20 +61,20 @@ pub fn Caution.update(
 }
 
 // Says that this has moved from an earlier state toward what a misfit calls for, or what the last
-// test or swing did if that's more, and has lost at most a tenth of its level. But it's never less
-// than the spacing of the measurements calls for.
+// clear response or swing did if that's more, and has lost at most a tenth of its level. But it's
+// never less than the spacing of the measurements calls for.
 pub spec fn Caution.follows(
   self,
   earlier: Caution,
   misfit: F64,
-  is_test: Bool,
+  is_clear_response: Bool,
   is_swinging: Bool,
   spacing: F64,
 ) -> Bool {
   called_for = ((misfit - good_misfit) / (poor_misfit - good_misfit)).clamp(0.0, 1.0)
   goal = max(called_for, @lasting)
   least = (2.0 * spacing - 1.0).clamp(0.0, 1.0)
-  lasting = if is_swinging { 1.0 } else if is_test { called_for } else { earlier.lasting }
+  lasting = if is_swinging { 1.0 } else if is_clear_response { called_for } else { earlier.lasting }
   @lasting == lasting
     and max(least, min(earlier.level, goal)) <= @level <= max(least, max(earlier.level, goal))
     and @level >= 0.9 * earlier.level - 1e-12
@@ -93,12 +93,12 @@ pub proof fn same_misfit(
   earlier: Caution,
   one: F64,
   other: F64,
-  is_test: Bool,
+  is_clear_response: Bool,
   is_swinging: Bool,
   spacing: F64,
 ) {
-  require one == other, later.follows(earlier, one, is_test, is_swinging, spacing)
-  claim later.follows(earlier, other, is_test, is_swinging, spacing)
+  require one == other, later.follows(earlier, one, is_clear_response, is_swinging, spacing)
+  claim later.follows(earlier, other, is_clear_response, is_swinging, spacing)
 
   prove identical(one - good_misfit, other - good_misfit)
 }

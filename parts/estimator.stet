@@ -9,15 +9,15 @@ import ./spacing { Spacing }
 import ./swing { Sample, Swing }
 import ./variation { Variation }
 
-// A finding is confirmed once it has stood for this many horizons and this many measurements. A
+// A best delay is confirmed once it has stood for this many horizons and this many measurements. A
 // disturbance can look like a response for a while, but seldom for that long.
 const confirm_time = 1.0
 const confirm_count = 3
 
-// A finding still stands if its delay has wandered by up to a tick plus this many horizons.
+// A best delay still stands if it has wandered by up to a tick plus this many horizons.
 const max_wander = 0.05
 
-// A run of findings that agree, the first of which had this delay.
+// A run of measurements that agree on the best delay, and the delay that the first of them gave.
 type Streak { delay: Size, seconds: F64 = 0.0, count: Int = 1 }
 
 pub type Estimator {
@@ -141,8 +141,8 @@ pub fn Estimator.observe(
   @evidence.add(seconds, measured, model)
   @handover.advance(fade_step(seconds, @scales.horizon))
 
-  found = if @variation.is_recent(now) { @evidence.finding() } else { none }
-  @streak = if found is some(delay) { @streak_with(delay, seconds) } else { none }
+  best = if @variation.is_recent(now) { @evidence.best_delay() } else { none }
+  @streak = if best is some(delay) { @streak_with(delay, seconds) } else { none }
 
   // The misfit fades along with the delay, or adopting one would jolt the output by way of caution.
   misfit = @handover.blend(delay => @evidence.misfit(delay))
@@ -150,7 +150,7 @@ pub fn Estimator.observe(
   @swing = @swing.after(Sample { horizons, measured, modeled }, is_good_response, is_whole_move)
   @caution.update(horizons, misfit, @is_confirmed(), @swing.is_under_way(), @spacing())
 
-  if found is some(delay) and @is_confirmed() and @evidence.rules_out(@handover.to, delay) {
+  if best is some(delay) and @is_confirmed() and @evidence.rules_out(@handover.to, delay) {
     spec before = @handover
     @handover.offer(delay)
 
@@ -184,9 +184,9 @@ pub fn Estimator.expected_gap(self, now: Duration) -> Span {
   @measurements.expected(now - @measured_at)
 }
 
-fn Estimator.streak_with(self, found: Size, seconds: F64) -> Streak {
+fn Estimator.streak_with(self, best: Size, seconds: F64) -> Streak {
   wander = 1.0 + max_wander * @scales.horizon_ticks
-  if @streak is some(streak) and F64((found - streak.delay).abs()) <= wander {
+  if @streak is some(streak) and F64((best - streak.delay).abs()) <= wander {
     return Streak {
       ..streak,
       seconds: streak.seconds + seconds,
@@ -194,7 +194,7 @@ fn Estimator.streak_with(self, found: Size, seconds: F64) -> Streak {
     }
   }
 
-  Streak { delay: found }
+  Streak { delay: best }
 }
 
 // Returns true if the measurements have singled out one delay for long enough to be believed.

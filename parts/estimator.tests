@@ -48,27 +48,27 @@ test "a new delay's better fit earns trust only as it fades in" {
 }
 
 // Returns a watcher at the reading where the evidence first points to its delay.
-fn at_first_finding(delay: Int, guess: Int) -> Watcher {
+fn at_first_best_delay(delay: Int, guess: Int) -> Watcher {
   var watcher = Watcher(delay, guess)
-  while watcher.estimator.evidence.finding() is none and watcher.seconds < 100 {
+  while watcher.estimator.evidence.best_delay() is none and watcher.seconds < 100 {
     watcher.read_after(1)
   }
 
-  expect watcher.estimator.evidence.finding() == delay
+  expect watcher.estimator.evidence.best_delay() == delay
   watcher
 }
 
-test "a finding is adopted once it has stood for a horizon" {
-  var watcher = at_first_finding(each(3, 12, 25), guess: 0)
+test "a best delay is adopted once it has stood for a horizon" {
+  var watcher = at_first_best_delay(each(3, 12, 25), guess: 0)
   for _ in 0..45 { watcher.read_after(1) }
   expect watcher.estimator.handover.to == 0
   watcher.read_after(1)
   expect watcher.estimator.handover.to == watcher.delay
 }
 
-test "a finding isn't adopted before its third measurement, however long it has stood" {
+test "a best delay isn't adopted before its third measurement, however long it has stood" {
   // It first gathers enough evidence to outlast a silence, and then starts to count again.
-  var watcher = at_first_finding(each(3, 12), guess: 0)
+  var watcher = at_first_best_delay(each(3, 12), guess: 0)
   for _ in 0..20 { watcher.read_after(1) }
   watcher.estimator.streak = none
 
@@ -80,15 +80,15 @@ test "a finding isn't adopted before its third measurement, however long it has 
   expect watcher.estimator.handover.to == watcher.delay
 }
 
-test "a confirmed finding waits until the current delay has had its chance to show" {
-  var watcher = at_first_finding(3, guess: 40)
+test "a confirmed best delay waits until the current delay has had its chance to show" {
+  var watcher = at_first_best_delay(3, guess: 40)
   for _ in 0..46 { watcher.read_after(1) }
   expect watcher.estimator.is_confirmed() and watcher.estimator.handover.to == 40
   for _ in 0..10 { watcher.read_after(1) }
   expect watcher.estimator.handover.to == 3
 }
 
-test "a finding that wanders a little still stands, and one that jumps starts again" {
+test "a best delay that wanders a little still stands, and one that jumps starts again" {
   var estimator = Estimator(usual, 0s, 0.0, 0.0)
   estimator.streak = Streak { delay: 20, seconds: 30.0, count: 3 }
   expect estimator.streak_with(each(17, 20, 23), 1.0)

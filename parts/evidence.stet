@@ -131,7 +131,7 @@ pub fn Evidence.add(edit self, seconds: F64, measured: Value, model: Model) {
 }
 
 // Returns the delay that the measurements point to, or none if they don't single one out.
-pub fn Evidence.finding(self) -> Size? {
+pub fn Evidence.best_delay(self) -> Size? {
   claim if result is some(delay) { @min_delay <= delay <= @max_delay() }
 
   errors = @candidates.map(candidate => @least_error(candidate))

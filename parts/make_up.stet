@@ -17,8 +17,8 @@ const max_kept = 64
 // That's paid off first, up to this many times the miss, so that a hard push builds nothing up.
 const max_backlog = 4.0
 
-// What the output goes by: the user's target, or the output that a step test holds.
-pub type Aim = target(F64) | held(F64)
+// What the output goes by: the user's target, or the output that a step test asks for.
+pub type Aim = target(F64) | test_output(F64)
 
 type Limit = lowest | highest
 
@@ -107,7 +107,7 @@ pub fn MakeUp.amount(self, aim: Aim) -> Value {
   for kept in @since {
     wanted = match aim {
       :target(target) => kept.steering.toward(target)
-      :held(output) => output
+      :test_output(output) => output
     }
 
     unpaid += limit.outward(wanted - kept.applied)

@@ -19,7 +19,7 @@ fn off_for(readings: Int) -> MakeUp {
 }
 
 test "readings at a limit pay a miss off by what they were short of the aim, and no further" {
-  expect off_for(3).amount(each(Aim.target(10.0), Aim.held(10.0))) == -10.0
+  expect off_for(3).amount(each(Aim.target(10.0), Aim.test_output(10.0))) == -10.0
   expect off_for(5).amount(:target(10.0)) == 0.0
 }
 

@@ -2,7 +2,7 @@ import smith { Settings }
 import ./heater { cold_heater, right }
 import ./rig { Plant, Rig, peak, trusting_rig, usual }
 
-test "it stays cautious until a response has tested the model" {
+test "it stays cautious until a clear response has borne the model out" {
   var rig = Rig.new(usual, Plant {})
   rig.hold(0.0, 2000s)
   expect rig.controller.caution() == 1.0

@@ -82,7 +82,7 @@ test "two time constants after an outage, it steers as briskly as before" {
   expect rig.controller.output(25.0).is_near(brisk, 1e-6)
 }
 
-// Returns a rig that stays at full caution, since no move is large enough to test its model.
+// Returns a rig that stays at full caution, since no move is large enough for a clear response.
 fn cautious_rig(lag: Int, gain: F64) -> Rig {
   settings = Settings {
     ..usual,

@@ -25,7 +25,7 @@ test "the default response time is a quarter of the lag and the longest wait" {
 }
 
 test "full caution adds twice the longest wait to the response time" {
-  // The first 46 s are too few to test the model, and the prediction shows where they lead.
+  // The first 46 s are too few for a clear response, and the prediction shows where they lead.
   var rig = Rig.new(Settings { ..usual, response_time: 10s }, Plant {})
   rig.steer(30.0, (10s + 41s * 2) / 2)
   expect rig.controller.predicted().is_near(30.0 - 10.0 * (-0.5).exp(), 1e-9)
