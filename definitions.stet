@@ -50,7 +50,9 @@ spec fn owed(reading: Reading, settings: Settings) -> F64 {
   missing.clamp(-settings.actuator_allowance, settings.actuator_allowance)
 }
 
-spec fn Controller.owes_nothing(self) -> Bool { @make_up.latest == 0.0 and @make_up.earlier == 0.0 }
+spec fn Controller.owes_nothing(self) -> Bool {
+  @make_up.latest == 0.0 and @make_up.earlier() == 0.0
+}
 
 // Where one move gets to from the applied output, on the way to the one that's wanted.
 spec fn moved_toward(wanted: F64, applied: F64, settings: Settings) -> F64 {

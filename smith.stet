@@ -86,7 +86,7 @@ pub type Controller {
   outgoing: Outgoing? = none,
 }
   claim -@settings().actuator_allowance <= @make_up.latest <= @settings().actuator_allowance
-  claim -@settings().actuator_allowance <= @make_up.earlier <= @settings().actuator_allowance
+  claim -@settings().actuator_allowance <= @make_up.earlier() <= @settings().actuator_allowance
   claim @predictor.level_measured == @faded_level()
   claim @predictor.model.is_for(@settings().tick, @settings().time_constant, @settings().max_delay)
   claim @estimator.evidence.min_delay == @settings().min_delay
@@ -155,7 +155,7 @@ pub fn Controller.new(settings: Settings, first: Reading) -> Controller
   }
 
   claim if succeeds {
-    result.make_up.latest == owed(first, settings) and result.make_up.earlier == 0.0
+    result.make_up.latest == owed(first, settings) and result.make_up.earlier() == 0.0
   }
 
   claim if succeeds { result.step_test is none and result.outgoing is none }

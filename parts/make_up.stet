@@ -35,15 +35,16 @@ fn limit_at(output: F64, settings: ValidSettings) -> Limit? {
 // A reading at a limit, and the steering that its output came from.
 type Kept { steering: Steering, applied: Value, missed: Value }
 
+// What the actuator missed by just before it reached a limit, and the readings since.
+type Memory { missed: Value, since: List<Kept> = [] }
+
 pub type MakeUp {
   // What the actuator missed by in the latest reading, and the limit that it was at.
   pub readonly latest: Value,
   limit: Limit? = none,
-  // What it missed by just before it reached that limit, or 0 if that isn't remembered, and the
-  // readings since.
-  pub readonly earlier: Value = 0.0,
-  since: List<Kept> = [],
+  memory: Memory? = none,
 }
+  claim if @memory is some(memory) { memory.missed != 0.0 }
 
 pub fn MakeUp.new(settings: ValidSettings, asked: Value?, applied: Value) -> MakeUp {
   MakeUp { latest: miss(settings, asked, applied) }
@@ -67,22 +68,18 @@ pub fn MakeUp.observe(
 
   missed = miss(settings, asked, applied)
   limit = @limit_in(settings, asked, applied)
-  if limit != @limit {
-    @earlier = @latest
-    @since.clear()
-  }
-
+  if limit != @limit { @memory = Memory { missed: @latest } }
   @limit = limit
   @latest = missed
 
   // An actuator that's still missing by as much is clamped or weak, and the latest miss covers it.
+  edit memory = @memory else return
   if limit is some(reached)
-      and reached.outward(@earlier) > max(0.0, reached.outward(missed))
-      and @since.size < max_kept {
-    @since.push(Kept { steering, applied, missed })
+      and reached.outward(memory.missed) > max(0.0, reached.outward(missed))
+      and memory.since.size < max_kept {
+    memory.since.push(Kept { steering, applied, missed })
   } else {
-    @earlier = 0.0
-    @since.clear()
+    @memory = none
   }
 }
 
@@ -91,20 +88,20 @@ fn MakeUp.limit_in(self, settings: ValidSettings, asked: Value?, applied: Value)
   reached = limit_at(try asked, settings) else limit_at(applied, settings)
 
   // An actuator's last step may fall short of the limit, and then it counts while that's held.
-  if reached is none and @since.last()?.applied == applied { @limit } else { reached }
+  if reached is none and @memory?.since.last()?.applied == applied { @limit } else { reached }
 }
 
 // Returns what to add to the next output, taking the aim to have been the same while at a limit.
 pub fn MakeUp.amount(self, aim: Aim) -> Value {
-  claim min(@latest, @earlier) <= result <= max(@latest, @earlier)
-  claim if @earlier == 0.0 { identical(result, @latest) }
+  claim min(@latest, @earlier()) <= result <= max(@latest, @earlier())
+  claim if @earlier() == 0.0 { identical(result, @latest) }
 
   limit = @limit else return @latest
-  if @earlier == 0.0 { return @latest }
+  memory = @memory else return @latest
 
-  owed = limit.outward(@earlier)
+  owed = limit.outward(memory.missed)
   var unpaid = owed
-  for kept in @since {
+  for kept in memory.since {
     wanted = match aim {
       :target(target) => kept.steering.toward(target)
       :test_output(output) => output
@@ -114,8 +111,11 @@ pub fn MakeUp.amount(self, aim: Aim) -> Value {
     unpaid = unpaid.clamp(limit.outward(kept.missed), max_backlog * owed)
   }
 
-  limit.outward(unpaid).clamp(min(@latest, @earlier), max(@latest, @earlier))
+  limit.outward(unpaid).clamp(min(@latest, memory.missed), max(@latest, memory.missed))
 }
+
+// The earlier miss that can still be made up, which is nothing if none is remembered.
+pub spec fn MakeUp.earlier(self) -> F64 { @memory?.missed else 0.0 }
 
 // Says that a miss is only remembered through a reading that says what was asked. If that or the
 // applied output is at a limit, it's the previous reading's miss or the one remembered already.
@@ -127,12 +127,12 @@ pub spec fn MakeUp.follows(
   asked: F64?,
   applied: F64,
 ) -> Bool {
-  if @earlier == 0.0 { return true }
+  memory = @memory else return true
   output = asked else return false
-  if @since.last()?.applied != applied { return false }
+  if memory.since.last()?.applied != applied { return false }
   if min(output, applied) <= settings.min_output or max(output, applied) >= settings.max_output {
-    @earlier == previous.latest or @earlier == previous.earlier
+    memory.missed == previous.latest or memory.missed == previous.earlier()
   } else {
-    @earlier == previous.earlier and previous.since.last()?.applied == applied
+    memory.missed == previous.earlier() and previous.memory?.since.last()?.applied == applied
   }
 }
