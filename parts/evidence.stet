@@ -20,22 +20,29 @@ const max_scale = 4.0
 // The best candidate counts only if it leaves less than this share of the movement unexplained.
 const max_unexplained = 0.1
 
-// A candidate rivals the best if its error is at most this many times as large. The rivals have to
-// lie within `max_spread` horizons of each other.
-const rival_ratio = 2.0
+// A candidate ties with the best if its error is at most this many times as large. The best only
+// stands out if those that tie lie side by side, within `max_spread` horizons.
+const tie_ratio = 2.0
 const max_spread = 0.3
 
-// A delay is ruled out once its error is this many times the best one's. A disturbance that
-// overlaps a response often gives a wrong delay a smaller lead than this.
-const ruled_out_ratio = 4.0
+// A delay rivals the best if its error is at most this many times as large, and then the one in use
+// stays. A disturbance that overlaps a response often gives a wrong delay a smaller lead than this.
+const rival_ratio = 4.0
+
+// A delay has had its chance to show once it has predicted this share of the best one's power.
+const shown_share = 0.5
+
+// In a misfit, this many times a faint movement's power is added to the real one's. So a faint
+// error, such as noise at rest, counts for little.
+const misfit_floor = 4.0
 
 type BandPass { fast: F64, slow: F64 }
 
 fn BandPass.new(value: F64) -> BandPass { BandPass { fast: value, slow: value } }
 
-fn BandPass.filter(edit self, value: F64, fast_share: Share, slow_share: Share) -> F64 {
-  @fast += (value - @fast) * fast_share
-  @slow += (@fast - @slow) * slow_share
+fn BandPass.filter(edit self, value: F64, weights: Weights) -> F64 {
+  @fast += (value - @fast) * weights.fast
+  @slow += (@fast - @slow) * weights.slow
   @fast - @slow
 }
 
@@ -45,8 +52,18 @@ type Candidate {
   power: F64 = 0.0,
   // The mean product of that movement and the measured one.
   agreement: F64 = 0.0,
-  // The mean square of how far that movement is from the previous candidate's.
-  apart: F64 = 0.0,
+}
+
+// How far one measurement moves the filter's two levels, and the running means.
+data Weights { fast: Share, slow: Share, mean: Share }
+
+// Takes in the model's version of a measurement, and the movement that was seen. Returns the
+// movement that this candidate predicted.
+fn Candidate.add(edit self, modeled: F64, seen: F64, weights: Weights) -> F64 {
+  expected = @band.filter(modeled, weights)
+  @power += (expected * expected - @power) * weights.mean
+  @agreement += (expected * seen - @agreement) * weights.mean
+  expected
 }
 
 // What the evidence needs to know about the process.
@@ -62,11 +79,15 @@ pub data Scales {
 pub type Evidence {
   scales: Scales,
   pub readonly min_delay: Size,
+  // There's one for each delay. The pub methods take delays, and the others take indexes of this.
   candidates: List<Candidate>,
+  // For each candidate but the last, the mean square of how far its movement is from the next
+  // one's.
+  apart: List<F64>,
   band: BandPass,
   // The mean square of the measured movement.
   power: F64 = 0.0,
-}
+} where apart.size == candidates.size - 1
 
 pub spec fn Evidence.max_delay(self) -> Int { @min_delay + @candidates.size - 1 }
 
@@ -76,12 +97,12 @@ pub spec fn Evidence.rests_at(self, measured: F64, modeled: F64) -> Bool {
   @band.fast == measured
     and @band.slow == measured
     and @power == 0.0
+    and @apart.all(apart => apart == 0.0)
     and every candidate in @candidates {
       candidate.band.fast == modeled
         and candidate.band.slow == modeled
         and candidate.power == 0.0
         and candidate.agreement == 0.0
-        and candidate.apart == 0.0
     }
 }
 
@@ -97,7 +118,8 @@ pub fn Evidence.new(
 
   at_rest = Candidate { band: BandPass(scales.gain * applied) }
   candidates = List.filled(max_delay - min_delay + 1, at_rest)
-  Evidence { scales, min_delay, candidates, band: BandPass(measured) }
+  apart = List.filled(max_delay - min_delay, 0.0)
+  Evidence { scales, min_delay, candidates, apart, band: BandPass(measured) }
 }
 
 // Starts each candidate from its own level in a model that may be moving, so that none sees a jump.
@@ -110,23 +132,23 @@ pub fn Evidence.start_from(edit self, model: Model) {
 }
 
 // Adds a measurement that was taken some seconds after the one before it.
-pub fn Evidence.add(edit self, seconds: F64, measured: Value, model: Model) {
+pub simd fn Evidence.add(edit self, seconds: F64, measured: Value, model: Model) {
   claim @min_delay == old @min_delay and @max_delay() == (old self).max_delay()
 
-  fast_share = closed_in(seconds, noise_cutoff * @scales.horizon)
-  slow_share = closed_in(seconds, drift_cutoff * @scales.horizon)
-  weight = closed_in(seconds, memory * @scales.horizon)
+  weights = Weights {
+    fast: closed_in(seconds, noise_cutoff * @scales.horizon),
+    slow: closed_in(seconds, drift_cutoff * @scales.horizon),
+    mean: closed_in(seconds, memory * @scales.horizon),
+  }
 
-  seen = @band.filter(measured, fast_share, slow_share)
-  @power += (seen * seen - @power) * weight
-  var sooner = 0.0
-  for index, edit candidate in @candidates {
-    modeled = @scales.gain * model.delayed(@min_delay + index)
-    expected = candidate.band.filter(modeled, fast_share, slow_share)
-    candidate.power += (expected * expected - candidate.power) * weight
-    candidate.agreement += (expected * seen - candidate.agreement) * weight
-    candidate.apart += ((expected - sooner) * (expected - sooner) - candidate.apart) * weight
-    sooner = expected
+  seen = @band.filter(measured, weights)
+  @power += (seen * seen - @power) * weights.mean
+  var sooner = @candidates[0].add(@scales.gain * model.delayed(@min_delay), seen, weights)
+  for index, edit apart in @apart {
+    modeled = @scales.gain * model.delayed(@min_delay + index + 1)
+    later = @candidates[index + 1].add(modeled, seen, weights)
+    apart += ((later - sooner) * (later - sooner) - apart) * weights.mean
+    sooner = later
   }
 }
 
@@ -139,7 +161,7 @@ pub fn Evidence.best_delay(self) -> Size? {
   if @candidates[best].power <= @scales.faint_power { return none }
   if errors[best] >= max_unexplained * @power { return none }
 
-  bar = rival_ratio * errors[best] + @rounding()
+  bar = @bar(tie_ratio, errors[best])
   first = try errors.find_where(error => error <= bar)
   last = try errors.find_last_where(error => error <= bar)
 
@@ -149,76 +171,80 @@ pub fn Evidence.best_delay(self) -> Size? {
   @min_delay + best
 }
 
-// Returns true if the delay that was found is so much better that another must be wrong.
-pub fn Evidence.rules_out(self, delay: Size, found: Size) -> Bool {
-  candidate = @candidate(delay)
-  best = @candidate(found)
-
-  // An early movement may be a disturbance, with the real response still to come. So a longer delay
-  // stands until it has predicted a movement of its own.
-  if delay > found and candidate.power < 0.5 * best.power { return false }
-
-  // A wrong time constant can shift a delay's fit past an end of the range, where it isn't seen as
-  // a rival of one that's a period off.
-  if delay < found and @dips_at(0, 1) { return false }
-  if delay > found and @dips_at(@candidates.size - 1, @candidates.size - 2) { return false }
-
-  bar = ruled_out_ratio * @least_error(best) + @rounding()
-  @least_error(candidate) > bar and not @has_hidden_rival(found - @min_delay, bar)
+// Returns true if the best delay is so much better that the one in use must be wrong.
+pub fn Evidence.rules_out(self, delay: Size, best_delay: Size) -> Bool {
+  (in_use, best) = (@index_of(delay), @index_of(best_delay))
+  @has_had_its_chance(in_use, best) and not @has_rival(best, in_use)
 }
 
-// Returns true if a candidate explains the movement, and does so better than its neighbor.
-fn Evidence.dips_at(self, index: Size, neighbor: Size) -> Bool {
-  error = @least_error(@candidates[index])
+// An early movement may be a disturbance, with the real response still to come. So a longer delay
+// stands until it has predicted a movement of its own.
+fn Evidence.has_had_its_chance(self, in_use: Size, best: Size) -> Bool {
+  in_use <= best or @candidates[in_use].power >= shown_share * @candidates[best].power
+}
+
+// The best's rival can be the candidate in use, or a delay that has no candidate. Under a repeating
+// input the real delay may be one of those, and the best a period off.
+fn Evidence.has_rival(self, best: Size, in_use: Size) -> Bool {
+  bar = @bar(rival_ratio, @least_error(@candidates[best]))
+  @least_error(@candidates[in_use]) <= bar
+    or @may_have_rival_past_end(best, in_use)
+    or @has_rival_between_ticks(best, bar)
+}
+
+// A wrong time constant can shift a delay's fit past the end of the range, where its error can't be
+// measured. So a rival is supposed if the fit is good at the end on that side, and still improving.
+fn Evidence.may_have_rival_past_end(self, best: Size, in_use: Size) -> Bool {
+  last = @candidates.size - 1
+  (end, neighbor) = if in_use < best { (0, 1) } else { (last, last - 1) }
+  error = @least_error(@candidates[end])
   error < max_unexplained * @power and error < @least_error(@candidates[neighbor])
 }
 
-// Returns true if the error dips again away from the best candidate, and gets down to `bar` between
-// two ticks. Under a repeating input, the best may just have had the luck to fall on a whole one.
-fn Evidence.has_hidden_rival(self, best: Size, bar: F64) -> Bool {
+// This looks on both sides of each candidate where the error dips, apart from the best.
+fn Evidence.has_rival_between_ticks(self, best: Size, bar: F64) -> Bool {
   errors = @candidates.map(candidate => @least_error(candidate))
   for index, error in errors {
     (before, after) = (max(0, index - 1), min(index + 1, errors.size - 1))
     if index == best or error > min(errors[before], errors[after]) { continue }
     for start in before..after {
-      if @has_rival_after(start, bar) { return true }
+      if @blend_after(start) is some(blend) and @least_error(blend) <= bar { return true }
     }
   }
 
   false
 }
 
-// A delay between a candidate's and the next predicts a blend of their movements.
-fn Evidence.has_rival_after(self, index: Size, bar: F64) -> Bool {
-  (one, other) = (@candidates[index], @candidates[index + 1])
+// A delay between a candidate's and the next predicts a blend of their movements. This returns the
+// blend that fits best, or none if one of the two is better by itself.
+fn Evidence.blend_after(self, index: Size) -> Candidate? {
+  (one, other, apart) = (@candidates[index], @candidates[index + 1], @apart[index])
 
   // These are the weights of the best blend, by least squares.
-  overlap = (one.power + other.power - other.apart) / 2.0
+  overlap = (one.power + other.power - apart) / 2.0
   for_one = one.agreement * other.power - other.agreement * overlap
   for_other = other.agreement * one.power - one.agreement * overlap
-  if for_one <= 0.0 or for_other <= 0.0 { return false }
+  if for_one <= 0.0 or for_other <= 0.0 { return none }
 
   share = for_other / (for_one + for_other)
   rest = 1.0 - share
-  blend = Candidate {
+  Candidate {
     ..one,
-    power: rest * one.power + share * other.power - rest * share * other.apart,
+    power: rest * one.power + share * other.power - rest * share * apart,
     agreement: rest * one.agreement + share * other.agreement,
   }
-
-  @least_error(blend) <= bar
 }
 
 // Returns the share of the recent movement that the model gets wrong with a delay, at the gain that
-// the user gave. A faint error, such as noise at rest, counts for little.
+// the user gave.
 pub fn Evidence.misfit(self, delay: Size) -> Share {
-  candidate = @candidate(delay)
+  candidate = @candidates[@index_of(delay)]
   error = @error(candidate, 1.0)
-  movement = max(@power, candidate.power) + 4.0 * @scales.faint_power
+  movement = max(@power, candidate.power) + misfit_floor * @scales.faint_power
   if error == 0.0 { 0.0 } else { min(1.0, error / movement) }
 }
 
-fn Evidence.candidate(self, delay: Size) -> Candidate { @candidates[delay - @min_delay] }
+fn Evidence.index_of(self, delay: Size) -> Size { delay - @min_delay }
 
 // Returns the mean square of the difference between the measured movement and a scaled candidate's.
 fn Evidence.error(self, candidate: Candidate, scale: F64) -> F64 {
@@ -231,5 +257,6 @@ fn Evidence.least_error(self, candidate: Candidate) -> F64 {
   @error(candidate, (candidate.agreement / candidate.power).clamp(1.0 / max_scale, max_scale))
 }
 
-// Returns a margin that keeps rounding from deciding between candidates that all fit exactly.
-fn Evidence.rounding(self) -> F64 { 1e-9 * @power }
+// Returns the most error that's within some ratio of the best one. Its margin keeps rounding from
+// deciding between candidates that all fit exactly.
+fn Evidence.bar(self, ratio: F64, best_error: F64) -> F64 { ratio * best_error + 1e-9 * @power }

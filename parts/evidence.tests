@@ -60,6 +60,7 @@ fn with_errors(errors: [F64]) -> Evidence {
       power: 100.0,
       agreement: 10.0 * (100.0 - error).sqrt(),
     }),
+    apart: List.filled(errors.size - 1, 0.0),
     band: BandPass(0.0),
     power: 100.0,
   }
@@ -78,13 +79,13 @@ test "two delays that fit about equally well, with a worse one between them, rev
 
 test "rounding doesn't choose between delays that fit exactly" {
   evidence = with_errors([0.0, 50.0, 1e-10])
-  expect evidence.best_delay() is none and not evidence.rules_out(4, found: 2)
+  expect evidence.best_delay() is none and not evidence.rules_out(4, best_delay: 2)
 }
 
 test "a delay is ruled out once the best one has under a quarter of its error" {
   evidence = with_errors([4.1, 3.9, 1.0, 3.9, 4.1])
-  expect evidence.rules_out(each(2, 6), found: 4)
-  expect not evidence.rules_out(each(3, 4, 5), found: 4)
+  expect evidence.rules_out(each(2, 6), best_delay: 4)
+  expect not evidence.rules_out(each(3, 4, 5), best_delay: 4)
 }
 
 test "a longer delay isn't ruled out before it has predicted a movement of its own" {
@@ -93,8 +94,8 @@ test "a longer delay isn't ruled out before it has predicted a movement of its o
     evidence.candidates[index] = Candidate { band: BandPass(0.0), power: 49.0 }
   }
 
-  expect evidence.rules_out(2, found: 3)
-  expect not evidence.rules_out(4, found: 3)
+  expect evidence.rules_out(2, best_delay: 3)
+  expect not evidence.rules_out(4, best_delay: 3)
 }
 
 test "a response that's far from the given gain reveals nothing" {
