@@ -14,7 +14,10 @@ const delay_precision = 1.0 / 32.0
 // The time constant is found to about this part of itself, or better.
 const lag_precision = 1.0 / 1024.0
 
-// An error of this share of the measurements' own is too slight to prefer one search's fit for.
+// These errors are shares of the measurements' own movement. Fits that are exact but for rounding
+// tie, so that the simplest of them wins. A slight error is too little for a second search to win
+// by.
+const exact_error = 1e-14
 const slight_error = 1e-7
 
 pub data Point { at: F64, value: F64 }
@@ -41,37 +44,43 @@ pub fn Fit.error(self) -> F64 { dot(@misses, @misses) }
 
 // Returns the lag that fits best, of those with a delay in this range.
 pub fn Trace.best_fit(self, shortest: F64, longest: F64) -> Fit {
-  // Fits that are exact but for rounding count as equal, so that the simplest of them wins.
   moves = centered(@measurements.map(point => point.value))
-  exact = 1e-14 * dot(moves, moves)
-
-  // The time constant runs from 0 to the trace's length, in steps that grow with it. They
-  // end up under half a tick, since the delay would make up for any error that's left.
-  count = F64(@measurements.size)
-  precision = min(lag_precision, 0.25 / (count * @mean_gap()))
-  best = search(shortest, longest, delay_precision, exact, delay => {
-    search(0.0, count.ln(), precision, exact, size => @fit(@mean_gap() * size.expm1(), delay))
-  })
-
-  slight = slight_error * dot(moves, moves)
+  movement = dot(moves, moves)
+  (exact, slight) = (exact_error * movement, slight_error * movement)
+  best = @fit_any_lag(shortest, longest, exact)
   if best.time_constant >= @mean_gap() or best.error() <= slight { return best }
 
   // With so short a time constant, all the delays between two measurements fit almost alike, and
-  // the search can't tell which way to go. It can if the time constant is fixed first.
+  // that search can't tell which way to go. So the delays near its answer get another.
   low = max(shortest, (best.delay - 2.0 * @mean_gap()).floor())
   high = min(longest, (best.delay + 2.0 * @mean_gap()).ceil())
-  quick = search(0.0, 1.0, precision, exact, share => {
-    time_constant = share * @mean_gap()
-    search(
-      low,
-      high,
-      delay_precision_for(time_constant),
-      exact,
-      delay => @fit(time_constant, delay),
-    )
-  })
-
+  quick = @fit_quick_lag(low, high, exact)
   if quick.error() + slight < best.error() { quick } else { best }
+}
+
+// Searches the delays, and for each one the time constants from 0 to the trace's length. Those are
+// tried in steps that grow with them.
+fn Trace.fit_any_lag(self, shortest: F64, longest: F64, exact: F64) -> Fit {
+  delays = Search { low: shortest, high: longest, precision: delay_precision, exact }
+  sizes = Search { low: 0.0, high: F64(@measurements.size).ln(), precision: @lag_step(), exact }
+  delays.best(delay => sizes.best(size => @fit(@mean_gap() * size.expm1(), delay)))
+}
+
+// Searches the time constants up to one gap between measurements, and for each one the delays.
+fn Trace.fit_quick_lag(self, shortest: F64, longest: F64, exact: F64) -> Fit {
+  shares = Search { low: 0.0, high: 1.0, precision: @lag_step(), exact }
+  shares.best(share => {
+    time_constant = share * @mean_gap()
+    precision = delay_precision_for(time_constant)
+    delays = Search { low: shortest, high: longest, precision, exact }
+    delays.best(delay => @fit(time_constant, delay))
+  })
+}
+
+// Returns the last step of a search for the time constant. It comes to under half a tick, since the
+// delay would make up for any error that's left.
+fn Trace.lag_step(self) -> F64 {
+  min(lag_precision, 0.25 / (F64(@measurements.size) * @mean_gap()))
 }
 
 // A time constant of under a tick needs the delay found to the same part of itself.
@@ -81,31 +90,44 @@ fn delay_precision_for(time_constant: F64) -> F64 {
   precision
 }
 
-// Returns the best fit for a number from `low` to `high`, or the lowest number's of those that tie.
-fn search(low: F64, high: F64, precision: F64, exact: F64, fit_at: fn(F64) -> Fit) -> Fit {
-  var step = precision
-  while step * 2.0 * first_tries <= high - low { step *= 2.0 }
+// A search for a number from `low` to `high`. Any error up to `exact` is as good as none.
+data Search { low: F64, high: F64, precision: F64, exact: F64 }
 
-  var best = fit_at(low), best_at = low, last_tie = low, places = List<F64>()
-  while low + step * F64(places.size) < high { places.push(low + step * F64(places.size + 1)) }
-  while step >= precision {
-    for place in places.filter(place => low <= place <= high) {
-      tried = fit_at(place)
-      gained = max(best.error(), exact) - max(tried.error(), exact)
-      if gained > 0.0 or (gained == 0.0 and place > last_tie) { last_tie = place }
-      if gained > 0.0 or (gained == 0.0 and place < best_at) {
-        best = tried
-        best_at = place
-      }
+// Returns the best fit, or the lowest number's of those that tie.
+fn Search.best(self, fit_at: fn(F64) -> Fit) -> Fit {
+  var step = @precision
+  while step * 2.0 * first_tries <= @high - @low { step *= 2.0 }
+
+  var tie = Tie(@low, fit_at(@low)), places = List<F64>()
+  while @low + step * F64(places.size) < @high { places.push(@low + step * F64(places.size + 1)) }
+  while step >= @precision {
+    for place in places.filter(place => @low <= place <= @high) {
+      tie.consider(place, fit_at(place), @exact)
     }
 
     // A better fit may lie just past either end of those that tie.
     step /= 2.0
-    places = [best_at - step, best_at + step]
-    if last_tie > best_at { places.push(last_tie + step) }
+    places = [tie.lowest - step, tie.lowest + step]
+    if tie.highest > tie.lowest { places.push(tie.highest + step) }
   }
 
-  best
+  tie.fit
+}
+
+// The lowest and highest of the places that tie for the best fit so far, and the lowest one's fit.
+type Tie { lowest: F64, highest: F64, fit: Fit }
+
+fn Tie.new(place: F64, take fit: Fit) -> Tie { Tie { lowest: place, highest: place, fit } }
+
+// A better fit starts a new tie, and one that's just as good widens this one.
+fn Tie.consider(edit self, place: F64, take fit: Fit, exact: F64) {
+  gained = max(@fit.error(), exact) - max(fit.error(), exact)
+  if gained > 0.0 {
+    self = Tie(place, fit)
+  } else if gained == 0.0 {
+    @highest = max(@highest, place)
+    if place < @lowest { self = Tie { lowest: place, highest: @highest, fit } }
+  }
 }
 
 fn Trace.fit(self, time_constant: F64, delay: F64) -> Fit {
