@@ -125,7 +125,7 @@ pub fn Estimator.observe(
     fade = old @handover
     level = part_way(model.level_before(fade.from), model.level_before(fade.to), fade.share)
     gap = @measurements.latest.float_seconds() / @scales.horizon
-    seen = Sample { horizons: gap, measured, modeled: @scales.gain * level }
+    seen = Sample(gap, measured, @scales.gain * level)
     is_good = @is_confirmed() and fits_well(@faded_misfit())
     identical(@swing, (old @swing).after(seen, is_good, is_whole_move))
   }
@@ -147,7 +147,7 @@ pub fn Estimator.observe(
   // The misfit fades along with the delay, or adopting one would jolt the output by way of caution.
   misfit = @handover.blend(delay => @evidence.misfit(delay))
   is_good_response = @is_confirmed() and fits_well(misfit)
-  @swing = @swing.after(Sample { horizons, measured, modeled }, is_good_response, is_whole_move)
+  @swing = @swing.after(Sample(horizons, measured, modeled), is_good_response, is_whole_move)
   @caution.update(horizons, misfit, @is_confirmed(), @swing.is_under_way(), @spacing())
 
   if best is some(delay) and @is_confirmed() and @evidence.rules_out(@handover.to, delay) {

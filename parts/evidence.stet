@@ -79,10 +79,9 @@ pub data Scales {
 pub type Evidence {
   scales: Scales,
   pub readonly min_delay: Size,
-  // There's one for each delay. The pub methods take delays, and the others take indexes of this.
+  // There's one for each delay. Only the pub methods take delays, and the others take indexes.
   candidates: List<Candidate>,
-  // For each candidate but the last, the mean square of how far its movement is from the next
-  // one's.
+  // For each pair of neighbors, the mean square of the difference between their movements.
   apart: List<F64>,
   band: BandPass,
   // The mean square of the measured movement.
@@ -131,7 +130,8 @@ pub fn Evidence.start_from(edit self, model: Model) {
   }
 }
 
-// Adds a measurement that was taken some seconds after the one before it.
+// Adds a measurement that was taken some seconds after the one before it. Most of a reading's time
+// is spent here, and it's slower without `simd`.
 pub simd fn Evidence.add(edit self, seconds: F64, measured: Value, model: Model) {
   claim @min_delay == old @min_delay and @max_delay() == (old self).max_delay()
 

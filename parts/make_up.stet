@@ -33,18 +33,25 @@ fn limit_at(output: F64, settings: ValidSettings) -> Limit? {
 }
 
 // A reading at a limit, and the steering that its output came from.
-type Kept { steering: Steering, applied: Value, missed: Value }
-
-// What the actuator missed by just before it reached a limit, and the readings since.
-type Memory { missed: Value, since: List<Kept> = [] }
+type Kept {
+  steering: Steering,
+  applied: Value,
+  // What the actuator missed by in this reading, and in the one before.
+  missed: Value,
+  missed_before: Value,
+}
 
 pub type MakeUp {
   // What the actuator missed by in the latest reading, and the limit that it was at.
   pub readonly latest: Value,
   limit: Limit? = none,
-  memory: Memory? = none,
+  // The readings since it reached that limit. The miss from before the first of them is remembered
+  // for as long as they're kept.
+  kept: List<Kept> = [],
 }
-  claim if @memory is some(memory) { memory.missed != 0.0 }
+  claim if @kept.first() is some(first) { first.missed_before != 0.0 }
+
+fn MakeUp.remembered(self) -> Value? { @kept.first()?.missed_before }
 
 pub fn MakeUp.new(settings: ValidSettings, asked: Value?, applied: Value) -> MakeUp {
   MakeUp { latest: miss(settings, asked, applied) }
@@ -68,19 +75,21 @@ pub fn MakeUp.observe(
 
   missed = miss(settings, asked, applied)
   limit = @limit_in(settings, asked, applied)
-  if limit != @limit { @memory = Memory { missed: @latest } }
-  @limit = limit
-  @latest = missed
+  unpaid = if limit == @limit { @remembered() } else { @latest }
+  if limit != @limit { @kept.clear() }
 
   // An actuator that's still missing by as much is clamped or weak, and the latest miss covers it.
-  edit memory = @memory else return
   if limit is some(reached)
-      and reached.outward(memory.missed) > max(0.0, reached.outward(missed))
-      and memory.since.size < max_kept {
-    memory.since.push(Kept { steering, applied, missed })
+      and unpaid is some(earlier)
+      and reached.outward(earlier) > max(0.0, reached.outward(missed))
+      and @kept.size < max_kept {
+    @kept.push(Kept { steering, applied, missed, missed_before: @latest })
   } else {
-    @memory = none
+    @kept.clear()
   }
+
+  @limit = limit
+  @latest = missed
 }
 
 // Returns the limit that a reading is at, if it says what was asked.
@@ -88,7 +97,7 @@ fn MakeUp.limit_in(self, settings: ValidSettings, asked: Value?, applied: Value)
   reached = limit_at(try asked, settings) else limit_at(applied, settings)
 
   // An actuator's last step may fall short of the limit, and then it counts while that's held.
-  if reached is none and @memory?.since.last()?.applied == applied { @limit } else { reached }
+  if reached is none and @kept.last()?.applied == applied { @limit } else { reached }
 }
 
 // Returns what to add to the next output, taking the aim to have been the same while at a limit.
@@ -97,11 +106,11 @@ pub fn MakeUp.amount(self, aim: Aim) -> Value {
   claim if @earlier() == 0.0 { identical(result, @latest) }
 
   limit = @limit else return @latest
-  memory = @memory else return @latest
+  earlier = @remembered() else return @latest
 
-  owed = limit.outward(memory.missed)
+  owed = limit.outward(earlier)
   var unpaid = owed
-  for kept in memory.since {
+  for kept in @kept {
     wanted = match aim {
       :target(target) => kept.steering.toward(target)
       :test_output(output) => output
@@ -111,11 +120,11 @@ pub fn MakeUp.amount(self, aim: Aim) -> Value {
     unpaid = unpaid.clamp(limit.outward(kept.missed), max_backlog * owed)
   }
 
-  limit.outward(unpaid).clamp(min(@latest, memory.missed), max(@latest, memory.missed))
+  limit.outward(unpaid).clamp(min(@latest, earlier), max(@latest, earlier))
 }
 
 // The earlier miss that can still be made up, which is nothing if none is remembered.
-pub spec fn MakeUp.earlier(self) -> F64 { @memory?.missed else 0.0 }
+pub spec fn MakeUp.earlier(self) -> F64 { @kept.first()?.missed_before else 0.0 }
 
 // Says that a miss is only remembered through a reading that says what was asked. If that or the
 // applied output is at a limit, it's the previous reading's miss or the one remembered already.
@@ -127,12 +136,12 @@ pub spec fn MakeUp.follows(
   asked: F64?,
   applied: F64,
 ) -> Bool {
-  memory = @memory else return true
+  earlier = @remembered() else return true
   output = asked else return false
-  if memory.since.last()?.applied != applied { return false }
+  if @kept.last()?.applied != applied { return false }
   if min(output, applied) <= settings.min_output or max(output, applied) >= settings.max_output {
-    memory.missed == previous.latest or memory.missed == previous.earlier()
+    earlier == previous.latest or earlier == previous.earlier()
   } else {
-    memory.missed == previous.earlier() and previous.memory?.since.last()?.applied == applied
+    earlier == previous.earlier() and previous.kept.last()?.applied == applied
   }
 }

@@ -46,10 +46,19 @@ pub type Swing {
   chase: Chase,
 }
 
-// A measurement that came some horizons after the last one, and the model's version of it.
-pub data Sample { horizons: F64, measured: F64, modeled: F64 }
+// A measurement, and the model's version of it.
+pub type Sample {
+  measured: F64,
+  modeled: F64,
+  // How many horizons it counts for, and how far it moves the filter.
+  horizons: F64,
+  weight: Share,
+}
 
-fn Sample.counted_time(self) -> F64 { min(@horizons, 1.0) }
+// `gap` is how many horizons it came after the last one.
+pub fn Sample.new(gap: F64, measured: F64, modeled: F64) -> Sample {
+  Sample { measured, modeled, horizons: min(gap, 1.0), weight: closed_in(gap, noise_cutoff) }
+}
 
 // Starts from a measurement, and the model's version of it.
 pub fn Swing.new(faint: F64, measured: F64, modeled: F64) -> Swing {
@@ -105,7 +114,7 @@ type Chase {
 
 fn Chase.after(self, sample: Sample, is_whole_move: Bool, faint: F64) -> Chase {
   var later = Chase { ..self, stretch: @stretch.after(sample) }
-  if is_whole_move { later.whole_move_time += sample.counted_time() }
+  if is_whole_move { later.whole_move_time += sample.horizons }
   if not later.stretch.is_over() { return later }
 
   count = if later.is_chasing(faint) { @count + 1 } else { 0 }
@@ -137,14 +146,13 @@ fn Stretch.new(measured: F64, modeled: F64) -> Stretch {
 }
 
 fn Stretch.after(self, sample: Sample) -> Stretch {
-  share = closed_in(sample.horizons, noise_cutoff)
   Stretch {
-    error: @error.toward(sample.measured - sample.modeled, share),
-    modeled: @modeled.toward(sample.modeled, share),
+    error: @error.toward(sample.measured - sample.modeled, sample.weight),
+    modeled: @modeled.toward(sample.modeled, sample.weight),
     measured: sample.measured,
     distance: @distance + (sample.measured - @measured).abs(),
     steps: if sample.measured == @measured { @steps } else { @steps + 1 },
-    horizons: @horizons + sample.counted_time(),
+    horizons: @horizons + sample.horizons,
   }
 }
 

@@ -2,7 +2,7 @@ import math { tau }
 
 // Takes in a measurement that came with neither a good response nor a whole move.
 fn Swing.after_plain(self, horizons: F64, measured: F64, modeled: F64) -> Swing {
-  @after(Sample { horizons, measured, modeled }, is_good_response: false, is_whole_move: false)
+  @after(Sample(horizons, measured, modeled), is_good_response: false, is_whole_move: false)
 }
 
 // Runs one stretch, in which the error makes a whole wave of some height, and so does the model.
@@ -33,7 +33,7 @@ expect after_stretches("~~~" + "_".repeat(15) + "~").is_under_way()
 expect not after_stretches("~~~" + "_".repeat(16) + "~~~").is_under_way()
 
 test "a good response clears the count" {
-  sample = Sample { horizons: 0.1, measured: 0.0, modeled: 0.0 }
+  sample = Sample(0.1, 0.0, 0.0)
   cleared = after_stretches("~~~~").after(sample, is_good_response: true, is_whole_move: false)
   expect not cleared.is_under_way() and not with_wave(cleared, 10.0).is_under_way()
 }
@@ -79,7 +79,7 @@ fn is_chased(held_shares: [F64], height: F64 = 10.0, error: F64 = 0.1) -> Bool {
   for share in held_shares {
     for step in 1..=96 {
       modeled = height * (1.0 - (tau * F64(step) / 96.0).cos()) / 2.0
-      sample = Sample { horizons: 6.0 / 96.0, measured: modeled * (1.0 + error), modeled }
+      sample = Sample(6.0 / 96.0, modeled * (1.0 + error), modeled)
       swing = swing.after(sample, is_good_response: true, is_whole_move: F64(step) <= share * 96.0)
     }
   }
