@@ -14,7 +14,7 @@ import ./parts/make_up as making_up { Aim, MakeUp }
 import ./parts/model { Model }
 import ./parts/numbers { Value, between, keeps_order, part_way }
 import ./parts/predictor { Predictor }
-import ./parts/push { Timing }
+import ./parts/push { Push, Timing }
 import ./parts/retuning { Outgoing, Standby }
 import ./parts/settings as setup { ValidSettings }
 import ./parts/step_test { StepTest }
@@ -439,12 +439,12 @@ fn Controller.wanted_output(self, target: Value) -> F64 {
   claim @settings().min_output <= result <= @settings().max_output
 
   // The delays reach the output only through the fade, and through caution.
-  spec remaining =
-    (target - @measured) / @settings().gain - (@predictor.model.level - @faded_level())
-  spec unlimited =
-    @predictor.model.level + @timing.push(@settings(), @estimator.caution.level) * remaining
   spec own = @predictor.output(target, @measured, @estimator.caution.level, @timing)
-  claim own == unlimited.clamp(@settings().min_output, @settings().max_output)
+  spec strength = @timing.push(@settings(), @estimator.caution.level)
+  claim own == @predictor.called_for(target, @measured, strength, @faded_level()) by {
+    same_called_for(@predictor, target, @measured, strength, @faded_level())
+  }
+
   claim if @outgoing is some(fading) {
     other = fading.predictor.output(target, @measured, fading.caution, @timing)
     result == part_way(other, own, fading.replaced)
@@ -462,13 +462,11 @@ fn Controller.wanted_output(self, target: Value) -> F64 {
 // corrections that are still on their way.
 pub fn Controller.predicted(self) -> F64 {
   claim if @outgoing is some(fading) {
-    own = @measured + @settings().gain * (@predictor.model.level - @predictor.level_measured)
-    other = @measured + fading.predictor.settings.gain * (
-      fading.predictor.model.level - fading.predictor.level_measured
-    )
+    own = @predictor.foreseen(@measured, @predictor.level_measured)
+    other = fading.predictor.foreseen(@measured, fading.predictor.level_measured)
     result == other + (own - other) * fading.replaced
   } else {
-    result == @measured + @settings().gain * (@predictor.model.level - @faded_level())
+    result == @predictor.foreseen(@measured, @faded_level())
   }
 
   expected = @predictor.predicted(@measured)

@@ -102,6 +102,8 @@ spec fn Model.lagged(self, elapsed: Duration, applied: Value) -> F64 {
 
 // The level some ticks ago is on a straight line between the starts of two ticks.
 pub spec fn Model.level_before(self, ticks: Int) -> F64 {
+  claim -1e18 <= result <= 1e18
+
   starts = @history.items()
   if not (0 < ticks < starts.size) { return @level }
   part_way(starts[ticks], starts[ticks - 1], F64(@phase.micros()) / F64(@tick.micros()))

@@ -40,10 +40,7 @@ pub fn Predictor.output(
   timing: Timing,
 ) -> F64 {
   claim @settings.min_output <= result <= @settings.max_output
-
-  spec remaining = (target - measured) / @settings.gain - (@model.level - @level_measured)
-  spec unlimited = @model.level + timing.push(@settings, caution) * remaining
-  claim result == unlimited.clamp(@settings.min_output, @settings.max_output)
+  claim result == @called_for(target, measured, timing.push(@settings, caution), @level_measured)
   claim if (target - measured) / @settings.gain == @model.level - @level_measured {
     result == @model.level.clamp(@settings.min_output, @settings.max_output)
   }
@@ -69,4 +66,15 @@ pub data Steering { level: F64, push: F64, measured: F64, gain: F64, on_its_way:
 // applied, so it can't wind up.
 pub fn Steering.toward(self, target: F64) -> F64 {
   @level + @push * ((target - @measured) / @gain - @on_its_way)
+}
+
+// The claims' own version of `output`, for a measurement that showed the model at some level.
+pub spec fn Predictor.called_for(self, target: F64, measured: F64, push: F64, shown: F64) -> F64 {
+  remaining = (target - measured) / @settings.gain - (@model.level - shown)
+  (@model.level + push * remaining).clamp(@settings.min_output, @settings.max_output)
+}
+
+// The claims' own version of `predicted`.
+pub spec fn Predictor.foreseen(self, measured: F64, shown: F64) -> F64 {
+  measured + @settings.gain * (@model.level - shown)
 }

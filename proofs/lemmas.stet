@@ -11,6 +11,29 @@ proof fn same_made_up(one: Value, other: Value, make_up: Value, settings: ValidS
   keeps_order(plain, make_up, one, make_up)
 }
 
+proof fn same_called_for(
+  predictor: Predictor,
+  target: Value,
+  measured: Value,
+  strength: Push,
+  shown: F64,
+) {
+  require shown == predictor.level_measured
+  claim predictor.called_for(target, measured, strength, shown)
+    == predictor.called_for(target, measured, strength, predictor.level_measured)
+
+  spec level = predictor.model.level
+  spec shortfall = (target - measured) / predictor.settings.gain
+  spec one = shortfall - (level - shown)
+  spec other = shortfall - (level - predictor.level_measured)
+  prove -1e37 <= shortfall <= 1e37
+  prove level - shown == level - predictor.level_measured
+  prove one == other
+  prove -1e38 <= other <= 1e38
+  prove strength * one == strength * other
+  prove level + strength * one == level + strength * other
+}
+
 // The largest move doesn't hold back an output that stays where it is, or goes to the nearest
 // limit.
 proof fn needs_no_move(applied: Value, make_up: Value, settings: ValidSettings) {
