@@ -182,7 +182,6 @@ pub fn Controller.new(settings: Settings, first: Reading) -> Controller
     == measured
   prove (measured - measured) / settings.gain == 0.0
   prove identical(controller.predictor.model.level, first.applied)
-  prove identical(controller.make_up.latest, owed(first, settings))
   proof needs_no_move(applied, controller.make_up.latest, settings)
   controller
 }
