@@ -1,18 +1,28 @@
 # smith
-A Smith predictor: a controller for a process whose response arrives late, such as a heater at the far end of a pipe. It steers by where the process will be once the corrections that are on their way have arrived. It finds the delay as it runs, and softens its response while its model fits poorly. If you ask, it measures the process with a step test.
+This package steers a process whose response arrives late, such as a heater at the far end of a long pipe. An ordinary controller keeps pushing while it waits, and then overshoots. This one is a Smith predictor, which steers by where the process will be once its earlier corrections have arrived.
 
-Add it with `stet add PATH/TO/THIS/FOLDER control/smith`. It reads no clock and touches no device.
+You tell it how strongly and how quickly the process responds, and a range for the delay. It finds the delay as it runs, and it acts more gently while its model fits poorly. If you ask, it can also measure the process with a step test. It suits a process that settles when its input is steady, and not one that keeps rising, like a tank with no drain.
+
+## Steering a process
+Add the package to your project with `stet add PATH/TO/THIS/FOLDER control/smith`. It reads no clock and touches no device. Your program asks it for an output, applies that output, and then tells it what happened.
+
+This program warms a simulated heater from 15 to 50 degrees. Save it as src/main.stet, and run it with `stet run src/main.stet`.
 
 ```stet
 import control/smith { Controller, Reading, Settings }
 
-// Replace these two with your own. The heater reports the power that it really gave.
-fn read_thermometer() -> F64 { 15.0 }
-fn set_heater(power: F64) -> F64 { min(power.round(), 80.0) }
+// This stands in for your own heater. Its power takes four minutes, or 48 ticks, to show.
+type Heater { temperature: F64 = 15.0, powers: List<F64> = [] }
+
+fn Heater.run_for_a_tick(edit self, power: F64) {
+  @powers.push(power)
+  arriving = @powers.get(@powers.size - 1 - 48) else 0.0
+  @temperature += (15.0 + 0.6 * arriving - @temperature) * 0.08
+}
 
 fn main() {
   settings = Settings {
-    tick: 5s,
+    tick: 5s,  // There's a reading this often.
     gain: 0.6,  // Each 1% of power adds 0.6 degrees in the end,
     time_constant: 1m,  // and 63% of that comes within a minute of its first showing.
     min_delay: 12,  // The delay is from 12 to 60 ticks.
@@ -22,25 +32,68 @@ fn main() {
     actuator_allowance: 2.0,  // Make up for a heater that misses by up to 2% of full power.
   }
 
-  start = Clock.monotonic()
-  var controller = Controller.new(settings, Reading { at: 0s, measured: read_thermometer(), applied: 0.0 })
-  loop {
+  var heater = Heater {}
+  first = Reading { at: 0s, measured: heater.temperature, applied: 0.0 }
+  var controller = Controller.new(settings, first)
+  for tick in 1..=40m / settings.tick {
     asked = controller.output(50.0)
-    applied = set_heater(asked)
-    _ = Timer.sleep(settings.tick)
-    controller.observe(Reading { at: Clock.monotonic() - start, measured: read_thermometer(), applied, asked })
-    Console.print("power {applied.to_fixed(1)}, delay {controller.delay()} ticks")
+    applied = asked.round()  // This heater only gives whole percents.
+    heater.run_for_a_tick(applied)
+
+    at = settings.tick * tick
+    controller.observe(Reading { at, measured: heater.temperature, applied, asked })
+    if tick % 60 == 0 {
+      degrees = heater.temperature.to_fixed(1)
+      Console.print("minute {at / 1m}: {degrees} degrees, delay {controller.delay()} ticks")
+    }
   }
 }
 ```
 
-demo/main.stet steers a simulated pipe whose delay halves partway through, and draws a chart. Build it with `stet build demo/main.stet -o tmp/demo`, and run `tmp/demo`.
+It finds the delay, and reaches the target:
 
+```text
+minute 5: 17.9 degrees, delay 36 ticks
+minute 10: 29.6 degrees, delay 48 ticks
+minute 15: 37.5 degrees, delay 48 ticks
+minute 20: 44.1 degrees, delay 48 ticks
+minute 25: 48.6 degrees, delay 48 ticks
+minute 30: 49.8 degrees, delay 48 ticks
+minute 35: 50.0 degrees, delay 48 ticks
+minute 40: 50.0 degrees, delay 48 ticks
+```
+
+With a real process, wait for a tick in each pass of the loop, and take `at` from `Clock.monotonic()`, less its value at the start. Always report the output that was really applied. Read [the limits](#limits) before you connect real equipment, because the controller believes your instruments.
+
+For a longer example, run `stet run demo/main.stet` in this folder. It steers a pipe whose delay halves partway through, and draws a chart.
+
+## What's proved
+These rules are proved for every call that returns. [The last section](#more-on-the-proofs-and-tests) has the details.
+- The output is always a number within your limits.
+- The model follows the output that you really applied, and not the one that was asked for.
+- If the corrections that are on their way will just reach the target, they aren't made again. This leaves out a step test, and the time in which its findings fade in.
+- The delay is a whole number of ticks within your range. Unless you accept a step test's findings, it changes only after the applied output has varied enough to reveal it.
+- A new delay fades in gradually, and accepting findings doesn't move the output.
+- What's added for an inexact actuator is never more than you allowed.
+- Apart from that addition, the output keeps to any largest move that you set. Only your output limits and a step test come before it.
+- A step test asks only for the output that it started from, with or without its step, apart from that same addition. It takes the step off when you cancel it, or when a reading leaves your band or reaches your time limit.
+- The gain and the time constant change only when you accept findings.
+- A reading or a step test that's refused changes nothing.
+
+## What's only tested
+**It isn't proved that the process settles,** or that it stays within any bounds. The proofs would still hold if the controller never learned anything. These things are only tested, mostly against a simulated process:
+- The process reaches its target without much overshoot, even with an inexact actuator or uneven readings.
+- The controller finds the right delay.
+- A poor fit makes the response softer, and a model that goes wrong isn't left swinging.
+- A step test measures the process accurately, or says why it couldn't.
+- Extreme inputs don't make it panic.
+
+## Calls and settings
 | Call | What it does |
 |-|-|
 | `Controller.new(settings, first)` | Starts from a first reading of a process that has settled, at any output. It fails with `BadSetting` or `BadInput`. |
 | `observe(reading)` | Takes in a time, a measurement, the output that was really applied **since the last reading**, and optionally the one that was `asked` for. It fails with `BadInput` for a time that isn't later, or a number that's NaN or over 1e18 in size. |
-| `output(target)` | Returns the output to apply next. It changes nothing, and refuses such a number too. |
+| `output(target)` | Returns the output to apply next. It changes nothing, and refuses such a number too, even during a step test. |
 | `predicted()` | The measurement that's expected one delay from now. |
 | `delay()` | The estimated delay, in ticks. |
 | `caution()` | How much the response is softened, from 0 to 1. |
@@ -51,7 +104,7 @@ demo/main.stet steers a simulated pipe whose delay halves partway through, and d
 
 Readings needn't be evenly spaced. If the sensor gives nothing, pass `measured: none`, and the controller steers by its model. Keep calling `observe` under manual control, so that it can take over smoothly.
 
-No real actuator is exact, and one that rounds or is biased can keep the process far from its target. So declare an `actuator_allowance`, **and** say with each reading what you `asked` for. The next output then adds what was missing, up to the allowance. One that rounds needs at least half its step, so give an on-off heater half its range or more. Leave `asked` out under manual control.
+No real actuator is exact, and one that rounds or is biased can keep the process far from its target. So declare an `actuator_allowance`, **and** say with each reading, from the first on, what you `asked` for. The next output then adds what was missing, up to the allowance. One that rounds needs at least half its step, so give an on-off heater half its range or more. Leave `asked` out under manual control.
 
 Usually only the latest reading counts. But a limit of the output leaves no room to add a miss, so the one from just before it is remembered, until it's paid off. It's forgotten when a reading leaves that limit, misses by as much again or has no `asked`, and after 64 readings at most. So a clamp, an override or a target out of reach builds nothing up.
 
@@ -64,6 +117,8 @@ Five settings are optional:
 | `revealing_change` | How far the applied output has to vary before the delay may change. Its effect should stand well clear of the noise | 5% of the output's range |
 | `actuator_allowance` | How far the actuator can be from what's asked, in the output's units. A negative or unusable one is refused as `BadSetting.actuator_allowance` | 0, which makes up for nothing |
 | `largest_move` | How far each output may be from the latest applied one, in the output's units. Unless it's above 0 and at most 1e18, it's refused as `BadSetting.largest_move` | None, so any distance |
+
+Learning is paced by the *horizon*, which is `(max_delay + 1) * tick + time_constant / 4`, so a narrow range learns sooner. It's 320 s for the heater above.
 
 ## Limiting each move
 If large jumps are hard on your process, give a `largest_move`. When the controller wants more than that, up or down, it goes that far. It counts from what was really applied, including by hand and in the first reading. It doesn't grow with the time between readings, or with how often you ask. What's made up for your actuator is added afterwards, so that a weak one can still climb.
@@ -83,7 +138,8 @@ At a steady target the controller learns nothing. A step test measures the gain,
 ```stet
 import control/smith { Controller, Reading, TestPlan }
 
-// `start` is the time that the controller's readings are counted from.
+// `start` is the time that the controller's readings are counted from. You supply
+// `read_thermometer`, and `set_heater`, which returns the power that was really given.
 fn measure(edit controller: Controller, start: MonotonicTime) {
   // Add 10% of power, but give up if that moves the heater by over 8 degrees.
   controller.start_test(TestPlan { step: 10.0, band: 8.0, time_limit: 3h })
@@ -107,7 +163,7 @@ fn measure(edit controller: Controller, start: MonotonicTime) {
 
 The *base* is the latest applied output. The test holds the base, then base plus step, then the base, each until the process rests. That takes about an hour for the heater. The step may be up or down. It has to be at least `revealing_change`, and both outputs have to be within your limits.
 
-**It gives up** if you cancel it, or at the first reading that's further than `band` from the measurement at the start, reaches the time limit, or comes over a horizon (see below) after the previous measurement. If its step is on, it takes that back at once, and holds the base for one last horizon. Otherwise it ends at once. **What's already on its way can carry the process past the band,** so leave room for the step's whole effect.
+**It gives up** if you cancel it, or at the first reading that's further than `band` from the measurement at the start, reaches the time limit, or comes over a horizon after the previous measurement. If its step is on, it takes that back at once, and holds the base for one last horizon. Otherwise it ends at once. **What's already on its way can carry the process past the band,** so leave room for the step's whole effect.
 
 After any test, steering resumes as if you'd applied those outputs by hand. You can accept findings once, at any time until another test starts. They fade in over half a horizon and at least ten measurements, and lasting caution goes. The horizon and the default response time follow them. To keep them across a restart, give them as `gain`, `time_constant` and `initial_delay`.
 
@@ -131,12 +187,16 @@ After any test, steering resumes as if you'd applied those outputs by hand. You 
 
 A delay of over twice your longest can also show as `differs_back` or `too_faint`.
 
-A test keeps about 32 bytes for each reading, and does its fit in its last `observe`. That call takes under a tenth of a second for the heater, and up to about a millisecond for each tick of a large `max_delay`.
+## Limits
 
-## What to expect
-The model is a first-order lag, so it suits a process that settles when its input is held. It doesn't suit one that keeps rising, like a tank with no drain. You give the gain and the time constant, and only accepting a test's findings changes them.
+### Faulty instruments and restarts
+- **One reading that's dated far ahead gets the true ones refused,** and so freezes the output. Make a new controller.
+- **A faulty sensor can drive the output to its limit with little caution.** A frozen sensor does that, and so can a wild measurement just before a silence. A wild `applied` is believed too. You have to check your own instruments.
+- **Any wild measurement is believed.** It moves the output, and keeps the controller cautious until later measurements have outweighed it.
+- **A step test can blame the process for its sensor,** if that rounds coarsely, smooths its noise, gives an outlier or repeats an old value. In place of a repeated value, pass `measured: none`.
+- **A restart during a response can teach a wrong delay,** since a new controller takes the process to have settled.
 
-Learning is paced by the *horizon*, which is `(max_delay + 1) * tick + time_constant / 4`, so a narrow range learns sooner.
+### Learning and steering
 - **It starts at full caution,** which adds twice the longest delay to the response time. It speeds up once it has seen a clear response that fits.
 - **It learns from changes of target, and from steps by hand,** a horizon or two after the response begins. Disturbances alone seldom teach it anything, and soften it for a few horizons.
 - **A steady wave teaches it nothing,** if delays in your range differ by a whole period of it. The delay stays until something else reveals it, such as a step.
@@ -147,9 +207,14 @@ Learning is paced by the *horizon*, which is `(max_delay + 1) * tick + time_cons
 - **An actuator that rounds keeps switching between steps,** if the target lies between them. With even readings the mean is within 2% of one step's effect, wherever the limits can reach, and with uneven ones it's within a step.
   - With a lag of under a tick, it can take hours to leave a step that's only just off target. The model also can't follow such a process's switches within a tick, and the mean can then be off by a tenth of a step. So set `tick` to how often you switch.
   - If its last step falls well short of your limit, a `response_time` of under a tick can leave a little over 2%.
+  - With noise and a `response_time` of one tick, it can miss a target that's right at its limit by over 2% of a step.
+- **With an on-off heater, one step may not reveal a changed delay.** A step of 10 degrees missed it in 62 of 240 tries, though the mean stayed on target.
 - **A wrong time constant shifts the estimate** toward the delay that best makes up for it.
 
-Each tick of `max_delay` costs about 60 bytes, and 10 ns a reading (bench/main.stet).
+### Time and memory
+- **Each tick of `max_delay` costs about 60 bytes, and 10 ns a reading** (bench/main.stet). Readings can get twenty times slower once a process has stood quite still for days.
+- **A `max_delay` that's too large for memory ends the program.**
+- **A step test does its fit in its last `observe`.** That call takes under a tenth of a second for the heater, and up to about a millisecond for each tick of a large `max_delay`. It took 0.6 s at 10 readings a second, and 6 s at 100. Until then, the test keeps about 32 bytes for each reading.
 
 ### When a trusted model goes wrong
 **If the model's error keeps going back and forth, caution becomes full, and stays so until a clear response fits better.** The error is the measurement less the model's version of it. It has to both rise and fall in each of four stretches of six horizons, and these are only forgotten after sixteen calm ones in a row. One disturbance or one outage doesn't do that, however large it is. The rule has these limits, with figures for the heater above:
@@ -164,16 +229,16 @@ A `largest_move` makes each correction late, so that even a slightly wrong model
 - **It only knows the move that you declared.** If your actuator can only change so fast by itself, give that as `largest_move`.
 - **Full caution isn't always enough.** With a small move, a slow process that moves about four times as fast as its model can keep swinging.
 
-## What's proved
-These hold for every call that returns. Times are taken to differ by under 36,000 years, where a Duration ends. The *plain output* is the output before anything is made up for your actuator. **It isn't proved that the process settles,** or that it stays within any bounds.
+## More on the proofs and tests
+
+### Proved
+Times are taken to differ by under 36,000 years, where a Duration ends. The *plain output* is the output before anything is made up for your actuator.
 - **The start** is accepted exactly when the settings and the first reading are usable. The prediction starts at the first measurement. With that as the target, the plain output is the one that was already applied, or the nearest limit.
 - **The model** is a first-order lag with your time constant, driven by the applied output that you reported. Nothing else moves it, until accepted findings replace it, and it never passes that output. A delay reads its level from that many ticks ago, on a straight line between ticks.
-- **The delay** is a whole number of ticks within your range.
 - **Unless you accept findings, the delay changes only within three horizons of a revealing change.** That's when an applied output took effect that differs by `revealing_change` from one in force at most three horizons earlier. If no two outputs differ that much, no reading changes the delay, whatever is measured (proved.stet).
 - **An adopted delay fades in.** Its share is 0 at the reading of the adoption, and grows by at most a tenth with each reading. At every point, the model blends the old delay and the new one in those shares, in what it predicts and what it calls for.
 - **Caution follows the same fade,** both in the misfit that it goes by and in the error that shows a swing. The delay reaches the output only through that fade and through caution.
 - **Caution falls by at most a tenth** of its level with each measurement. It moves only toward what the misfit calls for, or toward its lasting level if that's higher, or up to what the gaps between measurements call for. A swing makes the lasting level full, and only a clear response or accepted findings lower it. That a swing gets noticed isn't proved.
-- **The output** is a number within your limits.
 - **A correction isn't made twice.** If what's on its way will just reach the target, the plain output is the model's level, as far as your limits and any largest move allow. This leaves out a running test, and the fade of its findings.
 - **The largest move.** Outside a test, the plain output is within one move of the latest applied output, but for rounding. It's what the controller wants if that's in reach, and otherwise a whole move toward it. If the applied output is over a move outside your limits, it's the nearest limit. With no largest move, it's always what the controller wants.
 - **What's made up** is never more than your allowance. It's the latest reading's miss, which is `asked` less `applied`, cut to the allowance. From a reading that has either of those at or beyond a limit, until the applied output changes, it can also lie between that and one earlier miss. The output is the plain output plus what's made up, within your limits. Nothing is made up if there's no allowance, the latest reading has no `asked`, or the actuator has always been exact.
@@ -186,8 +251,8 @@ These hold for every call that returns. Times are taken to differ by under 36,00
 
 The output's limits rely on the controller's own gain being finite, which is checked on every call. So are the ranges of its shares and indexes. It isn't proved that those checks never panic.
 
-## What's only tested
-The proofs say what can't happen. They would still hold if the controller never learned anything, and they take the misfit, what counts as a swing or a clear response, the gaps to expect and the strength of the push as the code works them out. These are tested, mostly against a simulated process:
+### Only tested
+The proofs take several things as the code works them out: the misfit, what counts as a swing or a clear response, the gaps to expect and the strength of the push. The tests cover those, and show the following.
 - The right delay is found, on the evidence that NOTES.md asks for, and its fade ends on time. A steady wave doesn't move it, wherever it falls between ticks.
 - Over a whole fade, the output itself moves only a little with each reading.
 - A misfit is measured against the larger of the measured and predicted movements.
@@ -202,4 +267,3 @@ The proofs say what can't happen. They would still hold if the controller never 
 - The rules for rest and fit, and so whether there are findings and how good they are. For the heater they're within 2% in gain, 10% in time constant and a tick in delay. With noise of 0.2 they're within 5%, 25% and 3 ticks. An exact lag of under a tick has findings wherever its delay falls between ticks.
 - An accepted model starts out knowing what's on its way, and lasting caution goes. The delay is still learned after that, and caution still returns.
 - It behaves the same in any units, from any origin of time, and on a process that's already running.
-- Extreme inputs don't make it panic.
