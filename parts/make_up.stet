@@ -136,7 +136,7 @@ pub spec fn MakeUp.follows(
   asked: F64?,
   applied: F64,
 ) -> Bool {
-  earlier = @remembered() else return true
+  earlier = @kept.first()?.missed_before else return true
   output = asked else return false
   if @kept.last()?.applied != applied { return false }
   if min(output, applied) <= settings.min_output or max(output, applied) >= settings.max_output {
